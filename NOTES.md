@@ -1,0 +1,15 @@
+# Notes
+
+## Open questions about the spec
+- **How do ties rank?** The spec doesn't say. Here, an item's rank is 1 plus the number of items with a strictly higher total, so tied items share the better rank (1, 2, 2, 4). A best rank may therefore be one that's only reached in a tie.
+- **What's "the smallest change"?** Here, it's the least weight moved from some criteria to others. Going from 50/30/20 to 40/35/25 moves 10 points.
+- **Which weights are "the nearest that change the leader"?** Strictly, there are none: at the nearest point the rival only draws level, and any step past it wins. So the answer has both that tipping point and weights just past it.
+- **What if several items lead now?** Here, the winner has changed as soon as any of them loses first place. So the answer is usually that no weight has to move, which doesn't make a tie look safer than it is.
+
+## Rules that must always hold
+1. Every rank that I'm shown comes with exact weights that obey my limits and give that rank.
+2. An item that's worse on every criterion never ranks above the item that beats it, at any weights or at either end of their ranges.
+3. If a range isn't marked as partial, no permitted weights take the item outside it. If it's partial, none take it outside the bounds that come with it.
+4. The weights that are said to change the winner obey my limits and do change it.
+5. No smaller change would change the winner, and if I'm told that nothing can, nothing can.
+6. No answer depends on rounding or overflow, however large or close the scores are.
