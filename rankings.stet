@@ -4,8 +4,13 @@
 pub module
 
 import ./src/fraction
+import ./src/limit
 import ./src/weights
 
 pub type Fraction = fraction.Fraction
 pub type Weights = weights.Weights
 pub type WeightsError = weights.WeightsError
+
+pub type Limit = limit.Limit
+pub type Relation = limit.Relation
+pub type Term = limit.Term
