@@ -5,7 +5,13 @@ pub module
 
 import ./src/fraction
 import ./src/limit
+import ./src/ranking
+import ./src/scorecard
 import ./src/weights
+
+pub type Scorecard = scorecard.Scorecard
+pub type ScorecardError = scorecard.ScorecardError
+pub type Item = ranking.Item
 
 pub type Fraction = fraction.Fraction
 pub type Weights = weights.Weights

@@ -1,7 +1,20 @@
 part of ranking
 
 // An item that's worse on every criterion ranks below the item that beats it, at any weights.
-pub proof fn beaten_item_ranks_lower(worse: Item, better: Item, items: [Item], weights: Weights) {
+pub proof fn beaten_items_rank_lower(items: [Item], weights: Weights) {
+  require every item in items { item.scores.size == weights.parts.size }
+  claim every worse in items {
+    every better in items {
+      if is_worse_everywhere(worse, better) {
+        rank_of(worse, items, weights) > rank_of(better, items, weights)
+      }
+    }
+  } by {
+    beaten_item_ranks_lower(worse, better, items, weights)
+  }
+}
+
+proof fn beaten_item_ranks_lower(worse: Item, better: Item, items: [Item], weights: Weights) {
   require is_worse_everywhere(worse, better), items.has(better)
   require worse.scores.size == weights.parts.size
   claim rank_of(worse, items, weights) > rank_of(better, items, weights)

@@ -1,0 +1,101 @@
+import ./limit { Limit, allows, obeys }
+import ./ranking { Item, is_worse_everywhere, rank_of, ranks }
+import ./weights { Weights }
+
+// Items that are scored on some criteria, with the weights in use and the limits on any others.
+pub type Scorecard {
+  pub readonly criteria: List<Text>,
+  pub readonly items: List<Item>,
+  pub readonly current: Weights,
+  pub readonly limits: List<Limit>,
+}
+  claim every item in @items { item.scores.size == @criteria.size }
+  claim is_permitted(@current, @criteria, @limits)
+
+pub type ScorecardError =
+  | repeated_criterion(Text)
+  | repeated_item(Text)
+  | wrong_score_count(Text)
+  | wrong_weight_count
+  | unknown_criterion(Text)
+  | limit_broken(Int)  // This is the limit's position in the list, from 0.
+
+ScorecardError is Shown {
+  fn text(self) -> Text {
+    match self {
+      :repeated_criterion(name) => "two criteria are named {name}"
+      :repeated_item(name) => "two items are named {name}"
+      :wrong_score_count(name) => "{name} doesn't have one score for each criterion"
+      :wrong_weight_count => "there isn't one weight for each criterion"
+      :unknown_criterion(name) => "a limit names {name}, which isn't a criterion"
+      :limit_broken(at) => "the current weights break the limit at position {at}"
+    }
+  }
+}
+
+spec fn is_permitted(weights: Weights, criteria: [Text], limits: [Limit]) -> Bool {
+  weights.parts.size == criteria.size and every limit in limits { obeys(weights, limit, criteria) }
+}
+
+// The current weights have to obey the limits, so there are always some weights that do.
+pub fn Scorecard.new(
+  take criteria: List<Text>,
+  take items: List<Item>,
+  take current: Weights,
+  take limits: List<Limit> = [],
+) -> Scorecard fails ScorecardError {
+  claim if succeeds {
+    result.criteria == criteria
+      and result.items == items
+      and result.current == current
+      and result.limits == limits
+  }
+
+  if first_repeat(criteria) is some(name) { fail :repeated_criterion(name) }
+  if first_repeat(items.map(item => item.name)) is some(name) { fail :repeated_item(name) }
+  if current.parts.size != criteria.size { fail :wrong_weight_count }
+  for item in items {
+    if item.scores.size != criteria.size { fail :wrong_score_count(item.name) }
+  }
+
+  for at, limit in limits {
+    for term in limit.terms {
+      if not criteria.has(term.criterion) { fail :unknown_criterion(term.criterion) }
+    }
+
+    if not allows(limit, current, criteria) { fail :limit_broken(at) }
+  }
+
+  Scorecard { criteria, items, current, limits }
+}
+
+fn first_repeat(names: [Text]) -> Text? {
+  var seen = Set<Text>()
+  for name in names {
+    if not seen.add(name) { return name }
+  }
+
+  none
+}
+
+// Returns true if there's a weight for each criterion, and they obey every limit.
+pub fn Scorecard.permits(self, weights: Weights) -> Bool {
+  claim result == is_permitted(weights, @criteria, @limits)
+
+  weights.parts.size == @criteria.size and @limits.all(limit => allows(limit, weights, @criteria))
+}
+
+// Returns each item's rank, in the items' order. The weights needn't obey the limits.
+pub fn Scorecard.ranks_at(self, weights: Weights) -> List<Int> {
+  require weights.parts.size == @criteria.size
+  claim result.size == @items.size
+  claim every at, item in @items { result[at] == rank_of(item, @items, weights) }
+  claim every worse, item in @items {
+    every better, other in @items {
+      if is_worse_everywhere(item, other) { result[worse] > result[better] }
+    }
+  }
+
+  proof ranking.beaten_items_rank_lower(@items, weights)
+  ranks(@items, weights)
+}

@@ -1,0 +1,30 @@
+import rankings { Item, Limit, Scorecard, Weights }
+import ./cards { card_of }
+
+test "a scorecard ranks its items at any weights" {
+  card = card_of([[9, 1], [5, 6], [1, 9]], [1, 1])
+  expect card.ranks_at(card.current) == [2, 1, 2]
+  expect card.ranks_at(Weights([1, 0])) == [1, 2, 3]
+}
+
+test "weights are permitted only if they obey every limit" {
+  card = card_of([], [1, 1], [Limit.at_least_as_much("c0", "c1"), Limit.at_most("c0", 3, 4)])
+  expect card.permits(Weights([3, 1]))
+  expect not card.permits(Weights([1, 2])) and not card.permits(Weights([4, 1]))
+  expect not card.permits(Weights([1, 1, 0]))
+}
+
+test "a scorecard that doesn't fit together is refused" {
+  item = Item { name: "a", scores: [1] }
+  expect Scorecard(["x", "x"], [], Weights([1, 1])) fails :repeated_criterion("x")
+  expect Scorecard(["x"], [item, item], Weights([1])) fails :repeated_item("a")
+  expect Scorecard(["x", "y"], [item], Weights([1, 1])) fails :wrong_score_count("a")
+  expect Scorecard(["x"], [item], Weights([1, 1])) fails :wrong_weight_count
+  expect Scorecard([], [], Weights([1])) fails :wrong_weight_count
+}
+
+test "a limit has to name a criterion, and hold at the current weights" {
+  half = Limit.at_least("c0", 1, 2)
+  expect card_of([], [1, 1], [Limit.at_most("cost", 1, 2)]) fails :unknown_criterion("cost")
+  expect card_of([], [1, 1], [half, Limit.at_least("c1", 2, 3)]) fails :limit_broken(1)
+}
