@@ -1,0 +1,139 @@
+// Whole numbers of any size, which only allocate once they outgrow an i128. The search spends much
+// of its time on arithmetic, and on most scorecards its numbers never get that large.
+
+import big { Integer }
+import ../fraction
+
+// This leaves out the lowest i128, which can't be negated.
+type Small = i128 where it > i128.min_value()
+
+pub type Number = small(Small) | large(Integer)
+
+pub spec fn Number.value(self) -> Int {
+  match self {
+    :small(n) => n
+    :large(n) => n.value()
+  }
+}
+
+pub fn Number.new(n: Int) -> Number { :small(n) }
+
+pub fn Number.from_big(take n: Integer) -> Number {
+  claim result.value() == n.value()
+
+  if n.to_i128() is some(narrow) and narrow > i128.min_value() { :small(narrow) } else { :large(n) }
+}
+
+pub fn Number.to_big(self) -> Integer {
+  claim result.value() == @value()
+
+  match self {
+    :small(n) => Integer.from_i128(n)
+    :large(n) => n
+  }
+}
+
+pub fn Number.sign(self) -> Int {
+  claim result == @value().sign()
+
+  match self {
+    :small(n) => Int(n.sign())
+    :large(n) => n.sign()
+  }
+}
+
+pub fn Number.negated(self) -> Number {
+  claim result.value() == -@value()
+
+  match self {
+    :small(n) => :small(-n)
+    :large(n) => :large(n.neg())
+  }
+}
+
+pub fn Number.plus(self, other: Number) -> Number {
+  claim result.value() == @value() + other.value()
+
+  if self is :small(a) and other is :small(b) {
+    if a.checked_add(b) is some(sum) and sum > i128.min_value() { return :small(sum) }
+  }
+
+  Number.from_big(@to_big().add(other.to_big()))
+}
+
+pub fn Number.minus(self, other: Number) -> Number {
+  claim result.value() == @value() - other.value()
+
+  @plus(other.negated())
+}
+
+pub fn Number.times(self, other: Number) -> Number {
+  claim result.value() == @value() * other.value()
+
+  if self is :small(a) and other is :small(b) {
+    if a.checked_mul(b) is some(product) and product > i128.min_value() { return :small(product) }
+  }
+
+  Number.from_big(@to_big().mul(other.to_big()))
+}
+
+// Divides by a number that's known to be a factor.
+pub fn Number.quotient(self, factor: Number) -> Number {
+  if self is :small(a) and factor is :small(b) { return :small(a / b) }
+
+  Number.from_big(fraction.quotient(@to_big(), factor.to_big()))
+}
+
+// Returns this number divided by `divisor`, with a relative error of at most 2 * F64.epsilon(),
+// unless it's too close to 0 for a float to hold.
+pub fn Number.float_ratio(self, divisor: Number) -> F64 {
+  require divisor.sign() > 0
+
+  if self is :small(a) and divisor is :small(b) { return F64(a) / F64(b) }
+
+  @to_big().divide_to_float(divisor.to_big()) else panic("the ratio is too large for a float")
+}
+
+fn Number.gcd(self, other: Number) -> Number {
+  if self is :small(a) and other is :small(b) { return :small(small_gcd(a.abs(), b.abs())) }
+
+  Number.from_big(@to_big().magnitude.gcd(other.to_big().magnitude).to_integer())
+}
+
+fn small_gcd(first: i128, second: i128) -> i128 {
+  require first >= 0, second >= 0
+
+  var a = first, b = second
+  while b != 0 {
+    decreases b
+
+    (a, b) = (b, a % b)
+  }
+
+  a
+}
+
+// Divides out the numbers' common factor, if they aren't all 0.
+pub fn reduce(edit numbers: [Number]) {
+  var common = Number(0)
+  for number in numbers { common = number.gcd(common) }
+
+  if common is :small(0) or common is :small(1) { return }
+  for edit number in numbers { number = number.quotient(common) }
+}
+
+pub fn dot(left: [Number], right: [Number]) -> Number {
+  require left.size == right.size
+
+  var sum = Number(0)
+  for at, number in left { sum = sum.plus(number.times(right[at])) }
+
+  sum
+}
+
+// Returns `a` times `first`, plus `b` times `second`.
+pub fn combine(a: Number, first: [Number], b: Number, second: [Number]) -> List<Number> {
+  require first.size == second.size
+
+  List.filled_by(first.size, at => a.times(first[at]).plus(b.times(second[at])))
+}
