@@ -1,0 +1,52 @@
+// Points and planes in the space of weights. Each has exact numbers, and floats that can settle
+// most questions sooner.
+
+import ./number { Number, dot, reduce }
+
+// Weights in the proportions of `parts`, which aren't negative and aren't all 0.
+pub type Point { pub readonly parts: List<Number>, pub readonly rough: List<F64> }
+
+pub fn Point.new(take parts: List<Number>) -> Point {
+  reduce(edit parts)
+  var whole = Number(0)
+  for part in parts { whole = whole.plus(part) }
+
+  rough = parts.map(part => part.float_ratio(whole))
+  Point { parts, rough }
+}
+
+// The weights at which the sum of each factor times its weight is 0. That sum is a point's
+// *height*, so points lie above, on or below the plane.
+pub type Plane { pub readonly factors: List<Number>, rough: List<F64>, tolerance: F64 }
+
+pub fn Plane.new(take factors: List<Number>) -> Plane {
+  rough = factors.map(factor => factor.float_ratio(Number(1)))
+  var largest = 0.0
+  for factor in rough { largest = max(largest, factor.abs()) }
+
+  // The weights add up to 1, so the sizes of a height's terms add up to at most `largest`. A term's
+  // two floats are each off by at most 2 epsilons, and its product and each addition round by half
+  // of one. This allows twice all that.
+  tolerance = largest * F64.epsilon() * F64(factors.size + 9)
+  Plane { factors, rough, tolerance }
+}
+
+pub fn Plane.flipped(self) -> Plane { Plane(@factors.map(factor => factor.negated())) }
+
+// Returns the point's height, times the sum of its parts.
+pub fn Plane.height(self, point: Point) -> Number { dot(@factors, point.parts) }
+
+pub fn Plane.rough_height(self, point: Point) -> F64 {
+  var sum = 0.0
+  for at, factor in @rough { sum += factor * point.rough[at] }
+
+  sum
+}
+
+// Returns 1 if the point is above the plane, 0 if it's on it and -1 if it's below. This is exact.
+pub inline fn Plane.side(self, point: Point) -> Int {
+  rough = @rough_height(point)
+  if rough.abs() <= @tolerance { return @height(point).sign() }
+
+  if rough > 0.0 { 1 } else { -1 }
+}
