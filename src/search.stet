@@ -1,0 +1,102 @@
+// Finds the point in a region that *misses* the fewest planes, by branch and bound. A point misses
+// a plane if it's above it. Both ends of an item's range come down to this.
+
+import ./geometry/plane { Plane, Point }
+import ./geometry/region { Region }
+
+// Says whether a point that's on a plane misses it.
+pub type OnPlane = passes | misses
+
+pub data Outcome {
+  // The best point that was found, if any had fewer misses than the number to beat.
+  point: Point?,
+  // No point has fewer misses than this. If the search finished, it's the number that `point` has,
+  // or else the number to beat.
+  bound: Int,
+}
+
+// A piece of the region that's still to be searched. It has `misses` planes that count against all
+// of it, and `open` lists those that only some of it misses.
+type Piece { region: Region, misses: Int, open: List<Int> }
+
+type Search {
+  planes: [Plane],
+  on_plane: OnPlane,
+  fewest: Int,
+  best: Point? = none,
+  pieces: Heap<Piece> = Heap(),
+  steps: Int = 0,
+}
+
+// The search stops dividing once it has taken `max_steps` steps. A step compares a corner with a
+// plane or with another corner. The region mustn't be empty.
+pub fn fewest_misses(
+  region: Region,
+  planes: [Plane],
+  on_plane: OnPlane,
+  to_beat: Int,
+  max_steps: Int,
+) -> Outcome {
+  var search = Search { planes, on_plane, fewest: to_beat }
+  search.examine(region, 0, List.filled_by(planes.size, at => at))
+
+  while search.pieces.pop(is_more_promising) is some(piece) and piece.misses < search.fewest {
+    if search.steps >= max_steps { return Outcome { point: search.best, bound: piece.misses } }
+    search.divide(piece)
+  }
+
+  Outcome { point: search.best, bound: search.fewest }
+}
+
+fn is_more_promising(a: Piece, b: Piece) -> Bool {
+  (a.misses, a.open.size) < (b.misses, b.open.size)
+}
+
+// Points on the plane are in both halves, and are counted as missing it in only one. So each point
+// is in some piece that counts it rightly.
+fn Search.divide(edit self, piece: Piece) {
+  halves = piece.region.split(@planes[piece.open[0]])
+  @steps += piece.region.corners.size * piece.region.corners.size
+  @examine(halves.below, piece.misses, piece.open[1..])
+  @examine(halves.above, piece.misses + 1, piece.open[1..])
+}
+
+// Settles what it can of the planes that were open, tries one point, and keeps the piece if it
+// might hold a better one.
+fn Search.examine(edit self, take region: Region, earlier_misses: Int, unsettled: [Int]) {
+  @steps += region.corners.size * unsettled.size
+  var misses = earlier_misses, open = List<Int>()
+  for at in unsettled {
+    if misses >= @fewest { return }
+
+    match verdict(region, @planes[at], @on_plane) {
+      :passes => {}
+      :misses => misses += 1
+      :open => open.push(at)
+    }
+  }
+
+  point = region.inner_point()
+  count = misses + open.count(at => is_miss(@planes[at].side(point), @on_plane))
+  if count < @fewest { (@fewest, @best) = (count, point) }
+  if misses < @fewest {
+    @pieces.push(Piece { region, misses, open }, is_more_promising)
+  }
+}
+
+fn is_miss(side: Int, on_plane: OnPlane) -> Bool { side > 0 or (side == 0 and on_plane is :misses) }
+
+type Verdict = passes | misses | open
+
+// If being on a plane is a miss, the best points fill an open set, so a piece's boundary can be
+// ignored. Otherwise the best point may be a lone corner, and a plane that only touches stays open.
+fn verdict(region: Region, plane: Plane, on_plane: OnPlane) -> Verdict {
+  var lowest = 1, highest = -1
+  for corner in region.corners {
+    side = plane.side(corner.point)
+    (lowest, highest) = (min(lowest, side), max(highest, side))
+    if lowest < 0 < highest { return :open }
+  }
+
+  if is_miss(lowest, on_plane) { :misses } else if highest <= 0 { :passes } else { :open }
+}
