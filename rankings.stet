@@ -20,3 +20,11 @@ pub type WeightsError = weights.WeightsError
 pub type Limit = limit.Limit
 pub type Relation = limit.Relation
 pub type Term = limit.Term
+
+pub type Range = scorecard.Range
+pub type Placing = scorecard.Placing
+pub type Extent = scorecard.Extent
+pub type Bounds = scorecard.Bounds
+
+// The limit that `Scorecard.ranges` puts on each search, unless it's given another.
+pub const default_max_steps = scorecard.default_max_steps

@@ -1,6 +1,10 @@
 import ./limit { Limit, allows, obeys }
 import ./ranking { Item, is_worse_everywhere, rank_of, ranks }
+import ./search { fewest_misses }
+import ./space
 import ./weights { Weights }
+
+part ranges
 
 // Items that are scored on some criteria, with the weights in use and the limits on any others.
 pub type Scorecard {

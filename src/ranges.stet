@@ -1,0 +1,136 @@
+part of scorecard
+
+// The best and worst ranks that an item can take. `item` is its name.
+pub data Range { item: Text, best: Placing, worst: Placing, extent: Extent }
+
+// A rank, with permitted weights that give it.
+pub data Placing { rank: Int, weights: Weights }
+
+// A range is partial if its search ran out of steps, so the true range may be wider.
+pub type Extent = complete | partial(Bounds)
+
+// No permitted weights give a rank outside these, though the bounds themselves may be out of reach.
+pub data Bounds { best: Int, worst: Int }
+
+Range is Shown {
+  fn text(self) -> Text {
+    found = "{@item}: {@best.rank} to {@worst.rank}"
+    match @extent {
+      :complete => found
+      :partial(bounds) => "{found} (partial, at widest {bounds.best} to {bounds.worst})"
+    }
+  }
+}
+
+pub const default_max_steps = 20_000_000
+
+// Returns each item's range, in the items' order. `max_steps` limits the search for each end of
+// each range.
+pub fn Scorecard.ranges(self, max_steps: Size = default_max_steps) -> List<Range> {
+  claim result.size == @items.size
+  claim every at, item in @items {
+    result[at].item == item.name
+      and @gives(result[at].best, item)
+      and @gives(result[at].worst, item)
+      and result[at].best.rank <= rank_of(item, @items, @current) <= result[at].worst.rank
+  }
+
+  claim every worse, item in @items {
+    every better, other in @items {
+      if is_worse_everywhere(item, other) {
+        result[worse].best.rank > result[better].best.rank
+          and result[worse].worst.rank > result[better].worst.rank
+      }
+    }
+  }
+
+  region = space.permitted_region(@limits, @criteria)
+  var seen = @start_spans(), bounds = List<Bounds>()
+  for corner in region.corners { @try_weights(space.weights_at(corner.point), edit seen) }
+
+  for at, item in @items {
+    invariant @is_sound(seen)
+
+    // The item's rank is 1 more than the number of rivals that are ahead of it.
+    rivals = @items[..at] + @items[at + 1..]
+    ahead = rivals.map(rival => space.tie_plane(rival, item))
+    best = fewest_misses(region, ahead, :passes, seen[at].best.rank - 1, max_steps)
+    if best.point is some(point) { @try_weights(space.weights_at(point), edit seen) }
+
+    // It's also the number of items, less the rivals that are behind it or level with it.
+    behind = ahead.map(plane => plane.flipped())
+    worst = fewest_misses(region, behind, :misses, @items.size - seen[at].worst.rank, max_steps)
+    if worst.point is some(point) { @try_weights(space.weights_at(point), edit seen) }
+
+    bounds.push(Bounds { best: 1 + best.bound, worst: @items.size - worst.bound })
+  }
+
+  List.filled_by(@items.size, at => {
+    Span { best, worst } = seen[at]
+    Range { item: @items[at].name, best, worst, extent: extent_of(seen[at], bounds[at]) }
+  })
+}
+
+// The placing's weights are permitted, and give the item that rank.
+spec fn Scorecard.gives(self, placing: Placing, item: Item) -> Bool {
+  is_permitted(placing.weights, @criteria, @limits)
+    and placing.rank == rank_of(item, @items, placing.weights)
+}
+
+// The best and worst ranks that an item has been seen to take.
+type Span { best: Placing, worst: Placing }
+
+// What's always true of the spans, which are in the items' order.
+spec fn Scorecard.is_sound(self, seen: [Span]) -> Bool {
+  seen.size == @items.size
+    and every at, item in @items {
+      @gives(seen[at].best, item)
+        and @gives(seen[at].worst, item)
+        and seen[at].best.rank <= rank_of(item, @items, @current) <= seen[at].worst.rank
+    }
+    and every worse, item in @items {
+      every better, other in @items {
+        if is_worse_everywhere(item, other) {
+          seen[worse].best.rank > seen[better].best.rank
+            and seen[worse].worst.rank > seen[better].worst.rank
+        }
+      }
+    }
+}
+
+fn Scorecard.start_spans(self) -> List<Span> {
+  claim @is_sound(result)
+
+  @ranks_at(@current).map(rank => {
+    placing = Placing { rank, weights: @current }
+    Span { best: placing, worst: placing }
+  })
+}
+
+// The search only proposes weights. Here they're checked against the limits as the user gave them,
+// and every item is ranked afresh. Trying them on all the items gives later searches a head start,
+// and keeps a beaten item below its better even if their searches don't finish.
+fn Scorecard.try_weights(self, weights: Weights, edit seen: List<Span>) {
+  proved require @is_sound(seen)
+  claim @is_sound(seen)
+
+  if not @permits(weights) { panic("the search left the permitted weights") }
+  found = @ranks_at(weights)
+  for at, edit span in seen {
+    rank = found[at]
+    if rank < span.best.rank { span.best = Placing { rank, weights } }
+    if rank > span.worst.rank { span.worst = Placing { rank, weights } }
+  }
+}
+
+// A range is complete only if nothing is left between what was found and what was ruled out.
+fn extent_of(span: Span, bounds: Bounds) -> Extent {
+  claim (result is :complete) == (span.best.rank == bounds.best and span.worst.rank == bounds.worst)
+
+  if span.best.rank < bounds.best or span.worst.rank > bounds.worst {
+    panic("an item took a rank that the search had ruled out")
+  }
+
+  is_complete = span.best.rank == bounds.best and span.worst.rank == bounds.worst
+  if is_complete { :complete } else { :partial(bounds) }
+}

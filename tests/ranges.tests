@@ -1,0 +1,42 @@
+import rankings { Limit, Scorecard, Weights }
+import ./cards { card_of }
+
+fn summary(card: Scorecard) -> Text { card.ranges().map(range => "{range}").join("; ") }
+
+test "limits narrow the ranges" {
+  rows: List<List<Int>> = [[9, 1], [6, 6], [1, 9], [0, 0]]
+  expect summary(card_of(rows, [1, 1])) == "i0: 1 to 3; i1: 1 to 2; i2: 1 to 3; i3: 4 to 4"
+
+  limited = card_of(rows, [1, 1], [Limit.at_least_as_much("c0", "c1")])
+  expect summary(limited) == "i0: 1 to 2; i1: 1 to 2; i2: 2 to 3; i3: 4 to 4"
+}
+
+test "a rank that's only reached in a tie is found, with its exact weights" {
+  card = card_of([[7, 0, 0], [0, 14, 0], [0, 0, 28], [4, 4, 4]], [1, 1, 1])
+  best = card.ranges()[3].best
+  expect best.rank == 1 and "{best.weights}" == "4/7, 2/7, 1/7"
+}
+
+test "a sliver that's too thin for floats is found" {
+  // The third item only leads within about 10^-18 of equal weights.
+  large = 1_000_000_000_000_000_000
+  card = card_of([[2 * large, 0], [0, 2 * large], [large + 1, large]], [1, 3])
+  expect summary(card) == "i0: 1 to 3; i1: 1 to 3; i2: 1 to 2"
+  expect card.ranges()[2].best.weights != Weights([1, 3])
+}
+
+test "limits may leave only one set of weights" {
+  card = card_of([[3, 0], [0, 1], [1, 1]], [1, 3], [Limit.exactly("c0", 1, out_of: 4)])
+  expect summary(card) == "i0: 2 to 2; i1: 2 to 2; i2: 1 to 1"
+}
+
+expect summary(card_of([], [1, 1])) == ""
+expect summary(card_of([[1, 2]], [1, 1])) == "i0: 1 to 1"
+expect summary(card_of([[1], [5], [1]], [1])) == "i0: 2 to 2; i1: 1 to 1; i2: 2 to 2"
+expect summary(card_of([[1, 2], [1, 2]], [1, 1])) == "i0: 1 to 1; i1: 1 to 1"
+
+test "a range from an unfinished search is marked as partial" {
+  card = card_of([[7, 0, 0], [0, 14, 0], [0, 0, 28], [4, 4, 4]], [1, 1, 1])
+  expect "{card.ranges(max_steps: 0)[3]}" == "i3: 2 to 3 (partial, at widest 1 to 4)"
+  expect "{card.ranges()[3]}" == "i3: 1 to 3"
+}
