@@ -1,10 +1,49 @@
 // Scorecards that several tests use.
 
-import rankings { Item, Limit, Scorecard, Weights }
+import random
+import rankings { Item, Limit, Relation, Scorecard, Term, Weights }
 
 // Names the criteria c0, c1 and so on, and the items i0, i1 and so on.
 pub fn card_of(rows: [List<Int>], current: [Int], limits: [Limit] = []) -> Scorecard {
   criteria = List.filled_by(current.size, at => "c{at}")
   items = List.filled_by(rows.size, at => Item { name: "i{at}", scores: rows[at] })
   Scorecard(criteria, items, Weights(current), limits)
+}
+
+// A coarse scale makes many ties, and the widest one outgrows an i128 at the first cut.
+pub type Scale = coarse | percent | widest
+
+pub fn random_card(seed: Int, item_count: Size, criterion_count: Size, scale: Scale) -> Scorecard {
+  var rng = random.new(seed)
+  rows =
+    List.filled_by(item_count, _ => List.filled_by(criterion_count, _ => score(edit rng, scale)))
+  var current = List.filled_by(criterion_count, _ => rng.below(6))
+  current[rng.below(criterion_count)] += 1
+  limits = List.filled_by(rng.below(3), _ => random_limit(edit rng, current))
+  card_of(rows, current, limits)
+}
+
+fn score(edit rng: random.Rng, scale: Scale) -> Int {
+  match scale {
+    :coarse => rng.below(4)
+    :percent => rng.below(101)
+    // These are near a coarse scale's scores, so floats see ties where there are none.
+    :widest => (rng.below(4) - 2) * ((1 << 62) - 2) + rng.below(5) - 2
+  }
+}
+
+// Returns a limit that the current weights obey, often with nothing to spare.
+fn random_limit(edit rng: random.Rng, current: [Int]) -> Limit {
+  factors = current.map(_ => rng.below(5) - 2)
+  var sum = 0, terms = List<Term>()
+  for at, factor in factors {
+    sum += factor * current[at]
+    terms.push(Term { criterion: "c{at}", factor: factor * current.sum() })
+  }
+
+  match rng.below(5) {
+    0 => Limit { terms, relation: :exactly, bound: sum }
+    1 | 2 => Limit { terms, relation: :at_least, bound: sum - rng.below(8) }
+    else => Limit { terms, relation: :at_most, bound: sum + rng.below(8) }
+  }
 }

@@ -1,5 +1,6 @@
 import rankings { Limit, Scorecard, Weights }
-import ./cards { card_of }
+import ./cards { Scale, card_of, random_card }
+import ./model
 
 fn summary(card: Scorecard) -> Text { card.ranges().map(range => "{range}").join("; ") }
 
@@ -39,4 +40,40 @@ test "a range from an unfinished search is marked as partial" {
   card = card_of([[7, 0, 0], [0, 14, 0], [0, 0, 28], [4, 4, 4]], [1, 1, 1])
   expect "{card.ranges(max_steps: 0)[3]}" == "i3: 2 to 3 (partial, at widest 1 to 4)"
   expect "{card.ranges()[3]}" == "i3: 1 to 3"
+}
+
+// Checks the ranges against the model, both when the searches finish and when they're cut short.
+fn check_ranges(card: Scorecard) {
+  finished = card.ranges()
+  hurried = [0, 30, 100].map(max_steps => card.ranges(Size(max_steps)))
+  for at, item in card.items {
+    possible = model.possible_ranks(card, item).sorted()
+    (best, worst) = (possible[0], possible[possible.size - 1])
+    expect finished[at].extent is :complete
+
+    for range in [finished[at]] + hurried.map(ranges => ranges[at]) {
+      for placing in [range.best, range.worst] {
+        expect model.is_permitted(card, placing.weights)
+        expect model.rank_at(card, item, placing.weights) == placing.rank
+      }
+
+      match range.extent {
+        :complete => expect (range.best.rank, range.worst.rank) == (best, worst)
+        :partial(bounds) => expect bounds.best <= best and worst <= bounds.worst
+      }
+    }
+  }
+}
+
+test "ranges agree with the model" (seed: u32, scale: Scale) {
+  check_ranges(random_card(seed, 1 + seed % 6, 1 + seed / 6 % 3, scale))
+}
+
+test "ranges agree with the model for longer tables, and for four criteria" {
+  set_time_limit(120s)
+  scale = each(Scale.all)
+  for seed in 0..20 {
+    check_ranges(random_card(seed, 9, 3, scale))
+    check_ranges(random_card(seed, 5, 4, scale))
+  }
 }

@@ -1,0 +1,115 @@
+// A slow, plain account of which weights exist, written from the spec. It has no regions, corners
+// or floats, and only reads a scorecard's fields. It solves conditions on the weights by
+// Fourier-Motzkin elimination.
+
+import big { Integer }
+import rankings { Item, Limit, Scorecard, Weights }
+
+// The sum of each factor times its weight is at least 0, or if it's strict, above 0. The weights
+// are only proportions here, so they needn't add up to 1.
+pub data Condition { factors: List<Integer>, is_strict: Bool }
+
+pub fn is_possible(conditions: [Condition]) -> Bool {
+  var left = copy conditions
+  for at in 0..conditions[0].factors.size {
+    var next = left.filter(condition => condition.factors[at].is_zero())
+    floors = left.filter(condition => condition.factors[at].sign() > 0)
+    ceilings = left.filter(condition => condition.factors[at].sign() < 0)
+    for floor in floors {
+      for ceiling in ceilings { next.push(eliminate(floor, ceiling, at)) }
+    }
+
+    // A strict condition with nothing left in it says that 0 is above 0.
+    if next.any(condition => condition.is_strict and is_blank(condition)) { return false }
+    left = Set.of(next.filter(condition => not is_blank(condition))).keys()
+  }
+
+  true
+}
+
+fn is_blank(condition: Condition) -> Bool { condition.factors.all(factor => factor.is_zero()) }
+
+fn eliminate(floor: Condition, ceiling: Condition, at: Int) -> Condition {
+  factors = List.filled_by(floor.factors.size, k => {
+    ceiling.factors[k].mul(floor.factors[at]).sub(floor.factors[k].mul(ceiling.factors[at]))
+  })
+
+  Condition { factors, is_strict: floor.is_strict or ceiling.is_strict }
+}
+
+pub fn permitted(card: Scorecard) -> List<Condition> {
+  size = card.criteria.size
+  var conditions: List<Condition> = [
+    Condition { factors: List.filled(size, Integer.from_int(1)), is_strict: true },
+  ]
+  for own in 0..size {
+    factors = List.filled_by(size, at => Integer.from_int(Int(at == own)))
+    conditions.push(Condition { factors, is_strict: false })
+  }
+
+  for limit in card.limits { conditions.append(conditions_of(limit, card.criteria)) }
+
+  conditions
+}
+
+fn conditions_of(limit: Limit, criteria: [Text]) -> List<Condition> {
+  factors = criteria.map(name => {
+    var factor = Integer.from_int(limit.bound).neg()
+    for term in limit.terms.filter(term => term.criterion == name) {
+      factor = factor.add_int(term.factor)
+    }
+
+    factor
+  })
+
+  floor = Condition { factors, is_strict: false }
+  ceiling = Condition { factors: factors.map(factor => factor.neg()), is_strict: false }
+  match limit.relation {
+    :at_least => [floor]
+    :at_most => [ceiling]
+    :exactly => [floor, ceiling]
+  }
+}
+
+pub fn beats(item: Item, other: Item) -> Condition {
+  factors = List.filled_by(item.scores.size, at => {
+    Integer.from_int(item.scores[at]).sub_int(other.scores[at])
+  })
+
+  Condition { factors, is_strict: true }
+}
+
+fn keeps_up_with(item: Item, other: Item) -> Condition {
+  Condition { ..beats(item, other), is_strict: false }
+}
+
+// Tries each choice of which rivals are ahead.
+pub fn possible_ranks(card: Scorecard, item: Item) -> List<Int> {
+  var choices: List<(Int, List<Condition>)> = [(1, permitted(card))]
+  for rival in card.items.filter(other => other.name != item.name) {
+    var next = List<(Int, List<Condition>)>()
+    for (rank, conditions) in choices {
+      next.push((rank + 1, conditions + [beats(rival, item)]))
+      next.push((rank, conditions + [keeps_up_with(item, rival)]))
+    }
+
+    choices = next.filter(((_, conditions)) => is_possible(conditions))
+  }
+
+  choices.map(((rank, _)) => rank)
+}
+
+pub fn holds(condition: Condition, weights: Weights) -> Bool {
+  var sum = Integer.from_int(0)
+  for at, factor in condition.factors { sum = sum.add(factor.mul(weights.parts[at])) }
+
+  if condition.is_strict { sum.sign() > 0 } else { sum.sign() >= 0 }
+}
+
+pub fn is_permitted(card: Scorecard, weights: Weights) -> Bool {
+  permitted(card).all(condition => holds(condition, weights))
+}
+
+pub fn rank_at(card: Scorecard, item: Item, weights: Weights) -> Int {
+  1 + card.items.count(other => holds(beats(other, item), weights))
+}
