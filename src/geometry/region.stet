@@ -8,15 +8,28 @@ import ./plane { Plane, Point }
 // bounded it is a *wall*, and the walls are numbered from 0.
 pub type Region { pub readonly corners: List<Frozen<Corner>>, wall_count: Int }
 
-// `walls` lists every wall that the corner lies on, in rising order.
-pub type Corner { pub readonly point: Point, walls: List<Int> }
+// `walls` lists every wall that the corner lies on, in rising order. `wall_bits` sums them up, with
+// a bit for each wall's number modulo 64.
+pub type Corner { pub readonly point: Point, walls: List<Int>, wall_bits: u64 }
+
+fn corner_at(take point: Point, take walls: List<Int>) -> Frozen<Corner> {
+  wall_bits = bits_of(walls)
+  Frozen.of(Corner { point, walls, wall_bits })
+}
+
+fn bits_of(walls: [Int]) -> u64 {
+  var bits: u64 = 0
+  for wall in walls { bits |= u64(1) << (wall & 63) }
+
+  bits
+}
 
 // Returns all the weights. Wall k is where criterion k has none.
 pub fn Region.everything(criterion_count: Size) -> Region {
   corners = List.filled_by(criterion_count, own => {
     point = Point(List.filled_by(criterion_count, at => Number(Int(at == own))))
     walls = List.filled_by(criterion_count, at => at).filter(wall => wall != own)
-    Frozen.of(Corner { point, walls })
+    corner_at(point, walls)
   })
 
   Region { corners, wall_count: criterion_count }
@@ -32,18 +45,25 @@ pub fn Region.split(self, plane: Plane) -> Halves {
     match plane.side(corner.point) {
       -1 => lower.push(at)
       1 => higher.push(at)
-      else => on_plane.push(Frozen.of(Corner { point: corner.point, walls: corner.walls + [wall] }))
+      else => on_plane.push(corner_at(corner.point, corner.walls + [wall]))
     }
   }
 
   // Each edge that crosses the plane makes a new corner.
   var shared_walls = List<Int>()
+  higher_bits = higher.map(at => @corners[at].wall_bits)
   for low in lower {
-    for high in higher {
-      find_shared(@corners[low].walls, @corners[high].walls, edit shared_walls)
+    start = @corners[low]
+    spare_walls = start.walls.size - walls_to_fix_a_line(start)
+    for at, bits in higher_bits {
+      // Each of these bits is a wall that the two don't share. This rules out most pairs.
+      if (start.wall_bits & ~bits).count_ones() > spare_walls { continue }
+
+      high = higher[at]
+      find_shared(start.walls, @corners[high].walls, edit shared_walls)
       if @is_edge(low, high, shared_walls) {
-        point = crossing(@corners[low].point, @corners[high].point, plane)
-        on_plane.push(Frozen.of(Corner { point, walls: shared_walls + [wall] }))
+        point = crossing(start.point, @corners[high].point, plane)
+        on_plane.push(corner_at(point, shared_walls + [wall]))
       }
     }
   }
@@ -56,21 +76,23 @@ pub fn Region.split(self, plane: Plane) -> Halves {
 
 // Two corners are the ends of an edge if no other corner is on all the walls that they share.
 fn Region.is_edge(self, first: Int, second: Int, shared_walls: [Int]) -> Bool {
-  // It takes this many walls to fix a point, and one fewer to fix a line.
-  dimensions = @corners[first].point.parts.size - 1
-  if shared_walls.size < dimensions - 1 { return false }
+  needed = walls_to_fix_a_line(@corners[first])
+  if shared_walls.size < needed { return false }
 
-  // If a corner has no wall to spare, then all but one of its walls do fix a line.
-  if min(@corners[first].walls.size, @corners[second].walls.size) == dimensions { return true }
+  // If a corner has just enough walls to fix a point, then all but one of them do fix a line.
+  if min(@corners[first].walls.size, @corners[second].walls.size) == needed + 1 { return true }
 
+  shared_bits = bits_of(shared_walls)
   for at, other in @corners {
-    if at != first and at != second and shared_walls.all(wall => other.walls.has(wall)) {
-      return false
-    }
+    if (shared_bits & ~other.wall_bits) != 0 or at == first or at == second { continue }
+    if shared_walls.all(wall => other.walls.has(wall)) { return false }
   }
 
   true
 }
+
+// The weights add up to 1, so their space has one dimension fewer than there are criteria.
+fn walls_to_fix_a_line(corner: Corner) -> Int { corner.point.parts.size - 2 }
 
 fn find_shared(first: [Int], second: [Int], edit found: List<Int>) {
   found.clear()

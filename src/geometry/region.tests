@@ -47,3 +47,17 @@ test "the order of the cuts doesn't change the corners" (rows: [[Factor; 5]; 6])
   expect corners_of(forward) == corners_of(backward)
   for corner in forward.corners { expect planes.all(plane => plane.side(corner.point) >= 0) }
 }
+
+test "walls that share a bit aren't confused" (rows: [[Factor; 5]; 6], gap: u8) {
+  // A plane that every point is above cuts nothing off, but uses up a wall's number.
+  idle = plane_of([1, 1, 1, 1, 1])
+  var plain = Region.everything(5), padded = Region.everything(5)
+  for row in rows {
+    plane = plane_of(row.map(factor => Int(factor)))
+    plain = plain.split(plane).above
+    for _ in 0..63 - gap % 3 { padded = padded.split(idle).above }
+    padded = padded.split(plane).above
+  }
+
+  expect corners_of(padded) == corners_of(plain)
+}
