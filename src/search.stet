@@ -54,11 +54,42 @@ fn is_more_promising(a: Piece, b: Piece) -> Bool {
 
 // Points on the plane are in both halves, and are counted as missing it in only one. So each point
 // is in some piece that counts it rightly.
-fn Search.divide(edit self, piece: Piece) {
-  halves = piece.region.split(@planes[piece.open[0]])
-  @steps += piece.region.corners.size * piece.region.corners.size
-  @examine(halves.below, piece.misses, piece.open[1..])
-  @examine(halves.above, piece.misses + 1, piece.open[1..])
+fn Search.divide(edit self, take piece: Piece) {
+  corner_count = piece.region.corners.size
+  @steps += corner_count * (piece.open.size + corner_count)
+
+  chosen = piece.open.swap_remove(@choose_cut(piece))
+  halves = piece.region.split(@planes[chosen])
+  @examine(halves.below, piece.misses, piece.open)
+  @examine(halves.above, piece.misses + 1, piece.open)
+}
+
+// Returns the position in `piece.open` of the plane to cut along. Any would give the right answer.
+// With many misses to spare, a cut through the middle settles the most planes. With few, it's
+// better to take a plane that most of the piece misses, since that side is soon discarded. The
+// blend of the two was tuned on the benchmark.
+fn Search.choose_cut(self, piece: Piece) -> Int {
+  criterion_count = F64(piece.region.corners[0].point.parts.size)
+  ideal = criterion_count / (F64(@fewest - piece.misses) + 2.0 * criterion_count)
+  chosen = piece.open.find_min_by(at => {
+    offset = offset_from(@planes[at], piece.region) else return F64.infinity()
+    (offset - ideal).abs()
+  })
+
+  chosen else panic("a piece with no open planes was kept")
+}
+
+// Returns roughly how far the region's middle is above the plane, as a share of the region's
+// height. Returns none if the plane cuts off next to nothing.
+fn offset_from(plane: Plane, region: Region) -> F64? {
+  var low = 0.0, high = 0.0, sum = 0.0
+  for corner in region.corners {
+    height = plane.rough_height(corner.point)
+    (low, high, sum) = (min(low, height), max(high, height), sum + height)
+  }
+
+  if low >= -plane.tolerance { return none }
+  sum / F64(region.corners.size) / (high - low)
 }
 
 // Settles what it can of the planes that were open, tries one point, and keeps the piece if it

@@ -16,8 +16,9 @@ pub fn Point.new(take parts: List<Number>) -> Point {
 }
 
 // The weights at which the sum of each factor times its weight is 0. That sum is a point's
-// *height*, so points lie above, on or below the plane.
-pub type Plane { pub readonly factors: List<Number>, rough: List<F64>, tolerance: F64 }
+// *height*, so points lie above, on or below the plane. A rough height is off by at most
+// `tolerance`.
+pub type Plane { pub readonly factors: List<Number>, rough: List<F64>, pub readonly tolerance: F64 }
 
 pub fn Plane.new(take factors: List<Number>) -> Plane {
   rough = factors.map(factor => factor.float_ratio(Number(1)))
