@@ -44,7 +44,8 @@ pub fn Scorecard.ranges(self, max_steps: Size = default_max_steps) -> List<Range
     }
   }
 
-  region = space.permitted_region(@limits, @criteria)
+  limits = space.limit_planes(@limits, @criteria)
+  region = space.region_above(limits, @criteria.size)
   var seen = @start_spans(), bounds = List<Bounds>()
   for corner in region.corners { @try_weights(space.weights_at(corner.point), edit seen) }
 
@@ -55,12 +56,16 @@ pub fn Scorecard.ranges(self, max_steps: Size = default_max_steps) -> List<Range
     rivals = @items[..at] + @items[at + 1..]
     ahead = rivals.map(rival => space.tie_plane(rival, item))
     best = fewest_misses(region, ahead, :passes, seen[at].best.rank - 1, max_steps)
-    if best.point is some(point) { @try_weights(space.weights_at(point), edit seen) }
+    if best.point is some(point) {
+      @try_weights(space.weights_at(rounded(point, limits, ahead)), edit seen)
+    }
 
     // It's also the number of items, less the rivals that are behind it or level with it.
     behind = ahead.map(plane => plane.flipped())
     worst = fewest_misses(region, behind, :misses, @items.size - seen[at].worst.rank, max_steps)
-    if worst.point is some(point) { @try_weights(space.weights_at(point), edit seen) }
+    if worst.point is some(point) {
+      @try_weights(space.weights_at(rounded(point, limits, ahead)), edit seen)
+    }
 
     bounds.push(Bounds { best: 1 + best.bound, worst: @items.size - worst.bound })
   }

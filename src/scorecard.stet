@@ -1,3 +1,4 @@
+import ./geometry/rounding { rounded }
 import ./limit { Limit, allows, obeys }
 import ./ranking { Item, is_worse_everywhere, rank_of, ranks }
 import ./search { fewest_misses }

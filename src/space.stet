@@ -29,9 +29,9 @@ pub fn limit_planes(limits: [Limit], criteria: [Text]) -> List<Plane> {
   planes
 }
 
-pub fn permitted_region(limits: [Limit], criteria: [Text]) -> Region {
-  var region = Region.everything(criteria.size)
-  for plane in limit_planes(limits, criteria) { region = region.split(plane).above }
+pub fn region_above(planes: [Plane], criterion_count: Size) -> Region {
+  var region = Region.everything(criterion_count)
+  for plane in planes { region = region.split(plane).above }
 
   region
 }

@@ -18,6 +18,12 @@ test "a rank that's only reached in a tie is found, with its exact weights" {
   expect best.rank == 1 and "{best.weights}" == "4/7, 2/7, 1/7"
 }
 
+test "weights are round where round ones will do" {
+  card = card_of([[97, 11], [13, 89], [61, 53]], [1, 9])
+  best = card.ranges()[2].best
+  expect best.rank == 1 and "{best.weights}" == "1/2, 1/2"
+}
+
 test "a sliver that's too thin for floats is found" {
   // The third item only leads within about 10^-18 of equal weights.
   large = 1_000_000_000_000_000_000
