@@ -1,0 +1,41 @@
+fn numbers(values: [Int]) -> List<Number> { values.map(value => Number(value)) }
+
+fn solve(costs: [Int], conditions: [List<Int>]) -> List<Number>? {
+  cheapest(numbers(costs), conditions.map(condition => numbers(condition)))
+}
+
+test "the cheapest corner depends on the costs" {
+  // x + 2y >= 4, and 3x + y >= 3.
+  conditions: List<List<Int>> = [[-4, 1, 2], [-3, 3, 1]]
+  expect solve([1, 1], conditions) == numbers([5, 2, 9])
+  expect solve([1, 9], conditions) == numbers([1, 4, 0])
+  expect solve([9, 1], conditions) == numbers([1, 0, 3])
+}
+
+expect solve([1, 1], []) == numbers([1, 0, 0])
+expect solve([1, 1], [[-2, 1, 1], [1, -1, -1]]) is none
+expect solve([1], [[-1, -1]]) is none
+
+type Factor = Int where -3 <= it <= 3
+
+test "no point on a grid is cheaper" (costs: [u8; 2], rows: [[Factor; 3]; 3]) {
+  prices = numbers(costs.map(cost => Int(cost % 3)))
+  conditions = rows.map(row => numbers(row.map(factor => Int(factor))))
+  found = cheapest(prices, conditions)
+  if found is some(answer) {
+    expect answer[0].sign() > 0 and answer.all(unknown => unknown.sign() >= 0)
+    expect conditions.all(condition => dot(condition, answer).sign() >= 0)
+  }
+
+  for x in 0..20 {
+    for y in 0..20 {
+      point = numbers([6, x, y])
+      if conditions.any(condition => dot(condition, point).sign() < 0) { continue }
+
+      answer = found else panic("a point meets the conditions")
+      saving =
+        dot(prices, answer[1..]).times(point[0]).minus(dot(prices, point[1..]).times(answer[0]))
+      expect saving.sign() <= 0
+    }
+  }
+}
