@@ -26,5 +26,7 @@ pub type Placing = scorecard.Placing
 pub type Extent = scorecard.Extent
 pub type Bounds = scorecard.Bounds
 
+pub type Upset = scorecard.Upset
+
 // The limit that `Scorecard.ranges` puts on each search, unless it's given another.
 pub const default_max_steps = scorecard.default_max_steps

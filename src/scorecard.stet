@@ -1,11 +1,14 @@
+import ./fraction { Fraction }
+import ./geometry/number { Number }
 import ./geometry/rounding { rounded }
 import ./limit { Limit, allows, obeys }
 import ./ranking { Item, is_worse_everywhere, rank_of, ranks }
 import ./search { fewest_misses }
 import ./space
+import ./tipping { Tipping, nearest_tipping }
 import ./weights { Weights }
 
-part ranges
+part ranges, upset
 
 // Items that are scored on some criteria, with the weights in use and the limits on any others.
 pub type Scorecard {

@@ -43,6 +43,10 @@ pub fn tie_plane(item: Item, other: Item) -> Plane {
   )
 }
 
+pub fn point_at(weights: Weights) -> Point {
+  Point(weights.parts.map(part => Number.from_big(part)))
+}
+
 pub fn weights_at(point: Point) -> Weights {
   Weights.from_big(point.parts.map(part => part.to_big())) catch e { panic("at a point, {e}") }
 }

@@ -46,6 +46,19 @@ pub fn Weights.from_big(proportions: [Integer]) -> Weights fails WeightsError {
 // Returns each criterion's weight, in order.
 pub fn Weights.fractions(self) -> List<Fraction> { @parts.map(part => Fraction(part, @whole)) }
 
+// Returns how much weight has to move from some criteria to others, to turn these into `other`.
+pub fn Weights.distance_to(self, other: Weights) -> Fraction {
+  require @parts.size == other.parts.size
+
+  var gained = Integer.from_int(0)
+  for at, part in @parts {
+    change = other.parts[at].mul(@whole).sub(part.mul(other.whole))
+    if change.sign() > 0 { gained = gained.add(change) }
+  }
+
+  Fraction(gained, @whole.mul(other.whole))
+}
+
 Weights is Shown {
   fn text(self) -> Text { @fractions().map(weight => "{weight}").join(", ") }
 }

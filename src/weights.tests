@@ -10,6 +10,8 @@ test "the whole may be too large for an Int" {
   expect "{Weights([most, most, 2]).whole}" == "18446744073709551616"
 }
 
+expect "{Weights([50, 30, 20]).distance_to(Weights([40, 35, 25]))}" == "1/10"
+expect "{Weights([1, 2]).distance_to(Weights([2, 4]))}" == "0"
 expect "{Weights([7])}" == "1"
 expect Weights([]) fails :no_weight
 expect Weights([0, 0]) fails :no_weight

@@ -55,7 +55,7 @@ pub fn Number.plus(self, other: Number) -> Number {
   claim result.value() == @value() + other.value()
 
   if self is :small(a) and other is :small(b) {
-    if a.checked_add(b) is some(sum) and sum > i128.min_value() { return :small(sum) }
+    if a.checked_add(b) is some(total) and total > i128.min_value() { return :small(total) }
   }
 
   Number.from_big(@to_big().add(other.to_big()))
@@ -122,13 +122,20 @@ pub fn reduce(edit numbers: [Number]) {
   for edit number in numbers { number = number.quotient(common) }
 }
 
+pub fn sum(numbers: [Number]) -> Number {
+  var total = Number(0)
+  for number in numbers { total = total.plus(number) }
+
+  total
+}
+
 pub fn dot(left: [Number], right: [Number]) -> Number {
   require left.size == right.size
 
-  var sum = Number(0)
-  for at, number in left { sum = sum.plus(number.times(right[at])) }
+  var total = Number(0)
+  for at, number in left { total = total.plus(number.times(right[at])) }
 
-  sum
+  total
 }
 
 // Returns `a` times `first`, plus `b` times `second`.

@@ -1,16 +1,14 @@
 // Points and planes in the space of weights. Each has exact numbers, and floats that can settle
 // most questions sooner.
 
-import ./number { Number, dot, reduce }
+import ./number { Number, dot, reduce, sum }
 
 // Weights in the proportions of `parts`, which aren't negative and aren't all 0.
 pub type Point { pub readonly parts: List<Number>, pub readonly rough: List<F64> }
 
 pub fn Point.new(take parts: List<Number>) -> Point {
   reduce(edit parts)
-  var whole = Number(0)
-  for part in parts { whole = whole.plus(part) }
-
+  whole = sum(parts)
   rough = parts.map(part => part.float_ratio(whole))
   Point { parts, rough }
 }
@@ -38,10 +36,10 @@ pub fn Plane.flipped(self) -> Plane { Plane(@factors.map(factor => factor.negate
 pub fn Plane.height(self, point: Point) -> Number { dot(@factors, point.parts) }
 
 pub fn Plane.rough_height(self, point: Point) -> F64 {
-  var sum = 0.0
-  for at, factor in @rough { sum += factor * point.rough[at] }
+  var height = 0.0
+  for at, factor in @rough { height += factor * point.rough[at] }
 
-  sum
+  height
 }
 
 // Returns 1 if the point is above the plane, 0 if it's on it and -1 if it's below. This is exact.

@@ -1,0 +1,90 @@
+part of scorecard
+
+// The smallest change to the weights that takes first place from an item that has it now.
+pub data Upset {
+  // How much of the weight has to move from some criteria to others, to reach the tipping point.
+  moved: Fraction,
+  // The winners draw level with the leader here. At any nearer weights, it keeps first place.
+  tipping_point: Weights,
+  // These are just past the tipping point, and crown the winners.
+  weights: Weights,
+  // There's more than one if they tie with each other.
+  winners: List<Text>,
+}
+
+// Returns the names of the items that rank first. The weights needn't obey the limits.
+pub fn Scorecard.leaders_at(self, weights: Weights) -> List<Text> {
+  require weights.parts.size == @criteria.size
+  claim result == leaders_of(@items, @items, weights)
+
+  found = @ranks_at(weights)
+  var names = List<Text>()
+  for at, item in @items {
+    invariant names == leaders_of(@items[..at], @items, weights)
+
+    if found[at] == 1 { names.push(item.name) }
+  }
+
+  names
+}
+
+spec fn leaders_of(candidates: [Item], items: [Item], weights: Weights) -> [Text] {
+  candidates.filter(item => rank_of(item, items, weights) == 1).map(item => item.name)
+}
+
+// Returns none if no permitted weights change the winner. The upset's `weights` are at most
+// 1 / `precision` of the weight past its tipping point.
+pub fn Scorecard.nearest_upset(self, precision: Int = 1_000) -> Upset? {
+  require precision > 0
+  claim if result is some(upset) {
+    is_permitted(upset.tipping_point, @criteria, @limits)
+      and is_permitted(upset.weights, @criteria, @limits)
+      and upset.winners == leaders_of(@items, @items, upset.weights)
+      and any item in @items {
+        rank_of(item, @items, @current) == 1 and rank_of(item, @items, upset.weights) > 1
+      }
+  }
+
+  limits = space.limit_planes(@limits, @criteria)
+  tipping = try nearest_tipping(@items, @ranks_at(@current), space.point_at(@current), limits)
+  tipping_point = space.weights_at(tipping.point)
+  weights = @just_past(tipping, precision)
+
+  if not (@permits(tipping_point) and @permits(weights)) { panic("the upset breaks a limit") }
+  if not @unseats_a_leader(weights) { panic("the upset unseats nobody") }
+
+  moved = @current.distance_to(tipping_point)
+  Upset { moved, tipping_point, weights, winners: @leaders_at(weights) }
+}
+
+// Too long a step could carry the lead on to a third item, so this shortens the step until its
+// winners are among those that are level at the tipping point.
+fn Scorecard.just_past(self, tipping: Tipping, precision: Int) -> Weights {
+  level = Set.of(@leaders_at(space.weights_at(tipping.point)))
+  var divisor = Number(precision)
+  loop {
+    weights = space.weights_at(tipping.step_past(divisor))
+    if @leaders_at(weights).all(name => level.has(name)) { return weights }
+
+    divisor = divisor.times(Number(10))
+  }
+}
+
+fn Scorecard.unseats_a_leader(self, weights: Weights) -> Bool {
+  require weights.parts.size == @criteria.size
+  claim if result {
+    any item in @items {
+      rank_of(item, @items, @current) == 1 and rank_of(item, @items, weights) > 1
+    }
+  }
+
+  before = @ranks_at(@current)
+  after = @ranks_at(weights)
+  for at, item in @items {
+    prove before[at] == rank_of(item, @items, @current)
+      and after[at] == rank_of(item, @items, weights)
+    if before[at] == 1 and after[at] > 1 { return true }
+  }
+
+  false
+}

@@ -1,0 +1,50 @@
+import rankings { Limit, Scorecard }
+import ./cards { card_of }
+
+fn summary(card: Scorecard) -> Text {
+  upset = card.nearest_upset() else return "safe"
+  "{upset.winners.join(" and ")} past {upset.tipping_point}, moving {upset.moved}"
+}
+
+test "the nearest rival is the one that needs the least weight moved" {
+  card = card_of([[9, 1], [6, 6], [1, 9]], [3, 2])
+  expect card.leaders_at(card.current) == ["i1"]
+  expect summary(card) == "i0 past 5/8, 3/8, moving 1/40"
+
+  upset = card.nearest_upset(precision: 100) else panic("there is one")
+  expect "{upset.weights}" == "503/800, 297/800"
+}
+
+test "a limit can rule out the nearest rival, or all of them" {
+  rows: List<List<Int>> = [[9, 1], [6, 6], [1, 9]]
+  ceiling = Limit.at_most("c0", 3, out_of: 5)
+  expect summary(card_of(rows, [3, 2], [ceiling])) == "i2 past 3/8, 5/8, moving 9/40"
+  expect summary(card_of(rows, [3, 2], [ceiling, Limit.at_least_as_much("c0", "c1")])) == "safe"
+}
+
+test "a rival that can only draw level changes nothing" {
+  expect summary(card_of([[5, 5], [5, 4]], [1, 1])) == "safe"
+  expect summary(card_of([[9, 1], [6, 6]], [1, 1], [Limit.at_most("c0", 5, 8)])) == "safe"
+}
+
+test "the first item to take the lead is named, however briefly it holds it" {
+  card = card_of([[0, 2_000_000], [2_000_000, 0], [1_000_000, 1_000_001]], [1, 3])
+  expect summary(card) == "i2 past 999999/1999999, 1000000/1999999, moving 1999997/7999996"
+}
+
+test "a tie for first is upset by any move that breaks it" {
+  expect summary(card_of([[2, 0], [0, 2]], [1, 1])) == "i1 past 1/2, 1/2, moving 0"
+
+  // Here only the first leader can gain.
+  limit = Limit.at_least_as_much("c0", "c1")
+  expect summary(card_of([[2, 0], [0, 2]], [1, 1], [limit])) == "i0 past 1/2, 1/2, moving 0"
+}
+
+test "twins lead together and win together" {
+  card = card_of([[2, 0], [2, 0], [0, 2], [0, 2]], [3, 1])
+  expect summary(card) == "i2 and i3 past 1/2, 1/2, moving 1/4"
+}
+
+expect summary(card_of([], [1, 1])) == "safe"
+expect summary(card_of([[1, 2]], [1, 1])) == "safe"
+expect summary(card_of([[1], [2]], [1])) == "safe"
