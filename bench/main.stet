@@ -35,5 +35,9 @@ fn main() -> u8 {
   })
 
   Console.print("ranges: {took.ms()} ms, {partial} partial, {width} ranks wide, {doubt} in doubt")
+
+  upset_start = Clock.monotonic()
+  moved = card.nearest_upset().map(upset => "{upset.moved}") else "none"
+  Console.print("upset: {(Clock.monotonic() - upset_start).ms()} ms, moving {moved}")
   0
 }

@@ -3,7 +3,7 @@
 // Fourier-Motzkin elimination.
 
 import big { Integer }
-import rankings { Item, Limit, Scorecard, Weights }
+import rankings { Fraction, Item, Limit, Scorecard, Weights }
 
 // The sum of each factor times its weight is at least 0, or if it's strict, above 0. The weights
 // are only proportions here, so they needn't add up to 1.
@@ -34,7 +34,14 @@ fn eliminate(floor: Condition, ceiling: Condition, at: Int) -> Condition {
     ceiling.factors[k].mul(floor.factors[at]).sub(floor.factors[k].mul(ceiling.factors[at]))
   })
 
-  Condition { factors, is_strict: floor.is_strict or ceiling.is_strict }
+  Condition { factors: simplified(factors), is_strict: floor.is_strict or ceiling.is_strict }
+}
+
+// With one weight left, only its factor's sign matters. This makes such conditions merge, which
+// keeps the last elimination small.
+fn simplified(factors: [Integer]) -> List<Integer> {
+  is_single = factors.count(factor => not factor.is_zero()) == 1
+  factors.map(factor => if is_single { Integer.from_int(factor.sign()) } else { factor })
 }
 
 pub fn permitted(card: Scorecard) -> List<Condition> {
@@ -112,4 +119,44 @@ pub fn is_permitted(card: Scorecard, weights: Weights) -> Bool {
 
 pub fn rank_at(card: Scorecard, item: Item, weights: Weights) -> Int {
   1 + card.items.count(other => holds(beats(other, item), weights))
+}
+
+// Returns true if some permitted weights unseat a leader. If `within` is given, they also have to
+// move less weight than that.
+pub fn can_upset(card: Scorecard, within: Fraction?) -> Bool {
+  directions = if within is some(most) { moves_below(card.current, most) } else { [[]] }
+  leaders = card.items.filter(item => rank_at(card, item, card.current) == 1)
+  leaders.any(leader => card.items.any(rival => directions.any(move => {
+    is_possible(permitted(card) + move + [beats(rival, leader)])
+  })))
+}
+
+// For each choice of which criteria gain, says that they do, and by less than `most` in all.
+fn moves_below(start: Weights, most: Fraction) -> List<List<Condition>> {
+  size = start.parts.size
+  List.filled_by(1 << size, gainers => {
+    var conditions = List<Condition>(), spare = List.filled(size, most.numerator.mul(start.whole))
+    for own in 0..size {
+      // This is the criterion's change, times the start's whole.
+      change = List.filled_by(size, at => start.whole.mul_int(Int(at == own)).sub(start.parts[own]))
+      if (gainers >> own) & 1 == 1 {
+        conditions.push(Condition { factors: change, is_strict: false })
+        for at, edit factor in spare { factor = factor.sub(change[at].mul(most.denominator)) }
+      } else {
+        conditions.push(Condition { factors: change.map(factor => factor.neg()), is_strict: false })
+      }
+    }
+
+    conditions + [Condition { factors: spare, is_strict: true }]
+  })
+}
+
+// Returns half the sum of the weights' differences.
+pub fn distance(from: Weights, to: Weights) -> Fraction {
+  var sum = Integer.from_int(0)
+  for at, part in from.parts {
+    sum = sum.add(part.mul(to.whole).sub(to.parts[at].mul(from.whole)).abs())
+  }
+
+  Fraction(sum, from.whole.mul(to.whole).mul_int(2))
 }

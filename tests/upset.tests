@@ -1,5 +1,6 @@
 import rankings { Limit, Scorecard }
-import ./cards { card_of }
+import ./cards { Scale, card_of, random_card }
+import ./model
 
 fn summary(card: Scorecard) -> Text {
   upset = card.nearest_upset() else return "safe"
@@ -48,3 +49,41 @@ test "twins lead together and win together" {
 expect summary(card_of([], [1, 1])) == "safe"
 expect summary(card_of([[1, 2]], [1, 1])) == "safe"
 expect summary(card_of([[1], [2]], [1])) == "safe"
+
+fn check_upset(card: Scorecard, precision: Int) {
+  upset = card.nearest_upset(precision) else {
+    expect not model.can_upset(card, within: none)
+    return
+  }
+
+  expect not model.can_upset(card, within: upset.moved)
+  expect upset.moved == model.distance(card.current, upset.tipping_point)
+  expect model.is_permitted(card, upset.tipping_point) and model.is_permitted(card, upset.weights)
+
+  step = model.distance(upset.tipping_point, upset.weights)
+  expect step.numerator.mul_int(precision).compare(step.denominator) <= 0
+
+  var is_unseated = false
+  for item in card.items {
+    led = model.rank_at(card, item, card.current) == 1
+    wins = model.rank_at(card, item, upset.weights) == 1
+    expect upset.winners.has(item.name) == wins
+    if led or wins { expect model.rank_at(card, item, upset.tipping_point) == 1 }
+    if led and not wins { is_unseated = true }
+  }
+
+  expect is_unseated
+}
+
+test "upsets agree with the model" (seed: u32, scale: Scale, precision: u8) {
+  check_upset(random_card(seed, 1 + seed % 6, 1 + seed / 6 % 3, scale), Int(precision) + 1)
+}
+
+test "upsets agree with the model for longer tables, and for four criteria" {
+  set_time_limit(120s)
+  scale = each(Scale.all)
+  for seed in 0..40 {
+    check_upset(random_card(seed, 30, 3, scale), 1)
+    check_upset(random_card(seed, 8, 4, scale), 1_000)
+  }
+}
