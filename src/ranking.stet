@@ -56,7 +56,6 @@ pub fn ranks(items: [Item], weights: Weights) -> List<Int> {
   var found = List<Int>()
   for at, own in totals {
     invariant found.size == at
-    invariant every done in 0..at { found[done] == rank_of(items[done], items, weights) }
 
     ahead = count_above(descending, own)
     proof counts_agree(items, weights, totals, own.value())

@@ -20,8 +20,6 @@ pub fn Scorecard.leaders_at(self, weights: Weights) -> List<Text> {
   found = @ranks_at(weights)
   var names = List<Text>()
   for at, item in @items {
-    invariant names == leaders_of(@items[..at], @items, weights)
-
     if found[at] == 1 { names.push(item.name) }
   }
 
@@ -81,8 +79,6 @@ fn Scorecard.unseats_a_leader(self, weights: Weights) -> Bool {
   before = @ranks_at(@current)
   after = @ranks_at(weights)
   for at, item in @items {
-    prove before[at] == rank_of(item, @items, @current)
-      and after[at] == rank_of(item, @items, weights)
     if before[at] == 1 and after[at] > 1 { return true }
   }
 

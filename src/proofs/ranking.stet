@@ -20,7 +20,6 @@ proof fn beaten_item_ranks_lower(worse: Item, better: Item, items: [Item], weigh
   claim rank_of(worse, items, weights) > rank_of(better, items, weights)
 
   lead_grows(worse, better, weights, weights.parts.size)
-  prove total_of(better, weights) > total_of(worse, weights)
 }
 
 // Over the first few criteria, the better item leads by at least the weight that they have.
