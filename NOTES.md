@@ -13,3 +13,12 @@
 4. The weights that are said to change the winner obey my limits and do change it.
 5. No smaller change would change the winner, and if I'm told that nothing can, nothing can.
 6. No answer depends on rounding or overflow, however large or close the scores are.
+
+## Other rules
+- A rival that can draw level with a leader, but never pass it, doesn't change the winner.
+- An upset's winners are the first to take the lead, however soon a third item would take it from them.
+- If several upsets are equally near, one is returned, and it's the same one each time.
+- A range's weights are round ones, such as tenths or hundredths, where the search finds some that do the same job. They needn't be the nearest to the current weights.
+- A rank between the two ends of a range may be out of reach, as when two rivals always pass the item together.
+- A scorecard may have no items. It then has no ranges and no upset.
+- Names are compared exactly, so "Price" and "price" are different criteria.

@@ -1,2 +1,90 @@
 # rankings
-A Stet package that searches all permitted weightings of several criteria for the best and worst rank that each item can take, and for the smallest change that would crown a different winner.
+League tables and purchasing scorecards rest on weights that somebody chose. This Stet package searches all the weights that you permit, for the best and worst rank that each item can take, and for the smallest change that would crown a different winner. Its answers are exact fractions.
+
+Add it to your program with `stet add PATH/TO/THIS/FOLDER local/rankings`, and then:
+
+```stet
+import local/rankings { Item, Limit, Scorecard, Weights }
+
+fn main() {
+  card = Scorecard(
+    criteria: ["quality", "price", "delivery"],
+    items: [
+      Item { name: "Alder", scores: [90, 55, 70] },
+      Item { name: "Birch", scores: [70, 85, 60] },
+      Item { name: "Cedar", scores: [65, 60, 95] },
+      Item { name: "Dogwood", scores: [60, 80, 55] },
+    ],
+    current: Weights([50, 30, 20]),
+    limits: [Limit.at_least_as_much("quality", "price"), Limit.at_least("price", 20, out_of: 100)],
+  )
+
+  for range in card.ranges() { Console.print("{range}, best at {range.best.weights}") }
+  if card.nearest_upset() is some(upset) {
+    Console.print("{upset.winners.join(" and ")} wins just past {upset.tipping_point}")
+  }
+}
+```
+```
+Alder: 1 to 3, best at 1/2, 3/10, 1/5
+Birch: 1 to 3, best at 1/2, 1/2, 0
+Cedar: 1 to 4, best at 1/5, 1/5, 3/5
+Dogwood: 3 to 4, best at 1/2, 1/2, 0
+Birch wins just past 11/25, 9/25, 1/5
+```
+demo/main.stet is a longer version.
+
+## What you give it
+**Scores** are Ints, and higher is better, so negate a cost or turn it into points. They're used as given, so put the criteria on comparable scales. For decimals, multiply every score by the same power of ten. An item's total is the weighted sum of its scores, and tied items share the better rank (1, 2, 2, 4).
+
+**Weights** are given as proportions, and become fractions that add up to 1. A weight may be 0 unless a limit says otherwise.
+
+| Limit | What it says |
+|-|-|
+| `Limit.at_least("price", 1, out_of: 5)` | Price has at least a fifth of the weight. There are also `at_most` and `exactly`. |
+| `Limit.at_least_as_much("quality", "price")` | Quality counts at least as much as price. Add `times: 2` for twice as much. |
+| `Limit { terms: [Term { criterion: "price", factor: 2 }, Term { criterion: "delivery", factor: 2 }], relation: :at_most, bound: 1 }` | Price and delivery have at most half between them. Any linear limit can be written this way. |
+
+`Scorecard(…)` fails with a `ScorecardError` if a name is repeated or unknown, a count doesn't match, or the current weights break a limit.
+
+## What you get
+| Call | What it returns |
+|-|-|
+| `card.ranges(max_steps)` | A `Range` for each item. Its `best` and `worst` each have a `rank` and the `weights` that give it. Its `extent` is `:complete`, or `:partial(bounds)` if a search ran out of steps. The true range is then at least as wide as the one found, and no wider than `bounds`. |
+| `card.nearest_upset(precision)` | An `Upset`, or none if no permitted weights unseat a leader. `tipping_point` is where the rival draws level, and `moved` is how much weight has to move to get there. `winners` rank first at `weights`, which are at most 1/`precision` further (1/1000 by default). It's never partial. |
+| `card.ranks_at(weights)`, `card.leaders_at(weights)` | Every item's rank at those weights, or the names of those that rank first. |
+| `card.permits(weights)` | Whether they obey the limits. |
+
+`weights.fractions()` lists the weights, and `fraction.to_float()` is for display. A rank may depend on an exact tie, so rounded weights may not give it.
+
+## How it works, and how long it takes
+The permitted weights form a convex region. For each end of an item's range, the search cuts it along the planes where that item ties with a rival, and discards each piece that can't beat the best result so far. Floats only settle what's beyond their rounding error, and whole numbers of any size settle the rest. The nearest upset comes from an exact linear program for each rival.
+
+`max_steps` limits each of those searches, two for each item, and is 20 million by default. Time and memory grow with the steps taken. These are times for `ranges` on one core, on random scores with one limit (bench/main.stet). `nearest_upset` took under 20 ms on each.
+
+| Items | Criteria | By default | With a billion steps |
+|-:|-:|-|-|
+| 100 | 5 | 0.04 s | |
+| 100 | 10 | 0.4 s, 10 partial | 0.8 s, none partial, 32 MB |
+| 1,000 | 3 | 0.7 s | |
+| 1,000 | 5 | 16 s, 58 partial | 19 s, none partial, 93 MB |
+| 10,000 | 3 | 97 s | |
+
+It's meant for a few criteria. Both calls start by listing the permitted region's corners, which `max_steps` doesn't limit, and their number can double with each criterion. With a floor and a ceiling on each of 16 criteria, that takes 0.2 s.
+
+## What's proved
+These hold for every call that returns, and rely on the claims of Stet's big integers.
+- Every rank that's reported is the item's true rank at the weights that come with it, partial or not. Those weights aren't negative, and add up to exactly 1.
+- An item that's worse on every criterion ranks strictly below the item that beats it at any weights, and at both ends of their reported ranges.
+- Each range includes the item's current rank.
+- `permits` is true exactly when there's a weight for each criterion and they meet every `Limit`'s terms.
+- `leaders_at`, and an upset's `winners`, name exactly the items that rank first at those weights.
+
+**Checked on every call,** with a panic if the search were ever wrong: all reported weights obey the limits, and an upset's weights take first place from a current leader. It's proved that no answer skips these checks.
+
+**Only tested:**
+- No permitted weights take an item outside a complete range, or outside a partial range's bounds, and an unfinished search is marked as partial.
+- No smaller move unseats a leader, `moved` is right, and none is returned only if there's no upset.
+- The searches end without a panic, a valid scorecard is accepted, and `Weights(…)` and the `Limit` shorthands mean what they say.
+
+The searches are compared with an independent exact model on up to four criteria, with many ties and with scores near the ends of an Int. With six and eight criteria, they're checked by sampling, and by rewriting a scorecard in ways that mustn't change its answers.

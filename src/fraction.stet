@@ -13,7 +13,8 @@ pub fn Fraction.new(numerator: Integer, denominator: Integer) -> Fraction {
   Fraction { numerator: quotient(numerator, common), denominator: quotient(denominator, common) }
 }
 
-// Returns the nearest float, for display. Weights that were rounded may give other ranks.
+// Returns the nearest float, for display. Weights that were rounded may give other ranks. It panics
+// if no float is large enough, but the fractions that the package returns are at most 1.
 pub fn Fraction.to_float(self) -> F64 {
   @numerator.divide_to_float(@denominator) else panic("the fraction is too large for a float")
 }
