@@ -20,31 +20,60 @@ WeightsError is Shown {
   }
 }
 
+// The criterion at this position has exactly `share / out_of` of the weight.
+pub spec fn Weights.has_share(self, at: Int, share: Int, out_of: Int) -> Bool {
+  0 <= at < @parts.size and out_of > 0 and @parts[at].value() * out_of == share * @whole.value()
+}
+
 // Returns weights in these proportions, so [50, 30, 20] and [5, 3, 2] are the same.
 pub fn Weights.new(proportions: [Int]) -> Weights fails WeightsError {
+  claim succeeds == (proportions.all(each => each >= 0) and proportions.any(each => each > 0))
+  claim if succeeds {
+    result.parts.size == proportions.size and every at, proportion in proportions {
+      result.has_share(at, proportion, proportions.sum())
+    }
+  }
+
   Weights.from_big(proportions.map(proportion => Integer.from_int(proportion)))
 }
 
 // The same as `new`, for proportions of any size.
 pub fn Weights.from_big(proportions: [Integer]) -> Weights fails WeightsError {
+  spec total = proportions.sum(each => each.value())
+
+  claim succeeds
+    == (proportions.all(each => each.value() >= 0) and proportions.any(each => each.value() > 0))
+  claim if succeeds {
+    result.parts.size == proportions.size
+      and every at, proportion in proportions { result.has_share(at, proportion.value(), total) }
+  }
+
   if proportions.all(proportion => proportion.is_zero()) { fail WeightsError.no_weight }
 
   parts = lowest_terms(proportions)
   var whole = Integer.from_int(0)
   for at, part in parts {
     invariant whole.value() == parts[..at].sum(each => each.value())
-    invariant every earlier in parts[..at] { earlier.value() >= 0 }
+    invariant every earlier in parts[..at] { 0 <= earlier.value() <= whole.value() }
 
     if part.sign() < 0 { fail WeightsError.negative_weight }
     whole = whole.add(part)
   }
 
-  if whole.sign() <= 0 { panic("a weight was lost in reducing them") }
+  prove every at, proportion in proportions {
+    proportion.value() == 0 or 0 < parts[at].value() <= whole.value()
+  }
+
   Weights { parts, whole }
 }
 
 // Returns each criterion's weight, in order.
-pub fn Weights.fractions(self) -> List<Fraction> { @parts.map(part => Fraction(part, @whole)) }
+pub fn Weights.fractions(self) -> List<Fraction> {
+  claim result.size == @parts.size
+  claim every at, part in @parts { result[at].is_ratio(part.value(), @whole.value()) }
+
+  @parts.map(part => Fraction(part, @whole))
+}
 
 // Returns how much weight has to move from some criteria to others, to turn these into `other`.
 pub fn Weights.distance_to(self, other: Weights) -> Fraction {
