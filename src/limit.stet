@@ -12,6 +12,12 @@ pub type Relation = at_least | at_most | exactly
 // The criterion has at least `share` out of `out_of` of the weight.
 pub fn Limit.at_least(criterion: Str, share: Int, out_of: Int) -> Limit {
   require out_of > 0
+  claim every weights: Weights {
+    every criteria: List<Text> {
+      obeys(weights, result, criteria)
+        == (part_of(criterion, weights, criteria) * out_of >= share * weights.whole.value())
+    }
+  }
 
   Limit { terms: [Term { criterion, factor: out_of }], relation: :at_least, bound: share }
 }
@@ -19,6 +25,12 @@ pub fn Limit.at_least(criterion: Str, share: Int, out_of: Int) -> Limit {
 // The criterion has at most `share` out of `out_of` of the weight.
 pub fn Limit.at_most(criterion: Str, share: Int, out_of: Int) -> Limit {
   require out_of > 0
+  claim every weights: Weights {
+    every criteria: List<Text> {
+      obeys(weights, result, criteria)
+        == (part_of(criterion, weights, criteria) * out_of <= share * weights.whole.value())
+    }
+  }
 
   Limit { terms: [Term { criterion, factor: out_of }], relation: :at_most, bound: share }
 }
@@ -26,6 +38,12 @@ pub fn Limit.at_most(criterion: Str, share: Int, out_of: Int) -> Limit {
 // The criterion has exactly `share` out of `out_of` of the weight.
 pub fn Limit.exactly(criterion: Str, share: Int, out_of: Int) -> Limit {
   require out_of > 0
+  claim every weights: Weights {
+    every criteria: List<Text> {
+      obeys(weights, result, criteria)
+        == (part_of(criterion, weights, criteria) * out_of == share * weights.whole.value())
+    }
+  }
 
   Limit { terms: [Term { criterion, factor: out_of }], relation: :exactly, bound: share }
 }
@@ -33,6 +51,12 @@ pub fn Limit.exactly(criterion: Str, share: Int, out_of: Int) -> Limit {
 // The criterion counts at least as much as `other`, or at least `times` times as much.
 pub fn Limit.at_least_as_much(criterion: Str, other: Str, times: Int = 1) -> Limit {
   require times > 0
+  claim every weights: Weights {
+    every criteria: List<Text> {
+      obeys(weights, result, criteria)
+        == (part_of(criterion, weights, criteria) >= times * part_of(other, weights, criteria))
+    }
+  }
 
   terms: List<Term> = [Term { criterion }, Term { criterion: other, factor: -times }]
   Limit { terms, relation: :at_least, bound: 0 }
