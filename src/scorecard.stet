@@ -52,6 +52,13 @@ pub fn Scorecard.new(
   take current: Weights,
   take limits: List<Limit> = [],
 ) -> Scorecard fails ScorecardError {
+  claim succeeds
+    == (are_distinct(criteria)
+      and are_distinct(items.map(item => item.name))
+      and items.all(item => item.scores.size == criteria.size)
+      and limits.all(limit => limit.terms.all(term => criteria.has(term.criterion)))
+      and is_permitted(current, criteria, limits))
+
   claim if succeeds {
     result.criteria == criteria
       and result.items == items
@@ -77,7 +84,13 @@ pub fn Scorecard.new(
   Scorecard { criteria, items, current, limits }
 }
 
+spec fn are_distinct(names: [Text]) -> Bool {
+  every at, name in names { not names[..at].has(name) }
+}
+
 fn first_repeat(names: [Text]) -> Text? {
+  claim (result is none) == are_distinct(names)
+
   var seen = Set<Text>()
   for name in names {
     if not seen.add(name) { return name }
