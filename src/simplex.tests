@@ -16,6 +16,23 @@ expect solve([1, 1], []) == numbers([1, 0, 0])
 expect solve([1, 1], [[-2, 1, 1], [1, -1, -1]]) is none
 expect solve([1], [[-1, -1]]) is none
 
+// With no costs, every choice of ray is a tie. Random programs almost never cycle, so these were
+// found by a search. Each loops forever under the rule that's named above it.
+test "Bland's rule ends the loop where other rules go round in a circle" {
+  // Take the last ray that ties, as the solver would with no tie-break.
+  expect solve([0, 0, 0], [[-3, 2, 1, 2], [2, -1, -1, -3], [-2, -2, -3, 2]]) is none
+
+  // Take the first ray that ties.
+  expect solve([0, 0], [[3, -2, -2], [2, -3, -2], [-3, 1, 3], [-1, 2, -1]]) is none
+
+  // Take the ray whose condition comes last.
+  expect solve([0, 0, 0], [[-3, 3, 1, -2], [-2, 1, -3, 3], [-2, 0, 2, 2]])
+    == numbers([21, 27, 8, 13])
+
+  // Break ties rightly, but mend the last condition that's broken.
+  expect solve([0, 0, 0], [[0, 0, -2, -2], [3, -3, -3, -2], [-3, -1, 1, 3], [2, 0, 3, 2]]) is none
+}
+
 type Factor = Int where -3 <= it <= 3
 
 test "no point on a grid is cheaper" (costs: [u8; 2], rows: [[Factor; 3]; 3]) {
