@@ -23,6 +23,21 @@ pub fn random_card(seed: Int, item_count: Size, criterion_count: Size, scale: Sc
   card_of(rows, current, limits)
 }
 
+// Adds a floor and a ceiling for each criterion, in whole percents, as real scorecards often have.
+pub fn fenced_card(seed: Int, item_count: Size, criterion_count: Size, scale: Scale) -> Scorecard {
+  card = random_card(seed, item_count, criterion_count, scale)
+  whole = card.current.whole.to_int() else panic("the weights are small")
+  var rng = random.new(seed + 1), limits = List<Limit>()
+  for at, name in card.criteria {
+    part = card.current.parts[at].to_int() else panic("the weights are small")
+    floor = max(0, 100 * part / whole - 5 * rng.below(3))
+    ceiling = (100 * part).ceil_div(whole) + 5 * rng.below(5)
+    limits.extend([Limit.at_least(name, floor, 100), Limit.at_most(name, ceiling, 100)])
+  }
+
+  Scorecard(card.criteria, card.items, card.current, limits + card.limits)
+}
+
 fn score(edit rng: random.Rng, scale: Scale) -> Int {
   match scale {
     :coarse => rng.below(4)

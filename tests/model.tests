@@ -1,15 +1,24 @@
 // A slow, plain account of which weights exist, written from the spec. It has no regions, corners
 // or floats, and only reads a scorecard's fields. It solves conditions on the weights by
-// Fourier-Motzkin elimination.
+// Fourier-Motzkin elimination. That takes too long with more than four, so it then uses a tableau.
 
 import big { Integer }
 import rankings { Fraction, Item, Limit, Scorecard, Weights }
+import ./tableau
+
+const most_to_eliminate = 4
 
 // The sum of each factor times its weight is at least 0, or if it's strict, above 0. The weights
 // are only proportions here, so they needn't add up to 1.
 pub data Condition { factors: List<Integer>, is_strict: Bool }
 
-pub fn is_possible(conditions: [Condition]) -> Bool {
+// The conditions have to include those that keep the weights from being negative.
+fn is_possible(conditions: [Condition]) -> Bool {
+  is_small = conditions[0].factors.size <= most_to_eliminate
+  if is_small { survives_elimination(conditions) } else { tableau.is_possible(conditions) }
+}
+
+pub fn survives_elimination(conditions: [Condition]) -> Bool {
   var left = copy conditions
   for at in 0..conditions[0].factors.size {
     var next = left.filter(condition => condition.factors[at].is_zero())
@@ -49,14 +58,17 @@ pub fn permitted(card: Scorecard) -> List<Condition> {
   var conditions: List<Condition> = [
     Condition { factors: List.filled(size, Integer.from_int(1)), is_strict: true },
   ]
-  for own in 0..size {
-    factors = List.filled_by(size, at => Integer.from_int(Int(at == own)))
-    conditions.push(Condition { factors, is_strict: false })
-  }
-
+  conditions.append(none_negative(size))
   for limit in card.limits { conditions.append(conditions_of(limit, card.criteria)) }
 
   conditions
+}
+
+pub fn none_negative(size: Size) -> List<Condition> {
+  List.filled_by(size, own => {
+    factors = List.filled_by(size, at => Integer.from_int(Int(at == own)))
+    Condition { factors, is_strict: false }
+  })
 }
 
 fn conditions_of(limit: Limit, criteria: [Text]) -> List<Condition> {
@@ -127,18 +139,28 @@ pub fn can_upset(card: Scorecard, within: Fraction?) -> Bool {
   directions = if within is some(most) { moves_below(card.current, most) } else { [[]] }
   leaders = card.items.filter(item => rank_at(card, item, card.current) == 1)
   leaders.any(leader => card.items.any(rival => directions.any(move => {
-    is_possible(permitted(card) + move + [beats(rival, leader)])
+    is_possible(padded(permitted(card) + move + [beats(rival, leader)]))
   })))
+}
+
+// Gives each condition a factor of 0 for the unknowns that only others mention.
+fn padded(conditions: [Condition]) -> List<Condition> {
+  width = conditions.map(condition => condition.factors.size).max() else return []
+  conditions.map(condition => {
+    zeros = List.filled(width - condition.factors.size, Integer.from_int(0))
+    Condition { ..condition, factors: condition.factors + zeros }
+  })
 }
 
 // For each choice of which criteria gain, says that they do, and by less than `most` in all.
 fn moves_below(start: Weights, most: Fraction) -> List<List<Condition>> {
   size = start.parts.size
+  if size > most_to_eliminate { return [allowances_below(start, most)] }
+
   List.filled_by(1 << size, gainers => {
     var conditions = List<Condition>(), spare = List.filled(size, most.numerator.mul(start.whole))
     for own in 0..size {
-      // This is the criterion's change, times the start's whole.
-      change = List.filled_by(size, at => start.whole.mul_int(Int(at == own)).sub(start.parts[own]))
+      change = change_in(own, start)
       if (gainers >> own) & 1 == 1 {
         conditions.push(Condition { factors: change, is_strict: false })
         for at, edit factor in spare { factor = factor.sub(change[at].mul(most.denominator)) }
@@ -149,6 +171,28 @@ fn moves_below(start: Weights, most: Fraction) -> List<List<Condition>> {
 
     conditions + [Condition { factors: spare, is_strict: true }]
   })
+}
+
+// Ten criteria have too many such choices. So this adds an unknown for each criterion, which is at
+// least its gain, and says that they add up to less than `most`.
+fn allowances_below(start: Weights, most: Fraction) -> List<Condition> {
+  size = start.parts.size
+  covers = List.filled_by(size, own => {
+    allowance = List.filled_by(size, at => Integer.from_int(Int(at == own)))
+    Condition {
+      factors: change_in(own, start).map(factor => factor.neg()) + allowance,
+      is_strict: false,
+    }
+  })
+
+  spare =
+    List.filled(size, most.numerator.mul(start.whole)) + List.filled(size, most.denominator.neg())
+  covers + [Condition { factors: spare, is_strict: true }]
+}
+
+// Returns the factors that give a criterion's change, times the start's whole.
+fn change_in(own: Int, start: Weights) -> List<Integer> {
+  List.filled_by(start.parts.size, at => start.whole.mul_int(Int(at == own)).sub(start.parts[own]))
 }
 
 // Returns half the sum of the weights' differences.

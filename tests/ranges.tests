@@ -1,5 +1,5 @@
 import rankings { Limit, Scorecard, Weights }
-import ./cards { Scale, card_of, random_card }
+import ./cards { Scale, card_of, fenced_card, random_card }
 import ./model
 
 fn summary(card: Scorecard) -> Text { card.ranges().map(range => "{range}").join("; ") }
@@ -82,4 +82,10 @@ test "ranges agree with the model for longer tables, and for four criteria" {
     check_ranges(random_card(seed, 9, 3, scale))
     check_ranges(random_card(seed, 5, 4, scale))
   }
+}
+
+test "ranges agree with the model for five to ten criteria, each with a floor and a ceiling" {
+  set_time_limit(120s)
+  criterion_count = each(5..=10)
+  check_ranges(fenced_card(criterion_count + each(0, 100), 6, criterion_count, each(Scale.all)))
 }

@@ -1,5 +1,5 @@
-import rankings { Limit, Scorecard }
-import ./cards { Scale, card_of, random_card }
+import rankings { Fraction, Limit, Scorecard }
+import ./cards { Scale, card_of, fenced_card, random_card }
 import ./model
 
 fn summary(card: Scorecard) -> Text {
@@ -85,5 +85,18 @@ test "upsets agree with the model for longer tables, and for four criteria" {
   for seed in 0..40 {
     check_upset(random_card(seed, 30, 3, scale), 1)
     check_upset(random_card(seed, 8, 4, scale), 1_000)
+  }
+}
+
+test "upsets agree with the model for five to ten criteria, each with a floor and a ceiling" {
+  set_time_limit(120s)
+  criterion_count = each(5..=10)
+  card = fenced_card(criterion_count + each(0, 100, 200), 12, criterion_count, each(Scale.all))
+  check_upset(card, 1_000)
+
+  // A model that never found an upset would agree that there's no nearer one.
+  if card.nearest_upset() is some(upset) {
+    (top, bottom) = (upset.moved.numerator.shl(40), upset.moved.denominator.shl(40))
+    expect model.can_upset(card, within: Fraction(top.add_int(1), bottom))
   }
 }
