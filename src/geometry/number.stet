@@ -3,6 +3,7 @@
 
 import big { Integer }
 import ../fraction
+import ./vector { inner, is_multiple, mix }
 
 // This leaves out the lowest i128, which can't be negated.
 type Small = i128 where it > i128.min_value()
@@ -14,6 +15,15 @@ pub spec fn Number.value(self) -> Int {
     :small(n) => n
     :large(n) => n.value()
   }
+}
+
+pub spec fn values(numbers: [Number]) -> [Int] {
+  opaque
+
+  claim result.size == numbers.size
+  claim every at in 0..numbers.size { result[at] == numbers[at].value() }
+
+  numbers.map(number => number.value())
 }
 
 pub fn Number.new(n: Int) -> Number { :small(n) }
@@ -79,7 +89,12 @@ pub fn Number.times(self, other: Number) -> Number {
 
 // Divides by a number that's known to be a factor.
 pub fn Number.quotient(self, factor: Number) -> Number {
-  if self is :small(a) and factor is :small(b) { return :small(a / b) }
+  claim result.value() * factor.value() == @value()
+
+  if self is :small(a) and factor is :small(b) {
+    times = a / b
+    if times * b == a { return :small(times) }
+  }
 
   Number.from_big(fraction.quotient(@to_big(), factor.to_big()))
 }
@@ -95,6 +110,8 @@ pub fn Number.float_ratio(self, divisor: Number) -> F64 {
 }
 
 fn Number.gcd(self, other: Number) -> Number {
+  claim result.value() >= 0
+
   if self is :small(a) and other is :small(b) { return :small(small_gcd(a.abs(), b.abs())) }
 
   Number.from_big(@to_big().magnitude.gcd(other.to_big().magnitude).to_integer())
@@ -115,25 +132,43 @@ fn small_gcd(first: i128, second: i128) -> i128 {
 
 // Divides out the numbers' common factor, if they aren't all 0.
 pub fn reduce(edit numbers: [Number]) {
+  claim is_multiple(values(old numbers), values(numbers))
+
   var common = Number(0)
   for number in numbers { common = number.gcd(common) }
 
-  if common is :small(0) or common is :small(1) { return }
+  spec given = numbers
+  proof vector.multiple_by(values(given), 1, values(given))
+  if common.sign() == 0 or common is :small(1) { return }
   for edit number in numbers { number = number.quotient(common) }
+
+  proof vector.multiple_by(values(given), common.value(), values(numbers))
 }
 
 pub fn sum(numbers: [Number]) -> Number {
+  claim result.value() == values(numbers).sum()
+
   var total = Number(0)
-  for number in numbers { total = total.plus(number) }
+  for at, number in numbers {
+    invariant total.value() == values(numbers)[..at].sum()
+
+    total = total.plus(number)
+  }
 
   total
 }
 
 pub fn dot(left: [Number], right: [Number]) -> Number {
   require left.size == right.size
+  claim result.value() == inner(values(left), values(right))
 
   var total = Number(0)
-  for at, number in left { total = total.plus(number.times(right[at])) }
+  for at, number in left {
+    invariant total.value() == inner(values(left)[..at], values(right)[..at])
+
+    total = total.plus(number.times(right[at]))
+    proof unfold inner(values(left)[..at + 1], values(right)[..at + 1])
+  }
 
   total
 }
@@ -141,6 +176,7 @@ pub fn dot(left: [Number], right: [Number]) -> Number {
 // Returns `a` times `first`, plus `b` times `second`.
 pub fn combine(a: Number, first: [Number], b: Number, second: [Number]) -> List<Number> {
   require first.size == second.size
+  claim values(result) == mix(a.value(), values(first), b.value(), values(second))
 
   List.filled_by(first.size, at => a.times(first[at]).plus(b.times(second[at])))
 }
