@@ -43,6 +43,12 @@ pub fn Number.to_big(self) -> Integer {
   }
 }
 
+pub fn Number.to_int(self) -> Int? {
+  claim if result is some(n) { n == @value() }
+
+  if self is :small(n) { Int.of(n) } else { none }
+}
+
 pub fn Number.sign(self) -> Int {
   claim result == @value().sign()
 
@@ -99,11 +105,23 @@ pub fn Number.quotient(self, factor: Number) -> Number {
   Number.from_big(fraction.quotient(@to_big(), factor.to_big()))
 }
 
+// Divides, and rounds toward 0.
+pub fn Number.divided_by(self, divisor: Number) -> Number {
+  proved require divisor.value() > 0
+  claim (@value() - divisor.value() * result.value()).abs() < divisor.value()
+
+  if self is :small(a) and divisor is :small(b) { return :small(a / b) }
+
+  division = @to_big().div_rem_truncated(divisor.to_big()) else panic("the divisor isn't 0")
+  Number.from_big(division.quotient)
+}
+
 // Returns this number divided by `divisor`, with a relative error of at most 2 * F64.epsilon(),
 // unless it's too close to 0 for a float to hold.
 pub fn Number.float_ratio(self, divisor: Number) -> F64 {
   require divisor.sign() > 0
 
+  if @to_int() is some(a) and divisor.to_int() is some(b) { return F64(a) / F64(b) }
   if self is :small(a) and divisor is :small(b) { return F64(a) / F64(b) }
 
   @to_big().divide_to_float(divisor.to_big()) else panic("the ratio is too large for a float")
@@ -120,6 +138,8 @@ fn Number.gcd(self, other: Number) -> Number {
 fn small_gcd(first: i128, second: i128) -> i128 {
   require first >= 0, second >= 0
 
+  if Int.of(first) is some(x) and Int.of(second) is some(y) { return x.gcd(y) }
+
   var a = first, b = second
   while b != 0 {
     decreases b
@@ -134,12 +154,16 @@ fn small_gcd(first: i128, second: i128) -> i128 {
 pub fn reduce(edit numbers: [Number]) {
   claim is_multiple(values(old numbers), values(numbers))
 
-  var common = Number(0)
-  for number in numbers { common = number.gcd(common) }
-
   spec given = numbers
   proof vector.multiple_by(values(given), 1, values(given))
-  if common.sign() == 0 or common is :small(1) { return }
+
+  var common = Number(0)
+  for number in numbers {
+    common = number.gcd(common)
+    if common is :small(1) { return }
+  }
+
+  if common.sign() == 0 { return }
   for edit number in numbers { number = number.quotient(common) }
 
   proof vector.multiple_by(values(given), common.value(), values(numbers))

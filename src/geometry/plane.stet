@@ -1,24 +1,42 @@
-// Points and planes in the space of weights. Each has exact numbers, and floats that can settle
-// most questions sooner.
+// Points and planes in the space of weights. Each has exact numbers, an estimate that can settle
+// most questions sooner, and floats for choices that can't make an answer wrong.
 
-import ./number { Number, dot, reduce, sum }
+import ./estimate { Estimate, dot_sign }
+import ./number { Number, dot, reduce, sum, values }
+import ./vector { inner, is_multiple, is_weighting, scaled }
 
 // Weights in the proportions of `parts`, which aren't negative and aren't all 0.
-pub type Point { pub readonly parts: List<Number>, pub readonly rough: List<F64> }
+pub type Point {
+  pub readonly parts: List<Number>,
+  pub readonly rough: List<F64>,
+  estimate: Estimate,
+}
+  claim @estimate.is_of(values(@parts))
 
 pub fn Point.new(take parts: List<Number>) -> Point {
+  claim is_multiple(values(parts), values(result.parts))
+
   reduce(edit parts)
   whole = sum(parts)
   rough = parts.map(part => part.float_ratio(whole))
-  Point { parts, rough }
+  estimate = Estimate(parts)
+  Point { parts, rough, estimate }
 }
 
 // The weights at which the sum of each factor times its weight is 0. That sum is a point's
 // *height*, so points lie above, on or below the plane. A rough height is off by at most
 // `tolerance`.
-pub type Plane { pub readonly factors: List<Number>, rough: List<F64>, pub readonly tolerance: F64 }
+pub type Plane {
+  pub readonly factors: List<Number>,
+  rough: List<F64>,
+  pub readonly tolerance: F64,
+  estimate: Estimate,
+}
+  claim @estimate.is_of(values(@factors))
 
 pub fn Plane.new(take factors: List<Number>) -> Plane {
+  claim result.factors == factors
+
   rough = factors.map(factor => factor.float_ratio(Number(1)))
   var largest = 0.0
   for factor in rough { largest = max(largest, factor.abs()) }
@@ -27,10 +45,17 @@ pub fn Plane.new(take factors: List<Number>) -> Plane {
   // two floats are each off by at most 2 epsilons, and its product and each addition round by half
   // of one. This allows twice all that.
   tolerance = largest * F64.epsilon() * F64(factors.size + 9)
-  Plane { factors, rough, tolerance }
+  estimate = Estimate(factors)
+  Plane { factors, rough, tolerance, estimate }
 }
 
-pub fn Plane.flipped(self) -> Plane { Plane(@factors.map(factor => factor.negated())) }
+pub fn Plane.flipped(self) -> Plane {
+  claim values(result.factors) == scaled(-1, values(@factors))
+
+  factors = @factors.map(factor => factor.negated())
+  estimate = Estimate(factors)
+  Plane { factors, rough: @rough.map(factor => -factor), tolerance: @tolerance, estimate }
+}
 
 // Returns the point's height, times the sum of its parts.
 pub fn Plane.height(self, point: Point) -> Number { dot(@factors, point.parts) }
@@ -42,10 +67,10 @@ pub fn Plane.rough_height(self, point: Point) -> F64 {
   height
 }
 
-// Returns 1 if the point is above the plane, 0 if it's on it and -1 if it's below. This is exact.
+// Returns 1 if the point is above the plane, 0 if it's on it and -1 if it's below.
 pub inline fn Plane.side(self, point: Point) -> Int {
-  rough = @rough_height(point)
-  if rough.abs() <= @tolerance { return @height(point).sign() }
+  claim result == inner(values(@factors), values(point.parts)).sign()
 
-  if rough > 0.0 { 1 } else { -1 }
+  dot_sign(@estimate, point.estimate, proof_only(@factors), proof_only(point.parts))
+    else @height(point).sign()
 }

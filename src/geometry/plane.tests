@@ -19,3 +19,18 @@ test "the side is exact where floats can't tell" (a: u32, b: u32, c: u32, shift:
   point = Point([x.times(scale).plus(Number(nudge)), y.times(scale), z.times(scale)])
   expect plane.side(point) == nudge
 }
+
+// The proof of `side` is about calls that return, so this looks for an overflow.
+test "the side is found for numbers of every length" {
+  var lengths: List<Number> = [Number(1)]
+  for at in 0..130 { lengths.push(lengths[at].times(Number(2)).plus(Number(1))) }
+
+  size = each(2, 3, 12)
+  for part in lengths {
+    point = Point(List.filled_by(size, at => part.plus(Number(at))))
+    for factor in lengths {
+      plane = Plane(List.filled(size, factor))
+      expect plane.side(point) == 1 and plane.flipped().side(point) == -1
+    }
+  }
+}
