@@ -173,3 +173,16 @@ pub proof fn multiple_keeps_signs(u: [Int], v: [Int]) {
     inner_of_axis(at, v)
   }
 }
+
+pub proof fn weighting_or_nothing(u: [Int], f: [Int]) {
+  require every at in 0..u.size { u[at] >= 0 }
+  claim u.sum() > 0 or inner(f, u) == 0
+
+  unfold inner(f, u)
+  if 0 < u.size == f.size { weighting_or_nothing(u[..u.size - 1], f[..u.size - 1]) }
+}
+
+// If a/b <= c/d <= e/f, then a/b <= e/f.
+pub proof fn ratios_in_order(a: Int, b: Int, c: Int, d: Int, e: Int, f: Int) {
+  claim if b > 0 and d > 0 and f > 0 and a * d <= c * b and c * f <= e * d { a * f <= e * b }
+}

@@ -1,0 +1,69 @@
+// What it means for some points to be the corners of a convex set of weights. The search only looks
+// at corners, and the lemmas here say why that's enough. Nothing here runs.
+
+import ./vector { Vector, axis, inner, inner_of_axis, inner_of_mix, is_weighting, mix }
+
+part proofs/corners
+
+// The weights that are on or above every wall. Wall k, for each criterion k, is where it has none.
+pub spec data Shape { size: Int, walls: List<List<Int>> }
+  where 0 <= size <= walls.size
+    and (every at in 0..walls.size { walls[at].size == size })
+    and every at in 0..size { walls[at] == axis(at, size) }
+
+pub spec fn Shape.height(self, wall: Int, x: [Int]) -> Int {
+  if 0 <= wall < @walls.size { inner(@walls[wall], x) } else { 0 }
+}
+
+pub spec fn Shape.holds(self, x: [Int]) -> Bool {
+  x.size == @size and is_weighting(x) and every wall in 0..@walls.size { @height(wall, x) >= 0 }
+}
+
+// `y` is on every wall that `x` is on, so it's in the smallest face that holds `x`.
+pub spec fn Shape.follows(self, y: [Int], x: [Int]) -> Bool {
+  every wall in 0..@walls.size { @height(wall, x) != 0 or @height(wall, y) == 0 }
+}
+
+// Each point is in the shape, none is in another's face, and every face has one.
+pub spec fn Shape.has_corners(self, points: [List<Int>]) -> Bool {
+  (every at in 0..points.size { @holds(points[at]) }) and @are_apart(points) and @is_covered(points)
+}
+
+pub spec fn Shape.are_apart(self, points: [List<Int>]) -> Bool {
+  opaque
+
+  every i in 0..points.size {
+    every j in 0..points.size { i == j or not @follows(points[i], points[j]) }
+  }
+}
+
+pub spec fn Shape.is_covered(self, points: [List<Int>]) -> Bool {
+  opaque
+
+  every x: Vector {
+    if @holds(x.entries) {
+      any at in 0..points.size { @follows(points[at], x.entries) }
+    }
+  }
+}
+
+// Lists the walls that `x` is on, of the first `count`.
+pub spec fn Shape.walls_among(self, x: [Int], count: Int) -> [Int] {
+  claim result.size <= max(count, 0)
+  claim every at in 0..result.size { 0 <= result[at] < count and @height(result[at], x) == 0 }
+  claim every wall in 0..count { @height(wall, x) != 0 or result.has(wall) }
+  claim is_rising(result)
+
+  if count <= 0 { return [] }
+
+  earlier = @walls_among(x, count - 1)
+  if @height(count - 1, x) == 0 { earlier + [count - 1] } else { earlier }
+}
+
+pub spec fn Shape.walls_at(self, x: [Int]) -> [Int] { @walls_among(x, @walls.size) }
+
+pub spec fn is_rising(numbers: [Int]) -> Bool {
+  every i in 0..numbers.size {
+    every j in 0..i { numbers[j] < numbers[i] }
+  }
+}
