@@ -1,9 +1,9 @@
 // What it means for some points to be the corners of a convex set of weights. The search only looks
 // at corners, and the lemmas here say why that's enough. Nothing here runs.
 
-import ./vector { Vector, axis, inner, inner_of_axis, inner_of_mix, is_weighting, mix }
+import ./vector { Vector, axis, inner, inner_of_axis, inner_of_mix, is_weighting, mix, scaled }
 
-part proofs/corners
+part proofs/corners, proofs/edges
 
 // The weights that are on or above every wall. Wall k, for each criterion k, is where it has none.
 pub spec data Shape { size: Int, walls: List<List<Int>> }
@@ -46,6 +46,17 @@ pub spec fn Shape.is_covered(self, points: [List<Int>]) -> Bool {
     }
   }
 }
+
+// No other corner is on all the walls that these two share.
+pub spec fn Shape.is_edge(self, points: [List<Int>], first: Int, second: Int) -> Bool {
+  opaque
+
+  0 <= first < points.size and 0 <= second < points.size and every at in 0..points.size {
+    at == first or at == second or not @follows(points[at], between(points[first], points[second]))
+  }
+}
+
+pub spec fn between(x: [Int], y: [Int]) -> [Int] { mix(1, x, 1, y) }
 
 // Lists the walls that `x` is on, of the first `count`.
 pub spec fn Shape.walls_among(self, x: [Int], count: Int) -> [Int] {
