@@ -3,7 +3,7 @@
 
 import ./vector { Vector, axis, inner, inner_of_axis, inner_of_mix, is_weighting, mix, scaled }
 
-part proofs/corners, proofs/edges
+part proofs/corners, proofs/cuts, proofs/edges
 
 // The weights that are on or above every wall. Wall k, for each criterion k, is where it has none.
 pub spec data Shape { size: Int, walls: List<List<Int>> }
@@ -57,6 +57,62 @@ pub spec fn Shape.is_edge(self, points: [List<Int>], first: Int, second: Int) ->
 }
 
 pub spec fn between(x: [Int], y: [Int]) -> [Int] { mix(1, x, 1, y) }
+
+// The part of the shape that's on or above a new wall.
+pub spec fn Shape.cut(self, wall: [Int]) -> Shape {
+  opaque
+
+  claim result.size == @size
+  claim wall.size != @size or result.walls == @walls + [wall]
+
+  if wall.size == @size { Shape { size: @size, walls: @walls + [wall] } } else { self }
+}
+
+// The plane crosses an edge from `low` to `high`, or they're one corner that's on it.
+pub spec fn Shape.is_crossed(self, points: [List<Int>], plane: [Int], low: Int, high: Int) -> Bool {
+  if not (0 <= low < points.size and 0 <= high < points.size) { return false }
+  if low == high { return inner(plane, points[low]) == 0 }
+
+  inner(plane, points[low]) < 0 < inner(plane, points[high]) and @is_edge(points, low, high)
+}
+
+// Each crossing is listed once.
+pub spec fn Shape.has_crossings(
+  self,
+  points: [List<Int>],
+  plane: [Int],
+  ends: [(Int, Int)],
+) -> Bool {
+  (every at in 0..ends.size { @is_crossed(points, plane, ends[at].0, ends[at].1) })
+    and (every i in 0..ends.size {
+      every j in 0..i { ends[i] != ends[j] }
+    })
+    and every low in 0..points.size {
+      every high in 0..points.size {
+        not @is_crossed(points, plane, low, high) or ends.has((low, high))
+      }
+    }
+}
+
+// `x` is on the plane, and on just the walls that `p` and `q` share.
+pub spec fn Shape.is_meeting(self, x: [Int], plane: [Int], p: [Int], q: [Int]) -> Bool {
+  @holds(x) and inner(plane, x) == 0 and every wall in 0..@walls.size {
+    (@height(wall, x) == 0) == (@height(wall, p) == 0 and @height(wall, q) == 0)
+  }
+}
+
+// These are the corners of the part of the shape that's on the plane.
+pub spec fn Shape.has_section(self, plane: [Int], flat: [List<Int>]) -> Bool {
+  opaque
+
+  (every at in 0..flat.size { @holds(flat[at]) and inner(plane, flat[at]) == 0 })
+    and @are_apart(flat)
+    and every x: Vector {
+      if @holds(x.entries) and inner(plane, x.entries) == 0 {
+        any at in 0..flat.size { @follows(flat[at], x.entries) }
+      }
+    }
+}
 
 // Lists the walls that `x` is on, of the first `count`.
 pub spec fn Shape.walls_among(self, x: [Int], count: Int) -> [Int] {

@@ -92,6 +92,13 @@ pub proof fn mix_of_inners(a: Int, f: [Int], b: Int, g: [Int], u: [Int]) {
   inner_commutes(u, mix(a, f, b, g))
 }
 
+pub proof fn flip_negates(f: [Int], u: [Int]) {
+  require f.size == u.size
+  claim inner(scaled(-1, f), u) == -inner(f, u)
+
+  mix_of_inners(-1, f, 0, f, u)
+}
+
 proof fn inner_of_one_entry(f: [Int], own: Int, u: [Int]) {
   require f.size == u.size, every at in 0..f.size { f[at] == Int(at == own) }
   claim inner(f, u) == if 0 <= own < u.size { u[own] } else { 0 }
