@@ -13,8 +13,10 @@ pub type Point {
 }
   claim @estimate.is_of(values(@parts))
 
+pub spec fn Point.vector(self) -> [Int] { values(@parts) }
+
 pub fn Point.new(take parts: List<Number>) -> Point {
-  claim is_multiple(values(parts), values(result.parts))
+  claim is_multiple(values(parts), result.vector())
 
   reduce(edit parts)
   whole = sum(parts)
@@ -34,6 +36,8 @@ pub type Plane {
 }
   claim @estimate.is_of(values(@factors))
 
+pub spec fn Plane.vector(self) -> [Int] { values(@factors) }
+
 pub fn Plane.new(take factors: List<Number>) -> Plane {
   claim result.factors == factors
 
@@ -50,7 +54,7 @@ pub fn Plane.new(take factors: List<Number>) -> Plane {
 }
 
 pub fn Plane.flipped(self) -> Plane {
-  claim values(result.factors) == scaled(-1, values(@factors))
+  claim result.vector() == scaled(-1, @vector())
 
   factors = @factors.map(factor => factor.negated())
   estimate = Estimate(factors)
@@ -69,7 +73,7 @@ pub fn Plane.rough_height(self, point: Point) -> F64 {
 
 // Returns 1 if the point is above the plane, 0 if it's on it and -1 if it's below.
 pub inline fn Plane.side(self, point: Point) -> Int {
-  claim result == inner(values(@factors), values(point.parts)).sign()
+  claim result == inner(@vector(), point.vector()).sign()
 
   dot_sign(@estimate, point.estimate, proof_only(@factors), proof_only(point.parts))
     else @height(point).sign()
