@@ -4,12 +4,14 @@ import ./number { Number, values }
 import ./vector { Scalar, inner }
 
 // An estimate's entries add up to less than this, whatever their signs, so no dot product of two
-// overflows an i128.
-const room = 1 << 61
+// overflows an Int.
+const room = 1 << 31
+
+type Error = Int where 0 <= it <= 1
 
 // The entries are the numbers divided by `unit`, and each is off by at most `error`. That's 0 if
 // the numbers were short already, and otherwise 1.
-pub type Estimate { entries: List<Int>, error: Int, reach: Int, unit: ProofOnly<Scalar> }
+pub type Estimate { entries: List<Int>, error: Error, reach: Size, unit: ProofOnly<Scalar> }
 
 pub spec fn Estimate.is_of(self, exact: [Int]) -> Bool {
   opaque
@@ -49,7 +51,7 @@ pub fn Estimate.new(numbers: [Number]) -> Estimate {
   estimate_from(entries, excess.sign(), proof_only(Scalar { value: unit.value() }))
 }
 
-fn estimate_from(take entries: List<Int>, error: Int, unit: ProofOnly<Scalar>) -> Estimate {
+fn estimate_from(take entries: List<Int>, error: Error, unit: ProofOnly<Scalar>) -> Estimate {
   reach = entries.sum(entry => entry.abs() + 1)
   Estimate { entries, error, reach, unit }
 }
@@ -66,18 +68,14 @@ pub inline fn dot_sign(
   claim if result is some(sign) { sign == inner(values(u), values(v)).sign() }
 
   proof sign_is_settled(left, values(u), right, values(v))
+  total = short_dot(left.entries, right.entries)
+  if left.error + right.error == 0 { return total.sign() }
 
-  // This is the usual case, and most of the search's time is spent here.
-  if left.error + right.error == 0 and left.reach.checked_mul(right.reach) is not none {
-    return narrow_dot(left.entries, right.entries).sign()
-  }
-
-  total = wide_dot(left.entries, right.entries)
   doubt = left.error * right.reach + right.error * left.reach
-  if doubt > 0 and -doubt <= total <= doubt { none } else { Int(total.sign()) }
+  if total.abs() <= doubt { none } else { total.sign() }
 }
 
-inline fn narrow_dot(left: [Int], right: [Int]) -> Int {
+inline fn short_dot(left: [Int], right: [Int]) -> Int {
   require left.size == right.size
   claim result == inner(left, right)
 
@@ -86,21 +84,6 @@ inline fn narrow_dot(left: [Int], right: [Int]) -> Int {
     invariant total == inner(left[..at], right[..at])
 
     total += entry * right[at]
-    proof unfold inner(left[..at + 1], right[..at + 1])
-  }
-
-  total
-}
-
-inline fn wide_dot(left: [Int], right: [Int]) -> i128 {
-  require left.size == right.size
-  claim result == inner(left, right)
-
-  var total: i128 = 0
-  for at, entry in left {
-    invariant total == inner(left[..at], right[..at])
-
-    total += i128(entry) * i128(right[at])
     proof unfold inner(left[..at + 1], right[..at + 1])
   }
 

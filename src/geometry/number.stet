@@ -67,7 +67,7 @@ pub fn Number.negated(self) -> Number {
   }
 }
 
-pub fn Number.plus(self, other: Number) -> Number {
+pub inline fn Number.plus(self, other: Number) -> Number {
   claim result.value() == @value() + other.value()
 
   if self is :small(a) and other is :small(b) {
@@ -110,6 +110,7 @@ pub fn Number.divided_by(self, divisor: Number) -> Number {
   proved require divisor.value() > 0
   claim (@value() - divisor.value() * result.value()).abs() < divisor.value()
 
+  if @to_int() is some(a) and divisor.to_int() is some(b) { return Number(a / b) }
   if self is :small(a) and divisor is :small(b) { return :small(a / b) }
 
   division = @to_big().div_rem_truncated(divisor.to_big()) else panic("the divisor isn't 0")
