@@ -3,9 +3,22 @@
 
 import ./geometry/plane { Plane, Point }
 import ./geometry/region { Region }
+import ./geometry/shape { corner_reaches_down, cut_keeps_walls }
+import ./geometry/vector { Vector, flip_negates, inner, scaled }
+
+part proofs/search
 
 // Says whether a point that's on a plane misses it.
 pub type OnPlane = passes | misses
+
+pub spec fn miss_count(x: [Int], planes: [Plane], on_plane: OnPlane) -> Int {
+  planes.count(plane => misses_plane(x, plane, on_plane))
+}
+
+pub spec fn misses_plane(x: [Int], plane: Plane, on_plane: OnPlane) -> Bool {
+  height = inner(plane.vector(), x)
+  if on_plane is :misses { height >= 0 } else { height > 0 }
+}
 
 pub data Outcome {
   // The best point that was found, if any had fewer misses than the number to beat.
@@ -27,6 +40,8 @@ type Search {
   pieces: Heap<Piece> = Heap(),
   steps: Int = 0,
 }
+  claim is_heap(@pieces.items(), is_more_promising)
+  claim @fewest >= 0 and every piece in @pieces.items() { piece.misses >= 0 }
 
 // The search stops dividing once it has taken `max_steps` steps. A step compares a corner with a
 // plane or with another corner. The region mustn't be empty.
@@ -37,14 +52,33 @@ pub fn fewest_misses(
   to_beat: Int,
   max_steps: Int,
 ) -> Outcome {
-  var search = Search { planes, on_plane, fewest: to_beat }
-  search.examine(region, 0, List.filled_by(planes.size, at => at))
-
-  while search.pieces.pop(is_more_promising) is some(piece) and piece.misses < search.fewest {
-    if search.steps >= max_steps { return Outcome { point: search.best, bound: piece.misses } }
-    search.divide(piece)
+  proved require to_beat >= 0
+  claim result.bound >= 0
+  claim every x: Vector {
+    if region.shape.holds(x.entries) { result.bound <= miss_count(x.entries, planes, on_plane) }
   }
 
+  var search = Search { planes, on_plane, fewest: to_beat }
+  all = List.filled_by(planes.size, at => at)
+  search.examine(region, 0, all)
+  prove every x: Vector {
+    if region.shape.holds(x.entries) { search.covers(x.entries) }
+  } by {
+    all_are_counted(x.entries, planes, on_plane, all, planes.size)
+  }
+
+  while search.pieces.peek()?.misses is some(least) and least < search.fewest {
+    invariant identical(search.planes, planes), search.on_plane == on_plane
+    invariant every x: Vector {
+      if region.shape.holds(x.entries) { search.covers(x.entries) }
+    }
+
+    proof first_piece_is_least(search)
+    if search.steps >= max_steps { return Outcome { point: search.best, bound: least } }
+    search.divide_first()
+  }
+
+  proof first_piece_is_least(search)
   Outcome { point: search.best, bound: search.fewest }
 }
 
@@ -52,14 +86,37 @@ fn is_more_promising(a: Piece, b: Piece) -> Bool {
   (a.misses, a.open.size) < (b.misses, b.open.size)
 }
 
+fn Search.divide_first(edit self) {
+  claim identical(@planes, old @planes), @on_plane == old @on_plane
+  claim every x: Vector {
+    if (old self).covers(x.entries) { @covers(x.entries) }
+  }
+
+  spec before = self
+  piece = @pieces.pop(is_more_promising) else panic("the caller saw a piece")
+  proof pop_leaves_the_rest(before, self, piece)
+  @divide(piece)
+}
+
 // Points on the plane are in both halves, and are counted as missing it in only one. So each point
 // is in some piece that counts it rightly.
 fn Search.divide(edit self, take piece: Piece) {
+  proved require piece.misses >= 0
+  claim identical(@planes, old @planes), @on_plane == old @on_plane
+  claim every x: Vector {
+    if (old self).covers(x.entries) or piece.covers(x.entries, @planes, @on_plane) {
+      @covers(x.entries)
+    }
+  }
+
+  spec whole = piece
   corner_count = piece.region.corners.size
   @steps += corner_count * (piece.open.size + corner_count)
 
-  chosen = piece.open.swap_remove(@choose_cut(piece))
+  cut = @choose_cut(piece)
+  chosen = piece.open.swap_remove(cut)
   halves = piece.region.split(@planes[chosen])
+  proof halves_cover(whole, cut, halves.below, halves.above, @planes, @on_plane)
   @examine(halves.below, piece.misses, piece.open)
   @examine(halves.above, piece.misses + 1, piece.open)
 }
@@ -95,9 +152,28 @@ fn offset_from(plane: Plane, region: Region) -> F64? {
 // Settles what it can of the planes that were open, tries one point, and keeps the piece if it
 // might hold a better one.
 fn Search.examine(edit self, take region: Region, earlier_misses: Int, unsettled: [Int]) {
+  proved require earlier_misses >= 0
+  claim identical(@planes, old @planes), @on_plane == old @on_plane
+  claim every x: Vector {
+    if (old self).covers(x.entries)
+        or is_counted_fairly(x.entries, region, earlier_misses, unsettled, @planes, @on_plane) {
+      @covers(x.entries)
+    }
+  }
+
   @steps += region.corners.size * unsettled.size
   var misses = earlier_misses, open = List<Int>()
-  for at in unsettled {
+  for done, at in unsettled {
+    invariant misses >= 0
+    invariant every x: Vector {
+      if region.shape.holds(x.entries) {
+        misses
+            + count_among(x.entries, open, @planes, @on_plane)
+            + count_among(x.entries, unsettled[done..], @planes, @on_plane)
+          <= earlier_misses + count_among(x.entries, unsettled, @planes, @on_plane)
+      }
+    }
+
     if misses >= @fewest { return }
 
     match verdict(region, @planes[at], @on_plane) {
@@ -122,12 +198,23 @@ type Verdict = passes | misses | open
 // If being on a plane is a miss, the best points fill an open set, so a piece's boundary can be
 // ignored. Otherwise the best point may be a lone corner, and a plane that only touches stays open.
 fn verdict(region: Region, plane: Plane, on_plane: OnPlane) -> Verdict {
+  claim if result is :misses {
+    every x: Vector {
+      if region.shape.holds(x.entries) { misses_plane(x.entries, plane, on_plane) }
+    }
+  }
+
   var lowest = 1, highest = -1
-  for corner in region.corners {
+  for at, corner in region.corners {
+    invariant every earlier in 0..at {
+      lowest <= inner(plane.vector(), region.points()[earlier]).sign()
+    }
+
     side = plane.side(corner.point)
     (lowest, highest) = (min(lowest, side), max(highest, side))
     if lowest < 0 < highest { return :open }
   }
 
+  proof no_point_is_lower(region, plane.vector(), lowest)
   if is_miss(lowest, on_plane) { :misses } else if highest <= 0 { :passes } else { :open }
 }

@@ -1,0 +1,101 @@
+part of search
+
+// The point is no better than the best so far, or it's in a piece that's still to be searched.
+spec fn Search.covers(self, x: [Int]) -> Bool {
+  @fewest <= miss_count(x, @planes, @on_plane)
+    or @pieces.items().any(piece => piece.covers(x, @planes, @on_plane))
+}
+
+spec fn Piece.covers(self, x: [Int], planes: [Plane], on_plane: OnPlane) -> Bool {
+  is_counted_fairly(x, @region, @misses, @open, planes, on_plane)
+}
+
+// The point is in the region, and isn't charged with more misses than it has.
+spec fn is_counted_fairly(
+  x: [Int],
+  region: Region,
+  misses: Int,
+  open: [Int],
+  planes: [Plane],
+  on_plane: OnPlane,
+) -> Bool {
+  region.shape.holds(x)
+    and misses + count_among(x, open, planes, on_plane) <= miss_count(x, planes, on_plane)
+}
+
+spec fn count_among(x: [Int], open: [Int], planes: [Plane], on_plane: OnPlane) -> Int {
+  claim result >= 0
+
+  open.count(at => 0 <= at < planes.size and misses_plane(x, planes[at], on_plane))
+}
+
+proof fn all_are_counted(x: [Int], planes: [Plane], on_plane: OnPlane, all: [Int], count: Int) {
+  require 0 <= count <= planes.size == all.size, every at in 0..all.size { all[at] == at }
+  claim count_among(x, all[..count], planes, on_plane) == miss_count(x, planes[..count], on_plane)
+
+  if count > 0 { all_are_counted(x, planes, on_plane, all, count - 1) }
+}
+
+proof fn first_piece_is_least(search: Search) {
+  spec pieces = search.pieces.items()
+
+  claim every piece in pieces { pieces[0].misses <= piece.misses }
+
+  heap_root_is_minimum(pieces, is_more_promising)
+}
+
+proof fn pop_leaves_the_rest(before: Search, after: Search, piece: Piece) {
+  require identical(after.planes, before.planes),
+    after.on_plane == before.on_plane,
+    after.fewest == before.fewest
+  require is_permutation(after.pieces.items() + [piece], before.pieces.items())
+  claim every x: Vector {
+    if before.covers(x.entries) {
+      after.covers(x.entries) or piece.covers(x.entries, after.planes, after.on_plane)
+    }
+  }
+}
+
+proof fn halves_cover(
+  whole: Piece,
+  cut: Int,
+  below: Region,
+  above: Region,
+  planes: [Plane],
+  on_plane: OnPlane,
+) {
+  require 0 <= cut < whole.open.size, 0 <= whole.open[cut] < planes.size
+
+  spec wall = planes[whole.open[cut]].vector()
+  spec open = whole.open.swap_removed(cut)
+
+  require wall.size == whole.region.shape.size
+  require above.shape == whole.region.shape.cut(wall),
+    below.shape == whole.region.shape.cut(scaled(-1, wall))
+
+  claim every x: Vector {
+    if whole.covers(x.entries, planes, on_plane) {
+      is_counted_fairly(x.entries, below, whole.misses, open, planes, on_plane)
+        or is_counted_fairly(x.entries, above, whole.misses + 1, open, planes, on_plane)
+    }
+  } by {
+    flip_negates(wall, x.entries)
+    cut_keeps_walls(whole.region.shape, wall, x.entries)
+    cut_keeps_walls(whole.region.shape, scaled(-1, wall), x.entries)
+  }
+}
+
+proof fn no_point_is_lower(region: Region, plane: [Int], lowest: Int) {
+  require every at in 0..region.corners.size { lowest <= inner(plane, region.points()[at]).sign() }
+  claim every x: Vector {
+    if region.shape.holds(x.entries) { lowest <= inner(plane, x.entries).sign() }
+  } by {
+    if plane.size == region.shape.size {
+      corner_reaches_down(region.shape, region.points(), x.entries, plane)
+    } else {
+      corner_reaches_down(region.shape, region.points(), x.entries, x.entries)
+      unfold inner(plane, region.points()[0])
+      unfold inner(plane, x.entries)
+    }
+  }
+}
