@@ -1,50 +1,104 @@
 // Turns a scorecard's limits and items into geometry, and points back into weights.
 
-import ./geometry/number { Number }
-import ./geometry/plane { Plane, Point }
+import ./geometry/number { Number, values }
+import ./geometry/plane { Plane, Point, clears }
 import ./geometry/region { Region }
-import ./limit { Limit, position }
-import ./ranking { Item }
+import ./geometry/shape { cut_keeps_walls, everything_holds }
+import ./geometry/vector { Vector, axis, inner, is_multiple, is_weighting, mix, ones, scaled }
+import ./limit { Limit, Term, obeys, part_of, position }
+import ./ranking { Item, points, total_of }
 import ./weights { Weights }
+
+part proofs/space
 
 // Returns planes that the permitted weights are on or above.
 pub fn limit_planes(limits: [Limit], criteria: [Text]) -> List<Plane> {
-  var planes = List<Plane>()
-  for limit in limits {
-    // The weights add up to 1, so taking the bound from every factor takes it from the sum.
-    var factors = List.filled(criteria.size, Number(limit.bound).negated())
-    for term in limit.terms {
-      edit factor = factors[position(term.criterion, criteria)]
-      factor = factor.plus(Number(term.factor))
-    }
-
-    plane = Plane(factors)
-    match limit.relation {
-      :at_least => planes.push(plane)
-      :at_most => planes.push(plane.flipped())
-      :exactly => planes.extend([plane, plane.flipped()])
+  claim every weights: Weights {
+    if weights.parts.size == criteria.size {
+      clears(weights.vector(), result) == limits.all(limit => obeys(weights, limit, criteria))
     }
   }
 
-  planes
+  limits.flat_map(limit => planes_of(limit, criteria))
+}
+
+fn planes_of(limit: Limit, criteria: [Text]) -> List<Plane> {
+  claim every weights: Weights {
+    if weights.parts.size == criteria.size {
+      clears(weights.vector(), result) == obeys(weights, limit, criteria)
+    }
+  }
+
+  // The weights add up to 1, so taking the bound from every factor takes it from the sum.
+  var factors = List.filled(criteria.size, Number(limit.bound).negated())
+  proof bound_is_taken(values(factors), limit.bound, criteria)
+  for done, term in limit.terms {
+    invariant gives_surplus(values(factors), limit.terms[..done], limit.bound, criteria)
+
+    spec before = values(factors)
+    at = position(term.criterion, criteria)
+    factors[at] = factors[at].plus(Number(term.factor))
+    proof term_is_added(before, values(factors), at, limit, done, criteria)
+  }
+
+  plane = Plane(factors)
+  proof surplus_decides(plane.vector(), limit, criteria)
+  match limit.relation {
+    :at_least => [plane]
+    :at_most => [plane.flipped()]
+    :exactly => [plane, plane.flipped()]
+  }
 }
 
 pub fn region_above(planes: [Plane], criterion_count: Size) -> Region {
+  claim result.shape.size == criterion_count, is_cut_by(result, planes)
+
   var region = Region.everything(criterion_count)
-  for plane in planes { region = region.split(plane).above }
+  proof nothing_is_cut(region)
+  for done, plane in planes {
+    invariant region.shape.size == criterion_count, is_cut_by(region, planes[..done])
+
+    spec before = region
+    region = region.split(plane).above
+    proof one_more_is_cut(before, region, planes, done)
+  }
 
   region
 }
 
+// The region holds exactly the weights that are on or above the planes.
+pub spec fn is_cut_by(region: Region, planes: [Plane]) -> Bool {
+  opaque
+
+  every x: Vector {
+    region.shape.holds(x.entries) == is_within(x.entries, planes, region.shape.size)
+  }
+}
+
+pub spec fn is_within(x: [Int], planes: [Plane], criterion_count: Int) -> Bool {
+  x.size == criterion_count and is_weighting(x) and clears(x, planes)
+}
+
 // Returns the plane where two items tie. Above it, `item` is ahead of `other`.
 pub fn tie_plane(item: Item, other: Item) -> Plane {
+  claim is_tie(result.vector(), item, other)
+
   Plane(
     List.filled_by(item.scores.size, at => Number(item.scores[at]).minus(Number(other.scores[at])))
   )
 }
 
+pub spec fn is_tie(plane: [Int], item: Item, other: Item) -> Bool {
+  plane.size == item.scores.size <= other.scores.size
+    and every at in 0..plane.size { plane[at] == item.scores[at] - other.scores[at] }
+}
+
 pub fn point_at(weights: Weights) -> Point {
-  Point(weights.parts.map(part => Number.from_big(part)))
+  claim is_multiple(weights.vector(), result.vector())
+
+  parts = weights.parts.map(part => Number.from_big(part))
+  prove values(parts) == weights.vector()
+  Point(parts)
 }
 
 pub fn weights_at(point: Point) -> Weights {

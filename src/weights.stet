@@ -20,6 +20,15 @@ WeightsError is Shown {
   }
 }
 
+pub spec fn Weights.vector(self) -> [Int] {
+  opaque
+
+  claim result.size == @parts.size, result.sum() == @whole.value()
+  claim every at in 0..@parts.size { result[at] == @parts[at].value() }
+
+  @parts.map(part => part.value())
+}
+
 // The criterion at this position has exactly `share / out_of` of the weight.
 pub spec fn Weights.has_share(self, at: Int, share: Int, out_of: Int) -> Bool {
   0 <= at < @parts.size and out_of > 0 and @parts[at].value() * out_of == share * @whole.value()

@@ -38,6 +38,11 @@ pub type Plane {
 
 pub spec fn Plane.vector(self) -> [Int] { values(@factors) }
 
+// `x` is on or above each of the planes.
+pub spec fn clears(x: [Int], planes: [Plane]) -> Bool {
+  every plane in planes { inner(plane.vector(), x) >= 0 }
+}
+
 pub fn Plane.new(take factors: List<Number>) -> Plane {
   claim result.factors == factors
 

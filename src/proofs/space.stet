@@ -1,0 +1,143 @@
+part of space
+
+// At any weights, these factors give the sum of the terms, less the bound.
+spec fn gives_surplus(factors: [Int], terms: [Term], bound: Int, criteria: [Text]) -> Bool {
+  opaque
+
+  claim if result { factors.size == criteria.size }
+
+  factors.size == criteria.size and every weights: Weights {
+    if weights.parts.size == criteria.size {
+      inner(factors, weights.vector()) == surplus(weights, terms, bound, criteria)
+    }
+  }
+}
+
+spec fn surplus(weights: Weights, terms: [Term], bound: Int, criteria: [Text]) -> Int {
+  terms.sum(term => term.factor * part_of(term.criterion, weights, criteria))
+    - bound * weights.whole.value()
+}
+
+proof fn bound_is_taken(factors: [Int], bound: Int, criteria: [Text]) {
+  require factors.size == criteria.size, every at in 0..factors.size { factors[at] == -bound }
+  claim gives_surplus(factors, [], bound, criteria)
+
+  all = ones(factors.size)
+  prove factors == scaled(-bound, all)
+  prove every weights: Weights {
+    if weights.parts.size == criteria.size {
+      inner(factors, weights.vector()) == -bound * weights.whole.value()
+    }
+  } by {
+    vector.mix_of_inners(-bound, all, 0, all, weights.vector())
+    vector.inner_of_ones(all, weights.vector())
+  }
+
+  unfold gives_surplus(factors, [], bound, criteria)
+}
+
+proof fn term_is_added(
+  before: [Int],
+  after: [Int],
+  at: Int,
+  limit: Limit,
+  done: Int,
+  criteria: [Text],
+) {
+  require 0 <= done < limit.terms.size,
+    gives_surplus(before, limit.terms[..done], limit.bound, criteria)
+
+  spec term = limit.terms[done]
+
+  require criteria.find_where(name => name == term.criterion) == at
+  require after == mix(1, before, term.factor, axis(at, before.size))
+
+  claim gives_surplus(after, limit.terms[..done + 1], limit.bound, criteria)
+
+  unfold gives_surplus(before, limit.terms[..done], limit.bound, criteria)
+  prove every weights: Weights {
+    if weights.parts.size == criteria.size {
+      inner(after, weights.vector())
+        == surplus(weights, limit.terms[..done + 1], limit.bound, criteria)
+    }
+  } by {
+    vector.mix_of_inners(1, before, term.factor, axis(at, before.size), weights.vector())
+    vector.inner_of_axis(at, weights.vector())
+  }
+
+  unfold gives_surplus(after, limit.terms[..done + 1], limit.bound, criteria)
+}
+
+proof fn surplus_decides(plane: [Int], limit: Limit, criteria: [Text]) {
+  require gives_surplus(plane, limit.terms, limit.bound, criteria)
+  claim every weights: Weights {
+    if weights.parts.size == criteria.size {
+      inner(plane, weights.vector()) == surplus(weights, limit.terms, limit.bound, criteria)
+        and inner(scaled(-1, plane), weights.vector()) == -inner(plane, weights.vector())
+    }
+  } by {
+    unfold gives_surplus(plane, limit.terms, limit.bound, criteria)
+    vector.flip_negates(plane, weights.vector())
+  }
+}
+
+proof fn nothing_is_cut(region: Region) {
+  require region.shape.walls.size == region.shape.size
+  claim is_cut_by(region, [])
+
+  prove every x: Vector {
+    if x.entries.size == region.shape.size {
+      region.shape.holds(x.entries) == is_weighting(x.entries)
+    }
+  } by {
+    everything_holds(region.shape, x.entries)
+  }
+
+  unfold is_cut_by(region, [])
+}
+
+proof fn one_more_is_cut(before: Region, after: Region, planes: [Plane], done: Int) {
+  require 0 <= done < planes.size, is_cut_by(before, planes[..done])
+
+  spec wall = planes[done].vector()
+
+  require wall.size == before.shape.size, after.shape == before.shape.cut(wall)
+
+  claim is_cut_by(after, planes[..done + 1])
+
+  prove every x: Vector {
+    after.shape.holds(x.entries) == is_within(x.entries, planes[..done + 1], after.shape.size)
+  } by {
+    region_holds(before, planes[..done], x.entries)
+    cut_keeps_walls(before.shape, wall, x.entries)
+  }
+
+  unfold is_cut_by(after, planes[..done + 1])
+}
+
+pub proof fn region_holds(region: Region, planes: [Plane], x: [Int]) {
+  require is_cut_by(region, planes)
+  claim region.shape.holds(x) == is_within(x, planes, region.shape.size)
+
+  unfold is_cut_by(region, planes)
+  point = Vector { entries: x }
+  prove region.shape.holds(point.entries) == is_within(point.entries, planes, region.shape.size)
+}
+
+// The height above two items' tie is the first one's lead.
+pub proof fn height_is_lead(plane: [Int], item: Item, other: Item, weights: Weights) {
+  require is_tie(plane, item, other), item.scores.size == other.scores.size == weights.parts.size
+  claim inner(plane, weights.vector()) == total_of(item, weights) - total_of(other, weights)
+
+  lead_adds_up(plane, item, other, weights, plane.size)
+}
+
+proof fn lead_adds_up(plane: [Int], item: Item, other: Item, weights: Weights, count: Int) {
+  require is_tie(plane, item, other), 0 <= count <= plane.size == weights.parts.size
+  claim inner(plane[..count], weights.vector()[..count])
+    == range_list(0, count).sum(at => points(item, weights, at))
+      - range_list(0, count).sum(at => points(other, weights, at))
+
+  unfold inner(plane[..count], weights.vector()[..count])
+  if count > 0 { lead_adds_up(plane, item, other, weights, count - 1) }
+}
