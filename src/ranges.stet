@@ -44,36 +44,92 @@ pub fn Scorecard.ranges(self, max_steps: Size = default_max_steps) -> List<Range
     }
   }
 
+  claim every at, item in @items {
+    found = Bounds { best: result[at].best.rank, worst: result[at].worst.rank }
+    match result[at].extent {
+      :complete => @confines(found, item)
+      :partial(bounds) => @confines(bounds, item) and is_wider(bounds, found, @items.size)
+    }
+  }
+
   limits = space.limit_planes(@limits, @criteria)
-  region = space.region_above(limits, @criteria.size)
+  region = @permitted_region(limits)
   var seen = @start_spans(), bounds = List<Bounds>()
   for corner in region.corners { @try_weights(space.weights_at(corner.point), edit seen) }
 
-  for at, item in @items {
-    invariant @is_sound(seen)
-
-    // The item's rank is 1 more than the number of rivals that are ahead of it.
-    rivals = @items[..at] + @items[at + 1..]
-    ahead = rivals.map(rival => space.tie_plane(rival, item))
-    best = fewest_misses(region, ahead, :passes, seen[at].best.rank - 1, max_steps)
-    if best.point is some(point) {
-      @try_weights(space.weights_at(rounded(point, limits, ahead)), edit seen)
+  for at in 0..@items.size {
+    invariant @is_sound(seen), bounds.size == at
+    invariant every done in 0..at {
+      @confines(bounds[done], @items[done])
+        and 1 <= bounds[done].best
+        and bounds[done].worst <= @items.size
     }
 
-    // It's also the number of items, less the rivals that are behind it or level with it.
-    behind = ahead.map(plane => plane.flipped())
-    worst = fewest_misses(region, behind, :misses, @items.size - seen[at].worst.rank, max_steps)
-    if worst.point is some(point) {
-      @try_weights(space.weights_at(rounded(point, limits, ahead)), edit seen)
-    }
-
-    bounds.push(Bounds { best: 1 + best.bound, worst: @items.size - worst.bound })
+    bounds.push(@search_both_ends(at, region, limits, max_steps, edit seen))
   }
 
   List.filled_by(@items.size, at => {
     Span { best, worst } = seen[at]
     Range { item: @items[at].name, best, worst, extent: extent_of(seen[at], bounds[at]) }
   })
+}
+
+// No permitted weights give the item a rank outside the bounds.
+spec fn Scorecard.confines(self, bounds: Bounds, item: Item) -> Bool {
+  opaque
+
+  every weights: Weights {
+    if is_permitted(weights, @criteria, @limits) {
+      bounds.best <= rank_of(item, @items, weights) <= bounds.worst
+    }
+  }
+}
+
+// The bounds are ranks, and they hold the range that was found with some room to spare.
+spec fn is_wider(bounds: Bounds, found: Bounds, item_count: Int) -> Bool {
+  1 <= bounds.best <= found.best and found.worst <= bounds.worst <= item_count and bounds != found
+}
+
+fn Scorecard.permitted_region(self, limits: [Plane]) -> Region {
+  proved require @is_limited_by(limits)
+  claim @is_inside(result)
+
+  region = space.region_above(limits, @criteria.size)
+  proof region_has_room(self, limits, region)
+  region
+}
+
+// Adds the weights that it finds to `seen`, and returns what it has ruled out.
+fn Scorecard.search_both_ends(
+  self,
+  at: Int,
+  region: Region,
+  limits: [Plane],
+  max_steps: Size,
+  edit seen: List<Span>,
+) -> Bounds {
+  proved require 0 <= at < @items.size, @is_sound(seen), @is_inside(region)
+  claim @is_sound(seen)
+  claim @confines(result, @items[at]), 1 <= result.best, result.worst <= @items.size
+
+  // The item's rank is 1 more than the number of rivals that are ahead of it.
+  rivals = @items[..at] + @items[at + 1..]
+  ahead = rivals.map(rival => space.tie_plane(rival, @items[at]))
+  best = fewest_misses(region, ahead, :passes, seen[at].best.rank - 1, max_steps)
+  if best.point is some(point) {
+    @try_weights(space.weights_at(rounded(point, limits, ahead)), edit seen)
+  }
+
+  // It's also the number of items, less the rivals that are behind it or level with it.
+  behind = ahead.map(plane => plane.flipped())
+  worst = fewest_misses(region, behind, :misses, @items.size - seen[at].worst.rank, max_steps)
+  if worst.point is some(point) {
+    @try_weights(space.weights_at(rounded(point, limits, ahead)), edit seen)
+  }
+
+  bounds = Bounds { best: 1 + best.bound, worst: @items.size - worst.bound }
+  proof searches_confine(self, at, region, ahead, behind, bounds)
+  bounds
 }
 
 // The placing's weights are permitted, and give the item that rank.
@@ -131,6 +187,8 @@ fn Scorecard.try_weights(self, weights: Weights, edit seen: List<Span>) {
 // A range is complete only if nothing is left between what was found and what was ruled out.
 fn extent_of(span: Span, bounds: Bounds) -> Extent {
   claim (result is :complete) == (span.best.rank == bounds.best and span.worst.rank == bounds.worst)
+  claim bounds.best <= span.best.rank, span.worst.rank <= bounds.worst
+  claim if result is :partial(given) { given == bounds }
 
   if span.best.rank < bounds.best or span.worst.rank > bounds.worst {
     panic("an item took a rank that the search had ruled out")

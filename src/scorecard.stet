@@ -1,14 +1,17 @@
 import ./fraction { Fraction }
 import ./geometry/number { Number }
+import ./geometry/plane { Plane, clears }
+import ./geometry/region { Region }
 import ./geometry/rounding { rounded }
+import ./geometry/vector { Vector, inner, scaled }
 import ./limit { Limit, allows, obeys }
 import ./ranking { Item, is_worse_everywhere, rank_of, ranks }
-import ./search { fewest_misses }
+import ./search { fewest_misses, miss_count }
 import ./space
 import ./tipping { Tipping, nearest_tipping }
 import ./weights { Weights }
 
-part ranges, upset
+part ranges, upset, proofs/ranges
 
 // Items that are scored on some criteria, with the weights in use and the limits on any others.
 pub type Scorecard {
@@ -43,6 +46,15 @@ ScorecardError is Shown {
 
 spec fn is_permitted(weights: Weights, criteria: [Text], limits: [Limit]) -> Bool {
   weights.parts.size == criteria.size and every limit in limits { obeys(weights, limit, criteria) }
+}
+
+// The permitted weights are those that are on or above these planes.
+spec fn Scorecard.is_limited_by(self, planes: [Plane]) -> Bool {
+  every weights: Weights {
+    if weights.parts.size == @criteria.size {
+      clears(weights.vector(), planes) == is_permitted(weights, @criteria, @limits)
+    }
+  }
 }
 
 // The current weights have to obey the limits, so there are always some weights that do.

@@ -52,7 +52,7 @@ pub fn fewest_misses(
   to_beat: Int,
   max_steps: Int,
 ) -> Outcome {
-  proved require to_beat >= 0
+  require to_beat >= 0
   claim result.bound >= 0
   claim every x: Vector {
     if region.shape.holds(x.entries) { result.bound <= miss_count(x.entries, planes, on_plane) }

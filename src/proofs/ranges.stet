@@ -1,0 +1,88 @@
+part of scorecard
+
+// The region holds all the permitted weights.
+spec fn Scorecard.is_inside(self, region: Region) -> Bool {
+  every weights: Weights {
+    if is_permitted(weights, @criteria, @limits) { region.shape.holds(weights.vector()) }
+  }
+}
+
+proof fn region_has_room(card: Scorecard, limits: [Plane], region: Region) {
+  require card.is_limited_by(limits),
+    space.is_cut_by(region, limits),
+    region.shape.size == card.criteria.size
+  claim card.is_inside(region)
+
+  prove every weights: Weights {
+    if is_permitted(weights, card.criteria, card.limits) { region.shape.holds(weights.vector()) }
+  } by {
+    space.region_holds(region, limits, weights.vector())
+  }
+}
+
+// `ahead` has each rival's tie with the item, and `behind` has the same planes the other way up.
+spec fn are_ties(ahead: [Plane], behind: [Plane], rivals: [Item], item: Item) -> Bool {
+  ahead.size == behind.size == rivals.size and every at, rival in rivals {
+    space.is_tie(ahead[at].vector(), rival, item)
+      and behind[at].vector() == scaled(-1, ahead[at].vector())
+  }
+}
+
+proof fn searches_confine(
+  card: Scorecard,
+  at: Int,
+  region: Region,
+  ahead: [Plane],
+  behind: [Plane],
+  bounds: Bounds,
+) {
+  require 0 <= at < card.items.size, card.is_inside(region)
+
+  spec item = card.items[at]
+  spec rivals = card.items[..at] + card.items[at + 1..]
+
+  require are_ties(ahead, behind, rivals, item)
+  require every x: Vector {
+    if region.shape.holds(x.entries) {
+      bounds.best <= 1 + miss_count(x.entries, ahead, :passes)
+        and bounds.worst >= card.items.size - miss_count(x.entries, behind, :misses)
+    }
+  }
+
+  claim card.confines(bounds, item)
+
+  prove every weights: Weights {
+    if is_permitted(weights, card.criteria, card.limits) {
+      bounds.best <= rank_of(item, card.items, weights) <= bounds.worst
+    }
+  } by {
+    x = Vector { entries: weights.vector() }
+    prove region.shape.holds(x.entries)
+    misses_are_rivals(ahead, behind, rivals, item, weights)
+    prove card.items == card.items[..at] + [item] + card.items[at + 1..]
+    prove rank_of(item, card.items, weights) == rank_of(item, rivals, weights)
+  }
+
+  unfold card.confines(bounds, item)
+}
+
+proof fn misses_are_rivals(
+  ahead: [Plane],
+  behind: [Plane],
+  rivals: [Item],
+  item: Item,
+  weights: Weights,
+) {
+  require are_ties(ahead, behind, rivals, item), item.scores.size == weights.parts.size
+  require every rival in rivals { rival.scores.size == weights.parts.size }
+  claim miss_count(weights.vector(), ahead, :passes) == rank_of(item, rivals, weights) - 1
+  claim miss_count(weights.vector(), behind, :misses)
+    == rivals.size + 1 - rank_of(item, rivals, weights)
+
+  last = rivals.size - 1
+  if last >= 0 {
+    misses_are_rivals(ahead[..last], behind[..last], rivals[..last], item, weights)
+    space.height_is_lead(ahead[last].vector(), rivals[last], item, weights)
+    vector.flip_negates(ahead[last].vector(), weights.vector())
+  }
+}
