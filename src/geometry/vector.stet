@@ -92,6 +92,27 @@ pub proof fn mix_of_inners(a: Int, f: [Int], b: Int, g: [Int], u: [Int]) {
   inner_commutes(u, mix(a, f, b, g))
 }
 
+pub proof fn inner_of_joined(f: [Int], g: [Int], u: [Int], v: [Int]) {
+  require f.size == u.size, g.size == v.size
+  claim inner(f + g, u + v) == inner(f, u) + inner(g, v)
+
+  unfold inner(g, v)
+  last = g.size - 1
+  if last >= 0 {
+    unfold inner(f + g, u + v)
+    prove (f + g)[..f.size + last] == f + g[..last] and (u + v)[..f.size + last] == u + v[..last]
+    inner_of_joined(f, g[..last], u, v[..last])
+  }
+}
+
+pub proof fn inner_of_nonnegatives(f: [Int], u: [Int]) {
+  require f.size == u.size, every at in 0..f.size { f[at] >= 0 and u[at] >= 0 }
+  claim inner(f, u) >= 0
+
+  unfold inner(f, u)
+  if f.size > 0 { inner_of_nonnegatives(f[..f.size - 1], u[..f.size - 1]) }
+}
+
 pub proof fn flip_negates(f: [Int], u: [Int]) {
   require f.size == u.size
   claim inner(scaled(-1, f), u) == -inner(f, u)
