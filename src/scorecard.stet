@@ -1,9 +1,10 @@
 import ./fraction { Fraction }
+import ./geometry/distance { is_as_near, is_close, is_in_proportion, weight_moved }
 import ./geometry/number { Number }
 import ./geometry/plane { Plane, clears }
 import ./geometry/region { Region }
 import ./geometry/rounding { rounded }
-import ./geometry/vector { Vector, inner, scaled }
+import ./geometry/vector { Vector, inner, is_weighting, scaled }
 import ./limit { Limit, allows, obeys }
 import ./ranking { Item, is_worse_everywhere, rank_of, ranks }
 import ./search { fewest_misses, miss_count }

@@ -1,5 +1,7 @@
 // Turns a scorecard's limits and items into geometry, and points back into weights.
 
+import big { Integer }
+import ./geometry/distance { is_in_proportion }
 import ./geometry/number { Number, values }
 import ./geometry/plane { Plane, Point, clears }
 import ./geometry/region { Region }
@@ -102,5 +104,10 @@ pub fn point_at(weights: Weights) -> Point {
 }
 
 pub fn weights_at(point: Point) -> Weights {
-  Weights.from_big(point.parts.map(part => part.to_big())) catch e { panic("at a point, {e}") }
+  claim is_in_proportion(point.vector(), result.vector()), is_weighting(point.vector())
+
+  parts = point.parts.map(part => part.to_big())
+  weights = Weights.from_big(parts) catch e { panic("at a point, {e}") }
+  proof shares_are_in_proportion(point.vector(), parts, weights)
+  weights
 }

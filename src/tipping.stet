@@ -1,19 +1,27 @@
 // Finds the nearest permitted weights at which a leader is about to be overtaken.
 
-import ./geometry/number { Number, combine, dot, sum }
+import ./geometry/distance { changes, gains, is_as_near, is_close, is_in_proportion, weight_moved }
+import ./geometry/number { Number, combine, dot, sum, values }
 import ./geometry/plane { Plane, Point }
+import ./geometry/vector { Vector, inner, is_multiple, is_weighting, mix }
 import ./ranking { Item }
 import ./simplex { cheapest }
 import ./space { region_above, tie_plane }
+
+part proofs/tipping
 
 // A rival is level with a leader at `point`, and ahead of it everywhere from there to `beyond`.
 pub data Tipping { point: Point, beyond: Point }
 
 // `ranks` are the items' ranks at `current`. Returns none if no leader can be overtaken.
 pub fn nearest_tipping(items: [Item], ranks: [Int], current: Point, limits: [Plane]) -> Tipping? {
+  claim if result is some(found) { is_weighting(found.beyond.vector()) }
+
   region = region_above(limits, current.parts.size)
   var nearest: (Move, Point)? = none
   for contest in contests(items, ranks) {
+    invariant if nearest is some((_, beyond)) { is_weighting(beyond.vector()) }
+
     // A rival that can only ever draw level doesn't take the lead.
     wins = region.corners.filter(corner => contest.side(corner.point) > 0)
     clearest_win = wins.max_by(corner => contest.rough_height(corner.point)) else continue
@@ -80,6 +88,12 @@ fn condition(start: Number, factors: [Number]) -> List<Number> {
 
 // Returns the point that's 1 / `divisor` of the way from the tipping point to `beyond`.
 pub fn Tipping.step_past(self, divisor: Number) -> Point {
+  proved require is_weighting(@point.vector()), is_weighting(@beyond.vector()), divisor.value() > 0
+  claim result.parts.size == @point.parts.size,
+    is_close(@point.vector(), result.vector(), divisor.value())
+
   stay = divisor.minus(Number(1)).times(sum(@beyond.parts))
-  Point(combine(stay, @point.parts, sum(@point.parts), @beyond.parts))
+  past = Point(combine(stay, @point.parts, sum(@point.parts), @beyond.parts))
+  proof step_is_close(@point.vector(), @beyond.vector(), divisor.value(), past.vector())
+  past
 }

@@ -43,10 +43,19 @@ pub fn Scorecard.nearest_upset(self, precision: Int = 1_000) -> Upset? {
       }
   }
 
+  // `moved` is the distance to the tipping point. The winners rank first there, and `weights` are
+  // no further past it than was asked.
+  claim if result is some(upset) {
+    (start, tip) = (@current.vector(), upset.tipping_point.vector())
+    upset.moved.is_ratio(weight_moved(start, tip), start.sum() * tip.sum())
+      and upset.winners.all(name => leaders_of(@items, @items, upset.tipping_point).has(name))
+      and is_close(tip, upset.weights.vector(), precision)
+  }
+
   limits = space.limit_planes(@limits, @criteria)
   tipping = try nearest_tipping(@items, @ranks_at(@current), space.point_at(@current), limits)
   tipping_point = space.weights_at(tipping.point)
-  weights = @just_past(tipping, precision)
+  weights = @just_past(tipping, tipping_point, precision)
 
   if not (@permits(tipping_point) and @permits(weights)) { panic("the upset breaks a limit") }
   if not @unseats_a_leader(weights) { panic("the upset unseats nobody") }
@@ -57,11 +66,28 @@ pub fn Scorecard.nearest_upset(self, precision: Int = 1_000) -> Upset? {
 
 // Too long a step could carry the lead on to a third item, so this shortens the step until its
 // winners are among those that are level at the tipping point.
-fn Scorecard.just_past(self, tipping: Tipping, precision: Int) -> Weights {
-  level = Set.of(@leaders_at(space.weights_at(tipping.point)))
+fn Scorecard.just_past(self, tipping: Tipping, tipping_point: Weights, precision: Int) -> Weights {
+  proved require is_weighting(tipping.point.vector()), is_weighting(tipping.beyond.vector())
+  proved require is_in_proportion(tipping.point.vector(), tipping_point.vector()), precision > 0
+  claim is_close(tipping_point.vector(), result.vector(), precision)
+  claim every name in leaders_of(@items, @items, result) {
+    leaders_of(@items, @items, tipping_point).has(name)
+  }
+
+  level = Set.of(@leaders_at(tipping_point))
   var divisor = Number(precision)
   loop {
-    weights = space.weights_at(tipping.step_past(divisor))
+    invariant divisor.value() >= precision
+
+    past = tipping.step_past(divisor)
+    weights = space.weights_at(past)
+    proof distance.proportion_keeps_closeness(
+      tipping.point.vector(),
+      past.vector(),
+      tipping_point.vector(),
+      weights.vector(),
+      precision,
+    )
     if @leaders_at(weights).all(name => level.has(name)) { return weights }
 
     divisor = divisor.times(Number(10))

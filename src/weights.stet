@@ -1,5 +1,6 @@
 import big { Integer }
 import ./fraction { Fraction, lowest_terms }
+import ./geometry/distance { changes, gains, weight_moved }
 
 // An exact weight for each criterion. None is negative, and they add up to 1: criterion k has
 // `parts[k] / whole`. The parts have no common factor, so `==` compares the weights.
@@ -87,9 +88,15 @@ pub fn Weights.fractions(self) -> List<Fraction> {
 // Returns how much weight has to move from some criteria to others, to turn these into `other`.
 pub fn Weights.distance_to(self, other: Weights) -> Fraction {
   require @parts.size == other.parts.size
+  claim result.is_ratio(
+    weight_moved(@vector(), other.vector()),
+    @whole.value() * other.whole.value(),
+  )
 
   var gained = Integer.from_int(0)
   for at, part in @parts {
+    invariant gained.value() == gains(changes(@vector(), other.vector())[..at])
+
     change = other.parts[at].mul(@whole).sub(part.mul(other.whole))
     if change.sign() > 0 { gained = gained.add(change) }
   }

@@ -141,3 +141,17 @@ proof fn lead_adds_up(plane: [Int], item: Item, other: Item, weights: Weights, c
   unfold inner(plane[..count], weights.vector()[..count])
   if count > 0 { lead_adds_up(plane, item, other, weights, count - 1) }
 }
+
+proof fn shares_are_in_proportion(x: [Int], parts: [Integer], weights: Weights) {
+  spec total = parts.sum(part => part.value())
+
+  require x == parts.map(part => part.value()), weights.parts.size == parts.size
+  require every at, part in parts { weights.has_share(at, part.value(), total) }
+
+  claim is_in_proportion(x, weights.vector())
+
+  prove x.sum() == total
+  prove every at in 0..x.size { weights.has_share(at, x[at], total) }
+  prove weights.has_share(0, x[0], total)
+  unfold is_in_proportion(x, weights.vector())
+}
