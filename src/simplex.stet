@@ -4,7 +4,7 @@
 // 0. A condition holds if its dot product with the vector is at least 0, so its first number is a
 // constant term.
 
-import ./geometry/number { Number, combine, dot, reduce, values }
+import ./geometry/number { Number, combine, dot, reduce, unit, values }
 import ./geometry/vector { Vector, inner, is_multiple, mix }
 
 part proofs/simplex
@@ -74,12 +74,6 @@ fn pivot(edit apex: List<Number>, edit rays: [Ray], chosen: Int, condition: [Num
   for at, edit ray in rays {
     if at != chosen { slide(edit ray.direction, direction, condition) }
   }
-}
-
-fn unit(own: Int, size: Size) -> List<Number> {
-  claim values(result) == vector.axis(own, size)
-
-  List.filled_by(size, at => Number(Int(at == own)))
 }
 
 // Returns the position of the ray that mends the condition at the least cost, if any ray mends it.

@@ -96,11 +96,13 @@ pub spec fn is_tie(plane: [Int], item: Item, other: Item) -> Bool {
 }
 
 pub fn point_at(weights: Weights) -> Point {
-  claim is_multiple(weights.vector(), result.vector())
+  claim is_in_proportion(weights.vector(), result.vector())
 
   parts = weights.parts.map(part => Number.from_big(part))
   prove values(parts) == weights.vector()
-  Point(parts)
+  point = Point(parts)
+  proof distance.multiple_is_in_proportion(weights.vector(), point.vector())
+  point
 }
 
 pub fn weights_at(point: Point) -> Weights {

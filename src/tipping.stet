@@ -1,12 +1,12 @@
 // Finds the nearest permitted weights at which a leader is about to be overtaken.
 
 import ./geometry/distance { changes, gains, is_as_near, is_close, is_in_proportion, weight_moved }
-import ./geometry/number { Number, combine, dot, sum, values }
-import ./geometry/plane { Plane, Point }
-import ./geometry/vector { Vector, inner, is_multiple, is_weighting, mix }
+import ./geometry/number { Number, combine, dot, sum, unit, values }
+import ./geometry/plane { Plane, Point, clears }
+import ./geometry/vector { Vector, axis, inner, is_multiple, is_weighting, mix, ones, scaled }
 import ./ranking { Item }
-import ./simplex { cheapest }
-import ./space { region_above, tie_plane }
+import ./simplex { cheapest, cost_of, is_cheapest, meets }
+import ./space { is_within, region_above, tie_plane }
 
 part proofs/tipping
 
@@ -15,6 +15,7 @@ pub data Tipping { point: Point, beyond: Point }
 
 // `ranks` are the items' ranks at `current`. Returns none if no leader can be overtaken.
 pub fn nearest_tipping(items: [Item], ranks: [Int], current: Point, limits: [Plane]) -> Tipping? {
+  proved require current.vector().sum() > 0
   claim if result is some(found) { is_weighting(found.beyond.vector()) }
 
   region = region_above(limits, current.parts.size)
@@ -51,38 +52,77 @@ fn contests(items: [Item], ranks: [Int]) -> List<Plane> {
 // A move takes `length / scale` of the starting point's parts from some criteria to others.
 type Move { end: Point, length: Number, scale: Number }
 
+// The move's end is no further from `start` than its length says.
+spec fn Move.is_from(self, start: [Int]) -> Bool {
+  end = @end.vector()
+  end.size == start.size
+    and end.sum() > 0
+    and @scale.value() > 0
+    and weight_moved(start, end) * @scale.value() <= @length.value() * end.sum()
+}
+
+// The move is no longer than the one from `start` to `x`.
+spec fn Move.is_as_short(self, start: [Int], x: [Int]) -> Bool {
+  @length.value() * x.sum() <= weight_moved(start, x) * @scale.value()
+}
+
 fn Move.is_shorter_than(self, other: Move) -> Bool {
   @length.times(other.scale).minus(other.length.times(@scale)).sign() < 0
 }
 
 // Returns the shortest move that ends on or above all the planes. Some weights have to be there.
 fn shortest_move(start: Point, planes: [Plane]) -> Move {
+  proved require start.vector().sum() > 0
+  claim result.is_from(start.vector())
+  claim every x: Vector {
+    if is_within(x.entries, planes, start.parts.size) {
+      result.is_as_short(start.vector(), x.entries)
+    }
+  }
+
   // The unknowns are what each criterion gains, and then what each one loses.
   count = start.parts.size
-  zeros = List.filled(count, Number(0))
-  ones = List.filled(count, Number(1))
-  costs = ones + zeros
-
-  // The gains equal the losses, and no weight goes below 0.
-  balance = condition(Number(0), ones)
-  var conditions: List<List<Number>> = [balance, balance.map(factor => factor.negated())]
-  for own, part in start.parts {
-    conditions.push(condition(part, List.filled_by(count, at => Number(Int(at == own)))))
-  }
-
-  for plane in planes {
-    conditions.push(condition(plane.height(start), plane.factors))
-  }
-
+  costs = List.filled(count, Number(1)) + List.filled(count, Number(0))
+  conditions = move_conditions(start, planes)
   answer = cheapest(costs, conditions) else panic("no move reaches weights that are known to exist")
   scale = answer[0]
-  changes = List.filled_by(count, at => answer[1 + at].minus(answer[1 + count + at]))
-  end = Point(combine(scale, start.parts, Number(1), changes))
-  Move { end, length: dot(costs, answer[1..]), scale }
+  net = List.filled_by(count, at => answer[1 + at].minus(answer[1 + count + at]))
+  prove values(net) == net_of(values(answer), count)
+  end = Point(combine(scale, start.parts, Number(1), net))
+  move = Move { end, length: dot(costs, answer[1..]), scale }
+
+  proof {
+    simplex.cost_skips_first(answer, costs)
+    answer_is_a_move(start.vector(), planes, costs, conditions, values(answer), move)
+    no_move_is_shorter(start.vector(), planes, costs, conditions, values(answer), move)
+  }
+
+  move
+}
+
+// Says that the gains equal the losses, no weight goes below 0, and the move clears the planes.
+fn move_conditions(start: Point, planes: [Plane]) -> List<List<Number>> {
+  claim are_move_conditions(result, start.vector(), planes)
+
+  count = start.parts.size
+  no_loss = condition(Number(0), List.filled(count, Number(1)))
+  no_gain = condition(Number(0), List.filled(count, Number(-1)))
+  floors = List.filled_by(count, own => condition(start.parts[own], unit(own, count)))
+  limits = planes.map(plane => condition(plane.height(start), plane.factors))
+
+  proof {
+    prove values(List.filled(count, Number(1))) == ones(count)
+    prove values(List.filled(count, Number(-1))) == scaled(-1, ones(count))
+    conditions_line_up(no_loss, no_gain, floors, limits, start.vector(), planes)
+  }
+
+  [no_loss, no_gain] + floors + limits
 }
 
 // Says that `start`, plus each factor times its criterion's change, is at least 0.
 fn condition(start: Number, factors: [Number]) -> List<Number> {
+  claim is_condition(result, start.value(), values(factors))
+
   [start] + factors + factors.map(factor => factor.negated())
 }
 

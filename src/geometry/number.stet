@@ -170,6 +170,13 @@ pub fn reduce(edit numbers: [Number]) {
   proof vector.multiple_by(values(given), common.value(), values(numbers))
 }
 
+// Returns a list with 1 at `own`, and 0 elsewhere.
+pub fn unit(own: Int, size: Size) -> List<Number> {
+  claim values(result) == vector.axis(own, size)
+
+  List.filled_by(size, at => Number(Int(at == own)))
+}
+
 pub fn sum(numbers: [Number]) -> Number {
   claim result.value() == values(numbers).sum()
 

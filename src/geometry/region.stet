@@ -1,7 +1,7 @@
 // Convex regions of the space of weights, which can be cut along a plane. A region is kept as its
 // corners, and a cut follows the double description method.
 
-import ./number { Number, combine, values }
+import ./number { Number, combine, unit, values }
 import ./plane { Plane, Point }
 import ./shape as shapes {
   Shape, are_above, between, crossings_make_section, flip_keeps_section, is_all_on, is_rising,
@@ -77,7 +77,7 @@ fn lone_corner(own: Int, criterion_count: Size) -> Frozen<Corner> {
   claim is_all_on(own, result.point.vector(), criterion_count)
   claim result.walls == Shape.everything(criterion_count).walls_at(result.point.vector())
 
-  parts = List.filled_by(criterion_count, at => Number(Int(at == own)))
+  parts = unit(own, criterion_count)
   spec given = values(parts)
   point = Point(parts)
   walls = List.filled_by(criterion_count - 1, at => at + Int(at >= own))
