@@ -4,15 +4,15 @@ import ./geometry/number { Number }
 import ./geometry/plane { Plane, clears }
 import ./geometry/region { Region }
 import ./geometry/rounding { rounded }
-import ./geometry/vector { Vector, inner, is_weighting, scaled }
+import ./geometry/vector { Vector, inner, is_weighting, mix, scaled }
 import ./limit { Limit, allows, obeys }
 import ./ranking { Item, is_worse_everywhere, rank_of, ranks }
 import ./search { fewest_misses, miss_count }
-import ./space
-import ./tipping { Tipping, nearest_tipping }
+import ./space { is_within }
+import ./tipping { Tipping, is_overtaken, nearest_tipping }
 import ./weights { Weights }
 
-part ranges, upset, proofs/ranges
+part ranges, upset, proofs/ranges, proofs/upset
 
 // Items that are scored on some criteria, with the weights in use and the limits on any others.
 pub type Scorecard {

@@ -3,49 +3,91 @@
 import ./geometry/distance { changes, gains, is_as_near, is_close, is_in_proportion, weight_moved }
 import ./geometry/number { Number, combine, dot, sum, unit, values }
 import ./geometry/plane { Plane, Point, clears }
+import ./geometry/region { Region }
+import ./geometry/shape { corner_reaches }
 import ./geometry/vector { Vector, axis, inner, is_multiple, is_weighting, mix, ones, scaled }
 import ./ranking { Item }
 import ./simplex { cheapest, cost_of, is_cheapest, meets }
-import ./space { is_within, region_above, tie_plane }
+import ./space { is_cut_by, is_tie, is_within, region_above, tie_plane }
 
 part proofs/tipping
 
 // A rival is level with a leader at `point`, and ahead of it everywhere from there to `beyond`.
 pub data Tipping { point: Point, beyond: Point }
 
+// At `x`, some item is ahead of one that `ranks` puts first.
+pub spec fn is_overtaken(x: [Int], items: [Item], ranks: [Int]) -> Bool {
+  any at, leader in items {
+    ranks.get(at) == 1 and any rival in items { inner(rival.scores, x) > inner(leader.scores, x) }
+  }
+}
+
 // `ranks` are the items' ranks at `current`. Returns none if no leader can be overtaken.
 pub fn nearest_tipping(items: [Item], ranks: [Int], current: Point, limits: [Plane]) -> Tipping? {
-  proved require current.vector().sum() > 0
+  proved require current.vector().sum() > 0, ranks.size == items.size
+  proved require every item in items { item.scores.size == current.parts.size }
   claim if result is some(found) { is_weighting(found.beyond.vector()) }
+  claim every x: Vector {
+    if is_within(x.entries, limits, current.parts.size) and is_overtaken(x.entries, items, ranks) {
+      result is some(found) and is_as_near(current.vector(), found.point.vector(), x.entries)
+    }
+  }
 
   region = region_above(limits, current.parts.size)
   var nearest: (Move, Point)? = none
-  for contest in contests(items, ranks) {
-    invariant if nearest is some((_, beyond)) { is_weighting(beyond.vector()) }
+  all = contests(items, ranks)
+  for done, contest in all {
+    invariant if nearest is some((shortest, beyond)) {
+      shortest.is_from(current.vector()) and is_weighting(beyond.vector())
+    }
+
+    invariant every x: Vector {
+      if is_within(x.entries, limits, current.parts.size) and is_above_any(x.entries, all[..done]) {
+        nearest is some((shortest, _)) and shortest.is_as_short(current.vector(), x.entries)
+      }
+    }
+
+    proof corner_shows_a_win(region, limits, contest)
 
     // A rival that can only ever draw level doesn't take the lead.
     wins = region.corners.filter(corner => contest.side(corner.point) > 0)
     clearest_win = wins.max_by(corner => contest.rough_height(corner.point)) else continue
 
     move = shortest_move(current, limits + [contest])
-    if nearest is some((shortest, _)) and not move.is_shorter_than(shortest) { continue }
+    if nearest is some((shortest, _)) {
+      proof shorter_is_as_short(shortest, move, current.vector())
+      proof shorter_is_as_short(move, shortest, current.vector())
+      if not move.is_shorter_than(shortest) { continue }
+    }
+
     nearest = (move, clearest_win.point)
   }
 
   (move, beyond) = try nearest
+  proof end_is_as_near(move, current.vector())
   Tipping { point: move.end, beyond }
 }
 
 // Returns planes above which some leader has been overtaken. The first leader stands for them all,
 // since any that's neither ahead of it nor behind it at any permitted weights shares its fate.
 fn contests(items: [Item], ranks: [Int]) -> List<Plane> {
+  claim every x: Vector {
+    if items.all(item => item.scores.size == x.entries.size)
+        and is_overtaken(x.entries, items, ranks) {
+      is_above_any(x.entries, result)
+    }
+  }
+
   first = ranks.find(1) else return []
   var planes = List<Plane>()
   for at, item in items {
+    invariant every done in 0..at { has_contests(planes, items, ranks, first, done) }
+
     planes.push(tie_plane(item, items[first]))
     if ranks[at] == 1 { planes.push(tie_plane(items[first], item)) }
   }
 
+  proof contests_suffice(planes, items, ranks, first)
   planes
 }
 

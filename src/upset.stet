@@ -30,6 +30,13 @@ spec fn leaders_of(candidates: [Item], items: [Item], weights: Weights) -> [Text
   candidates.filter(item => rank_of(item, items, weights) == 1).map(item => item.name)
 }
 
+// An item that ranks first now doesn't at these weights.
+spec fn Scorecard.is_upset_by(self, weights: Weights) -> Bool {
+  any item in @items {
+    rank_of(item, @items, @current) == 1 and rank_of(item, @items, weights) > 1
+  }
+}
+
 // Returns none if no permitted weights change the winner. The upset's `weights` are at most
 // 1 / `precision` of the weight past its tipping point.
 pub fn Scorecard.nearest_upset(self, precision: Int = 1_000) -> Upset? {
@@ -38,9 +45,7 @@ pub fn Scorecard.nearest_upset(self, precision: Int = 1_000) -> Upset? {
     is_permitted(upset.tipping_point, @criteria, @limits)
       and is_permitted(upset.weights, @criteria, @limits)
       and upset.winners == leaders_of(@items, @items, upset.weights)
-      and any item in @items {
-        rank_of(item, @items, @current) == 1 and rank_of(item, @items, upset.weights) > 1
-      }
+      and @is_upset_by(upset.weights)
   }
 
   // `moved` is the distance to the tipping point. The winners rank first there, and `weights` are
@@ -52,14 +57,35 @@ pub fn Scorecard.nearest_upset(self, precision: Int = 1_000) -> Upset? {
       and is_close(tip, upset.weights.vector(), precision)
   }
 
+  // The leaders still rank first at the tipping point.
+  claim if result is some(upset) { not @is_upset_by(upset.tipping_point) }
+
+  // If any permitted weights unseat a leader, there's an upset, and its tipping point is as near.
+  claim every other: Weights {
+    if is_permitted(other, @criteria, @limits) and @is_upset_by(other) {
+      result is some(upset)
+        and is_as_near(@current.vector(), upset.tipping_point.vector(), other.vector())
+    }
+  }
+
   limits = space.limit_planes(@limits, @criteria)
-  tipping = try nearest_tipping(@items, @ranks_at(@current), space.point_at(@current), limits)
+  (start, current_ranks) = (space.point_at(@current), @ranks_at(@current))
+  proof upsets_are_searched(self, current_ranks, limits)
+  tipping = try nearest_tipping(@items, current_ranks, start, limits)
   tipping_point = space.weights_at(tipping.point)
   weights = @just_past(tipping, tipping_point, precision)
 
   if not (@permits(tipping_point) and @permits(weights)) { panic("the upset breaks a limit") }
   if not @unseats_a_leader(weights) { panic("the upset unseats nobody") }
 
+  proof tipping_point_is_nearest(
+    self,
+    current_ranks,
+    limits,
+    start.vector(),
+    tipping.point.vector(),
+    tipping_point,
+  )
   moved = @current.distance_to(tipping_point)
   Upset { moved, tipping_point, weights, winners: @leaders_at(weights) }
 }
@@ -96,15 +122,11 @@ fn Scorecard.just_past(self, tipping: Tipping, tipping_point: Weights, precision
 
 fn Scorecard.unseats_a_leader(self, weights: Weights) -> Bool {
   require weights.parts.size == @criteria.size
-  claim if result {
-    any item in @items {
-      rank_of(item, @items, @current) == 1 and rank_of(item, @items, weights) > 1
-    }
-  }
+  claim if result { @is_upset_by(weights) }
 
   before = @ranks_at(@current)
   after = @ranks_at(weights)
-  for at, item in @items {
+  for at in 0..@items.size {
     if before[at] == 1 and after[at] > 1 { return true }
   }
 

@@ -82,7 +82,9 @@ proof fn misses_are_rivals(
   last = rivals.size - 1
   if last >= 0 {
     misses_are_rivals(ahead[..last], behind[..last], rivals[..last], item, weights)
-    space.height_is_lead(ahead[last].vector(), rivals[last], item, weights)
+    space.height_is_lead(ahead[last].vector(), rivals[last], item, weights.vector())
+    space.total_is_inner(rivals[last], weights)
+    space.total_is_inner(item, weights)
     vector.flip_negates(ahead[last].vector(), weights.vector())
   }
 }

@@ -125,21 +125,29 @@ pub proof fn region_holds(region: Region, planes: [Plane], x: [Int]) {
 }
 
 // The height above two items' tie is the first one's lead.
-pub proof fn height_is_lead(plane: [Int], item: Item, other: Item, weights: Weights) {
-  require is_tie(plane, item, other), item.scores.size == other.scores.size == weights.parts.size
-  claim inner(plane, weights.vector()) == total_of(item, weights) - total_of(other, weights)
+pub proof fn height_is_lead(plane: [Int], item: Item, other: Item, x: [Int]) {
+  require is_tie(plane, item, other), item.scores.size == other.scores.size == x.size
+  claim inner(plane, x) == inner(item.scores, x) - inner(other.scores, x)
 
-  lead_adds_up(plane, item, other, weights, plane.size)
+  prove plane == mix(1, item.scores, -1, other.scores)
+
+  vector.mix_of_inners(1, item.scores, -1, other.scores, x)
 }
 
-proof fn lead_adds_up(plane: [Int], item: Item, other: Item, weights: Weights, count: Int) {
-  require is_tie(plane, item, other), 0 <= count <= plane.size == weights.parts.size
-  claim inner(plane[..count], weights.vector()[..count])
-    == range_list(0, count).sum(at => points(item, weights, at))
-      - range_list(0, count).sum(at => points(other, weights, at))
+pub proof fn total_is_inner(item: Item, weights: Weights) {
+  require item.scores.size == weights.parts.size
+  claim total_of(item, weights) == inner(item.scores, weights.vector())
 
-  unfold inner(plane[..count], weights.vector()[..count])
-  if count > 0 { lead_adds_up(plane, item, other, weights, count - 1) }
+  points_add_up(item, weights, item.scores.size)
+}
+
+proof fn points_add_up(item: Item, weights: Weights, count: Int) {
+  require 0 <= count <= item.scores.size == weights.parts.size
+  claim inner(item.scores[..count], weights.vector()[..count])
+    == range_list(0, count).sum(at => points(item, weights, at))
+
+  unfold inner(item.scores[..count], weights.vector()[..count])
+  if count > 0 { points_add_up(item, weights, count - 1) }
 }
 
 proof fn shares_are_in_proportion(x: [Int], parts: [Integer], weights: Weights) {

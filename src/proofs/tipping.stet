@@ -256,3 +256,103 @@ proof fn move_has_unknowns(
   prove is_within(end, planes, start.size)
   conditions_hold_end(conditions, start, planes, unknowns)
 }
+
+spec fn is_above_any(x: [Int], planes: [Plane]) -> Bool {
+  planes.any(plane => inner(plane.vector(), x) > 0)
+}
+
+spec fn has_contests(planes: [Plane], items: [Item], ranks: [Int], first: Int, at: Int) -> Bool {
+  0 <= first < items.size
+    and 0 <= at < items.size
+    and has_tie(planes, items[at], items[first])
+    and (ranks.get(at) != 1 or has_tie(planes, items[first], items[at]))
+}
+
+spec fn has_tie(planes: [Plane], item: Item, other: Item) -> Bool {
+  planes.any(plane => is_tie(plane.vector(), item, other))
+}
+
+// If a rival passes a leader, either it has passed the first leader, or that one has passed the
+// other.
+proof fn contests_suffice(planes: [Plane], items: [Item], ranks: [Int], first: Int) {
+  require every at in 0..items.size { has_contests(planes, items, ranks, first, at) }
+  claim every x: Vector {
+    if items.all(item => item.scores.size == x.entries.size)
+        and is_overtaken(x.entries, items, ranks) {
+      is_above_any(x.entries, planes)
+    }
+  } by {
+    prove every at, item in items {
+      lead = inner(item.scores, x.entries) - inner(items[first].scores, x.entries)
+      is_above_any(x.entries, planes) or (lead <= 0 and (ranks.get(at) != 1 or lead == 0))
+    } by {
+      lead_is_above_tie(planes, item, items[first], x.entries)
+      lead_is_above_tie(planes, items[first], item, x.entries)
+    }
+  }
+}
+
+proof fn lead_is_above_tie(planes: [Plane], item: Item, other: Item, x: [Int]) {
+  require item.scores.size == other.scores.size == x.size
+  claim if has_tie(planes, item, other) and inner(item.scores, x) > inner(other.scores, x) {
+    is_above_any(x, planes)
+  }
+
+  if planes.find_where(plane => is_tie(plane.vector(), item, other)) is some(at) {
+    space.height_is_lead(planes[at].vector(), item, other, x)
+  }
+}
+
+proof fn corner_shows_a_win(region: Region, limits: [Plane], contest: Plane) {
+  require is_cut_by(region, limits)
+  claim every x: Vector {
+    if is_within(x.entries, limits, region.shape.size) and inner(contest.vector(), x.entries) > 0 {
+      region.corners.any(corner => inner(contest.vector(), corner.point.vector()) > 0)
+    }
+  } by {
+    unfold inner(contest.vector(), x.entries)
+    space.region_holds(region, limits, x.entries)
+    corner_reaches(region.shape, region.points(), x.entries, contest.vector())
+  }
+}
+
+proof fn shorter_is_as_short(move: Move, other: Move, start: [Int]) {
+  require move.is_from(start), other.is_from(start)
+  claim every x: Vector {
+    if move.length.value() * other.scale.value() <= other.length.value() * move.scale.value()
+        and x.entries.sum() > 0
+        and other.is_as_short(start, x.entries) {
+      move.is_as_short(start, x.entries)
+    }
+  } by {
+    vector.ratios_in_order(
+      move.length.value(),
+      move.scale.value(),
+      other.length.value(),
+      other.scale.value(),
+      weight_moved(start, x.entries),
+      x.entries.sum(),
+    )
+  }
+}
+
+proof fn end_is_as_near(move: Move, start: [Int]) {
+  spec end = move.end.vector()
+
+  require move.is_from(start)
+
+  claim every x: Vector {
+    if x.entries.sum() > 0 and move.is_as_short(start, x.entries) {
+      is_as_near(start, end, x.entries)
+    }
+  } by {
+    vector.ratios_in_order(
+      weight_moved(start, end),
+      end.sum(),
+      move.length.value(),
+      move.scale.value(),
+      weight_moved(start, x.entries),
+      x.entries.sum(),
+    )
+  }
+}

@@ -1,0 +1,143 @@
+part of scorecard
+
+spec fn Scorecard.has_ranks(self, current_ranks: [Int]) -> Bool {
+  current_ranks.size == @items.size
+    and every at, item in @items { current_ranks[at] == rank_of(item, @items, @current) }
+}
+
+// `nearest_tipping` speaks for this point.
+spec fn Scorecard.is_searched(self, x: Vector, current_ranks: [Int], limits: [Plane]) -> Bool {
+  is_within(x.entries, limits, @criteria.size) and is_overtaken(x.entries, @items, current_ranks)
+}
+
+proof fn upsets_are_searched(card: Scorecard, current_ranks: [Int], limits: [Plane]) {
+  require card.has_ranks(current_ranks), card.is_limited_by(limits)
+  claim every other: Weights {
+    if is_permitted(other, card.criteria, card.limits) and card.is_upset_by(other) {
+      card.is_searched(Vector { entries: other.vector() }, current_ranks, limits)
+    }
+  } by {
+    totals_are_inner(card, other)
+  }
+}
+
+proof fn totals_are_inner(card: Scorecard, weights: Weights) {
+  require weights.parts.size == card.criteria.size
+  claim every item in card.items {
+    ranking.total_of(item, weights) == inner(item.scores, weights.vector())
+  } by {
+    space.total_is_inner(item, weights)
+  }
+}
+
+spec fn Scorecard.is_nearest(
+  self,
+  start: [Int],
+  tip: [Int],
+  current_ranks: [Int],
+  limits: [Plane],
+) -> Bool {
+  every x: Vector {
+    if @is_searched(x, current_ranks, limits) { is_as_near(start, tip, x.entries) }
+  }
+}
+
+proof fn tipping_point_is_nearest(
+  card: Scorecard,
+  current_ranks: [Int],
+  limits: [Plane],
+  start: [Int],
+  tip: [Int],
+  tipping_point: Weights,
+) {
+  require card.has_ranks(current_ranks),
+    card.is_limited_by(limits),
+    card.is_nearest(start, tip, current_ranks, limits)
+  require is_in_proportion(card.current.vector(), start),
+    is_in_proportion(tip, tipping_point.vector())
+  require is_permitted(tipping_point, card.criteria, card.limits)
+  claim card.is_nearest(card.current.vector(), tipping_point.vector(), current_ranks, limits)
+  claim not card.is_upset_by(tipping_point)
+
+  unfold is_in_proportion(card.current.vector(), start)
+  unfold is_in_proportion(start, card.current.vector())
+  prove every x: Vector {
+    if card.is_searched(x, current_ranks, limits) {
+      is_as_near(card.current.vector(), tipping_point.vector(), x.entries)
+    }
+  } by {
+    distance.proportion_keeps_nearness(
+      start,
+      tip,
+      card.current.vector(),
+      tipping_point.vector(),
+      x.entries,
+    )
+  }
+
+  totals_are_inner(card, card.current)
+  totals_are_inner(card, tipping_point)
+  prove every at, leader in card.items {
+    every rival in card.items {
+      if current_ranks[at] == 1 {
+        ranking.total_of(rival, tipping_point) <= ranking.total_of(leader, tipping_point)
+      }
+    }
+  } by {
+    leader_holds_on(
+      card,
+      current_ranks,
+      limits,
+      card.current.vector(),
+      tipping_point.vector(),
+      at,
+      rival,
+    )
+  }
+}
+
+// If a rival were ahead at the tipping point, it would also be ahead a little sooner.
+proof fn leader_holds_on(
+  card: Scorecard,
+  current_ranks: [Int],
+  limits: [Plane],
+  start: [Int],
+  tip: [Int],
+  at: Int,
+  rival: Item,
+) {
+  require 0 <= at < card.items.size, current_ranks.get(at) == 1, card.items.has(rival)
+  require is_within(start, limits, card.criteria.size), is_within(tip, limits, card.criteria.size)
+  require card.is_nearest(start, tip, current_ranks, limits)
+
+  spec leader = card.items[at]
+
+  require inner(rival.scores, start) <= inner(leader.scores, start)
+
+  claim inner(rival.scores, tip) <= inner(leader.scores, tip)
+
+  if inner(rival.scores, tip) > inner(leader.scores, tip) {
+    tie = mix(1, rival.scores, -1, leader.scores)
+    vector.mix_of_inners(1, rival.scores, -1, leader.scores, start)
+    vector.mix_of_inners(1, rival.scores, -1, leader.scores, tip)
+    distance.crossing_moves_weight(start, tip, tie)
+
+    far = 1 - inner(tie, start)
+    sooner = Vector { entries: mix(1, start, far, tip) }
+    vector.sum_of_mix(1, start, far, tip)
+    vector.inner_of_mix(tie, 1, start, far, tip)
+    vector.mix_of_inners(1, rival.scores, -1, leader.scores, sooner.entries)
+    prove inner(tie, sooner.entries) > 0
+    prove every plane in limits { inner(plane.vector(), sooner.entries) >= 0 } by {
+      if plane.factors.size == start.size {
+        vector.inner_of_mix(plane.vector(), 1, start, far, tip)
+      } else {
+        unfold inner(plane.vector(), sooner.entries)
+      }
+    }
+
+    prove card.is_searched(sooner, current_ranks, limits)
+    distance.part_way_moves_less(1, start, far, tip)
+    prove is_as_near(start, tip, sooner.entries)
+  }
+}
