@@ -163,6 +163,7 @@ fn Search.examine(edit self, take region: Region, earlier_misses: Int, unsettled
 
   @steps += region.corners.size * unsettled.size
   var misses = earlier_misses, open = List<Int>()
+  open.reserve(unsettled.size)
   for done, at in unsettled {
     invariant misses >= 0
     invariant every x: Vector {
@@ -184,14 +185,19 @@ fn Search.examine(edit self, take region: Region, earlier_misses: Int, unsettled
   }
 
   point = region.inner_point()
-  count = misses + open.count(at => is_miss(@planes[at].side(point), @on_plane))
+  var count = misses
+  for at in open {
+    if count >= @fewest { break }
+    count += Int(is_miss(@planes[at].side(point), @on_plane))
+  }
+
   if count < @fewest { (@fewest, @best) = (count, point) }
   if misses < @fewest {
     @pieces.push(Piece { region, misses, open }, is_more_promising)
   }
 }
 
-fn is_miss(side: Int, on_plane: OnPlane) -> Bool { side > 0 or (side == 0 and on_plane is :misses) }
+fn is_miss(side: Int, on_plane: OnPlane) -> Bool { side + Int(on_plane is :misses) > 0 }
 
 type Verdict = passes | misses | open
 

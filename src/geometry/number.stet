@@ -83,9 +83,10 @@ pub fn Number.minus(self, other: Number) -> Number {
   @plus(other.negated())
 }
 
-pub fn Number.times(self, other: Number) -> Number {
+pub inline fn Number.times(self, other: Number) -> Number {
   claim result.value() == @value() * other.value()
 
+  if @to_int() is some(a) and other.to_int() is some(b) { return :small(i128(a) * i128(b)) }
   if self is :small(a) and other is :small(b) {
     if a.checked_mul(b) is some(product) and product > i128.min_value() { return :small(product) }
   }
@@ -139,12 +140,11 @@ fn Number.gcd(self, other: Number) -> Number {
 fn small_gcd(first: i128, second: i128) -> i128 {
   require first >= 0, second >= 0
 
-  if Int.of(first) is some(x) and Int.of(second) is some(y) { return x.gcd(y) }
-
   var a = first, b = second
   while b != 0 {
     decreases b
 
+    if Int.of(a) is some(x) and Int.of(b) is some(y) { return x.gcd(y) }
     (a, b) = (b, a % b)
   }
 
