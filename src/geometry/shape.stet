@@ -6,10 +6,11 @@ import ./vector { Vector, axis, inner, inner_of_axis, inner_of_mix, is_weighting
 part proofs/corners, proofs/cuts, proofs/edges
 
 // The weights that are on or above every wall. Wall k, for each criterion k, is where it has none.
-pub spec data Shape { size: Int, walls: List<List<Int>> }
-  where 0 <= size <= walls.size
-    and (every at in 0..walls.size { walls[at].size == size })
-    and every at in 0..size { walls[at] == axis(at, size) }
+// These are claims because Stet can't build a program if they're a `where`.
+pub spec type Shape { pub readonly size: Int, pub readonly walls: List<List<Int>> }
+  claim 0 <= @size <= @walls.size
+  claim every at in 0..@walls.size { @walls[at].size == @size }
+  claim every at in 0..min(@size, @walls.size) { @walls[at] == axis(at, @size) }
 
 pub spec fn Shape.height(self, wall: Int, x: [Int]) -> Int {
   if 0 <= wall < @walls.size { inner(@walls[wall], x) } else { 0 }
