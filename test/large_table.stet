@@ -1,17 +1,35 @@
-// Searches a league table of real size to the end, and checks every rank against its weights.
+// Searches a league table and a purchasing scorecard of real size to the end, and checks every rank
+// against its weights.
 
 import random
 import rankings { Item, Limit, Scorecard, Weights }
 
 fn main() {
+  check(league_table(), rankings.default_max_steps)
+  check(purchasing_scorecard(), 1_000_000_000)
+}
+
+fn league_table() -> Scorecard {
   var rng = random.new(7)
   criteria: List<Text> = ["teaching", "research", "jobs", "cost"]
   items =
     List.filled_by(300, at => Item { name: "{at}", scores: criteria.map(_ => rng.below(1_001)) })
   limit = Limit.at_least_as_much("teaching", "cost")
-  card = Scorecard(criteria, items, Weights([4, 3, 2, 1]), [limit])
+  Scorecard(criteria, items, Weights([4, 3, 2, 1]), [limit])
+}
 
-  for at, range in card.ranges() {
+// It has ten criteria, each with a floor and a ceiling.
+fn purchasing_scorecard() -> Scorecard {
+  var rng = random.new(7)
+  criteria = List.filled_by(10, at => "c{at}")
+  items = List.filled_by(20, at => Item { name: "{at}", scores: criteria.map(_ => rng.below(101)) })
+  limits = criteria.map(name => Limit.at_least(name, 5, out_of: 100))
+    + criteria.map(name => Limit.at_most(name, 25, out_of: 100))
+  Scorecard(criteria, items, Weights(criteria.map(_ => 1)), limits)
+}
+
+fn check(card: Scorecard, max_steps: Size) {
+  for at, range in card.ranges(max_steps) {
     if range.extent is :partial(_) { panic("the search didn't finish: {range}") }
     for placing in [range.best, range.worst] {
       is_right =

@@ -28,3 +28,8 @@ test "a limit has to name a criterion, and hold at the current weights" {
   expect card_of([], [1, 1], [Limit.at_most("cost", 1, 2)]) fails :unknown_criterion("cost")
   expect card_of([], [1, 1], [half, Limit.at_least("c1", 2, 3)]) fails :limit_broken(1)
 }
+
+test "names that differ only by case are different criteria" {
+  card = Scorecard(["Price", "price"], [], Weights([3, 1]), [Limit.at_most("price", 1, 4)])
+  expect card.permits(Weights([1, 0])) and not card.permits(Weights([0, 1]))
+}
