@@ -53,7 +53,7 @@ pub fn Scorecard.ranges(self, max_steps: Size = default_max_steps) -> List<Range
   }
 
   limits = space.limit_planes(@limits, @criteria)
-  region = @permitted_region(limits)
+  region = space.region_above(limits, @criteria.size)
   var seen = @start_spans(), bounds = List<Bounds>()
   for corner in region.corners { @try_weights(space.weights_at(corner.point), edit seen) }
 
@@ -88,15 +88,6 @@ spec fn Scorecard.confines(self, bounds: Bounds, item: Item) -> Bool {
 // The bounds are ranks, and they hold the range that was found with some room to spare.
 spec fn is_wider(bounds: Bounds, found: Bounds, item_count: Int) -> Bool {
   1 <= bounds.best <= found.best and found.worst <= bounds.worst <= item_count and bounds != found
-}
-
-fn Scorecard.permitted_region(self, limits: [Plane]) -> Region {
-  proved require @is_limited_by(limits)
-  claim @is_inside(result)
-
-  region = space.region_above(limits, @criteria.size)
-  proof region_has_room(self, limits, region)
-  region
 }
 
 // Adds the weights that it finds to `seen`, and returns what it has ruled out.

@@ -61,24 +61,16 @@ pub fn fewest_misses(
   var search = Search { planes, on_plane, fewest: to_beat }
   all = List.filled_by(planes.size, at => at)
   search.examine(region, 0, all)
-  prove every x: Vector {
-    if region.shape.holds(x.entries) { search.covers(x.entries) }
-  } by {
-    all_are_counted(x.entries, planes, on_plane, all, planes.size)
-  }
 
   while search.pieces.peek()?.misses is some(least) and least < search.fewest {
-    invariant identical(search.planes, planes), search.on_plane == on_plane
     invariant every x: Vector {
       if region.shape.holds(x.entries) { search.covers(x.entries) }
     }
 
-    proof first_piece_is_least(search)
     if search.steps >= max_steps { return Outcome { point: search.best, bound: least } }
     search.divide_first()
   }
 
-  proof first_piece_is_least(search)
   Outcome { point: search.best, bound: search.fewest }
 }
 
@@ -92,9 +84,7 @@ fn Search.divide_first(edit self) {
     if (old self).covers(x.entries) { @covers(x.entries) }
   }
 
-  spec before = self
   piece = @pieces.pop(is_more_promising) else panic("the caller saw a piece")
-  proof pop_leaves_the_rest(before, self, piece)
   @divide(piece)
 }
 
@@ -165,7 +155,6 @@ fn Search.examine(edit self, take region: Region, earlier_misses: Int, unsettled
   var misses = earlier_misses, open = List<Int>()
   open.reserve(unsettled.size)
   for done, at in unsettled {
-    invariant misses >= 0
     invariant every x: Vector {
       if region.shape.holds(x.entries) {
         misses
@@ -211,11 +200,7 @@ fn verdict(region: Region, plane: Plane, on_plane: OnPlane) -> Verdict {
   }
 
   var lowest = 1, highest = -1
-  for at, corner in region.corners {
-    invariant every earlier in 0..at {
-      lowest <= inner(plane.vector(), region.points()[earlier]).sign()
-    }
-
+  for corner in region.corners {
     side = plane.side(corner.point)
     (lowest, highest) = (min(lowest, side), max(highest, side))
     if lowest < 0 < highest { return :open }

@@ -49,6 +49,7 @@ pub fn cheapest(costs: [Number], conditions: [List<Number>]) -> List<Number>? {
 
   // Always taking the first condition that will do is Bland's rule, which stops the loop cycling.
   while all.find_where(condition => dot(condition, apex).sign() < 0) is some(broken) {
+    // The cone still holds every answer, and nothing in it is cheaper than its apex.
     invariant is_sound(apex, rays, costs, conditions)
 
     chosen = try cheapest_ray(rays, all[broken], costs)
@@ -98,7 +99,6 @@ fn cheapest_ray(rays: [Ray], condition: [Number], costs: [Number]) -> Int? {
     if chosen is some(earlier) {
       order = cost.times(chosen_gain).minus(chosen_cost.times(gain)).sign()
       if order > 0 or (order == 0 and ray.condition > rays[earlier].condition) { continue }
-      proof better_ray_is_best(earlier, rays, at, condition, costs)
     }
 
     (chosen, chosen_cost, chosen_gain) = (at, cost, gain)

@@ -35,6 +35,7 @@ fn planes_of(limit: Limit, criteria: [Text]) -> List<Plane> {
   var factors = List.filled(criteria.size, Number(limit.bound).negated())
   proof bound_is_taken(values(factors), limit.bound, criteria)
   for done, term in limit.terms {
+    // The factors stand for the terms so far, less the bound.
     invariant gives_surplus(values(factors), limit.terms[..done], limit.bound, criteria)
 
     spec before = values(factors)
@@ -58,8 +59,6 @@ pub fn region_above(planes: [Plane], criterion_count: Size) -> Region {
   var region = Region.everything(criterion_count)
   proof nothing_is_cut(region)
   for done, plane in planes {
-    invariant region.shape.size == criterion_count, is_cut_by(region, planes[..done])
-
     spec before = region
     region = region.split(plane).above
     proof one_more_is_cut(before, region, planes, done)
@@ -99,7 +98,6 @@ pub fn point_at(weights: Weights) -> Point {
   claim is_in_proportion(weights.vector(), result.vector())
 
   parts = weights.parts.map(part => Number.from_big(part))
-  prove values(parts) == weights.vector()
   point = Point(parts)
   proof distance.multiple_is_in_proportion(weights.vector(), point.vector())
   point

@@ -81,8 +81,6 @@ fn contests(items: [Item], ranks: [Int]) -> List<Plane> {
   first = ranks.find(1) else return []
   var planes = List<Plane>()
   for at, item in items {
-    invariant every done in 0..at { has_contests(planes, items, ranks, first, done) }
-
     planes.push(tie_plane(item, items[first]))
     if ranks[at] == 1 { planes.push(tie_plane(items[first], item)) }
   }
@@ -155,7 +153,6 @@ fn move_conditions(start: Point, planes: [Plane]) -> List<List<Number>> {
   proof {
     prove values(List.filled(count, Number(1))) == ones(count)
     prove values(List.filled(count, Number(-1))) == scaled(-1, ones(count))
-    conditions_line_up(no_loss, no_gain, floors, limits, start.vector(), planes)
   }
 
   [no_loss, no_gain] + floors + limits

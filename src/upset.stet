@@ -103,6 +103,7 @@ fn Scorecard.just_past(self, tipping: Tipping, tipping_point: Weights, precision
   level = Set.of(@leaders_at(tipping_point))
   var divisor = Number(precision)
   loop {
+    // The step only gets shorter, so it stays within the precision that was asked for.
     invariant divisor.value() >= precision
 
     past = tipping.step_past(divisor)

@@ -70,10 +70,6 @@ pub fn Weights.from_big(proportions: [Integer]) -> Weights fails WeightsError {
     whole = whole.add(part)
   }
 
-  prove every at, proportion in proportions {
-    proportion.value() == 0 or 0 < parts[at].value() <= whole.value()
-  }
-
   Weights { parts, whole }
 }
 

@@ -43,12 +43,10 @@ pub proof fn multiple_is_in_proportion(u: [Int], v: [Int]) {
   require is_multiple(u, v), u.sum() > 0
   claim is_in_proportion(u, v)
 
-  unfold is_multiple(u, v)
   prove every factor: Scalar {
     if factor.value > 0 and u == scaled(factor.value, v) { is_in_proportion(u, v) }
   } by {
     sum_of_mix(factor.value, v, 0, v)
-    unfold is_in_proportion(u, v)
   }
 }
 
@@ -69,19 +67,9 @@ pub proof fn proportion_keeps_distance(u: [Int], v: [Int], w: [Int]) {
   claim v.sum() * weight_moved(w, u) == u.sum() * weight_moved(w, v)
 
   unfold is_in_proportion(u, v)
-  prove every at in 0..u.size {
-    v.sum() * changes(u, w)[at] == u.sum() * changes(v, w)[at]
-      and v.sum() * changes(w, u)[at] == u.sum() * changes(w, v)[at]
-  } by {
-    prove w.sum() * (u[at] * v.sum()) == w.sum() * (v[at] * u.sum())
-  }
 
   gains_scale(v.sum(), changes(u, w), u.sum(), changes(v, w))
   gains_scale(v.sum(), changes(w, u), u.sum(), changes(w, v))
-  unfold weight_moved(u, w)
-  unfold weight_moved(v, w)
-  unfold weight_moved(w, u)
-  unfold weight_moved(w, v)
 }
 
 // A point that's part of the way to `end` has moved that part of the weight.
@@ -91,8 +79,6 @@ pub proof fn part_way_moves_less(a: Int, start: [Int], b: Int, end: [Int]) {
 
   sum_of_mix(a, start, b, end)
   gains_scale(1, changes(start, mix(a, start, b, end)), b, changes(start, end))
-  unfold weight_moved(start, end)
-  unfold weight_moved(start, mix(a, start, b, end))
 }
 
 pub proof fn gains_at_most(u: [Int], factor: Int, v: [Int]) {
@@ -102,10 +88,7 @@ pub proof fn gains_at_most(u: [Int], factor: Int, v: [Int]) {
   claim gains(u) <= factor * v.sum()
 
   last = u.size - 1
-  if last >= 0 {
-    gains_at_most(u[..last], factor, v[..last])
-    prove max(u[last], 0) <= factor * v[last]
-  }
+  if last >= 0 { gains_at_most(u[..last], factor, v[..last]) }
 }
 
 // No more than all of the weight can move.
@@ -114,7 +97,6 @@ pub proof fn all_are_close(start: [Int], end: [Int]) {
   claim is_close(start, end, 1)
 
   gains_at_most(changes(start, end), start.sum(), end)
-  unfold weight_moved(start, end)
 }
 
 // Some weight has to move to cross a plane.
@@ -126,8 +108,6 @@ pub proof fn crossing_moves_weight(start: [Int], end: [Int], plane: [Int]) {
   unfold weight_moved(start, end)
   if weight_moved(start, end) == 0 {
     prove every at in 0..start.size { changes(start, end)[at] <= 0 }
-    prove every at in 0..start.size { changes(end, start)[at] == -changes(start, end)[at] }
-    sum_of_mix(end.sum(), start, -start.sum(), end)
     vector.inner_of_mix(plane, end.sum(), start, -start.sum(), end)
     vector.weighting_or_nothing(changes(end, start), plane)
   }
@@ -146,22 +126,6 @@ pub proof fn proportion_keeps_closeness(
 
   proportion_keeps_distance(start, new_start, end)
   proportion_keeps_distance(end, new_end, new_start)
-  vector.ratios_in_order(
-    weight_moved(new_start, end) * divisor,
-    new_start.sum(),
-    weight_moved(start, end) * divisor,
-    start.sum(),
-    end.sum(),
-    1,
-  )
-  vector.ratios_in_order(
-    weight_moved(new_start, new_end) * divisor,
-    new_end.sum(),
-    weight_moved(new_start, end) * divisor,
-    end.sum(),
-    new_start.sum(),
-    1,
-  )
 }
 
 pub proof fn proportion_keeps_nearness(

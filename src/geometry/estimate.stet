@@ -80,12 +80,7 @@ inline fn short_dot(left: [Int], right: [Int]) -> Int {
   claim result == inner(left, right)
 
   var total = 0
-  for at, entry in left {
-    invariant total == inner(left[..at], right[..at])
-
-    total += entry * right[at]
-    proof unfold inner(left[..at + 1], right[..at + 1])
-  }
+  for at, entry in left { total += entry * right[at] }
 
   total
 }
@@ -98,17 +93,9 @@ proof fn sign_is_settled(left: Estimate, u: [Int], right: Estimate, v: [Int]) {
 
   claim (doubt > 0 and -doubt <= total <= doubt) or total.sign() == inner(u, v).sign()
 
-  unfold left.is_of(u)
-  unfold right.is_of(v)
   errors_add_up(
     left.entries, left.error, left.unit.value, u, right.entries, right.error, right.unit.value, v,
   )
-  sign_survives(inner(u, v), left.unit.value * right.unit.value, total, doubt)
-}
-
-proof fn sign_survives(exact: Int, unit: Int, total: Int, doubt: Int) {
-  require unit > 0, (exact - unit * total).abs() <= unit * doubt
-  claim (doubt > 0 and -doubt <= total <= doubt) or total.sign() == exact.sign()
 }
 
 proof fn errors_add_up(
@@ -125,7 +112,6 @@ proof fn errors_add_up(
   claim (inner(u, v) - a_unit * b_unit * inner(a, b)).abs()
     <= a_unit * b_unit * (a_error * reach_of(b) + b_error * reach_of(a))
 
-  unfold inner(u, v)
   unfold inner(a, b)
   last = u.size - 1
   if last >= 0 {

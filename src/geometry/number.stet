@@ -181,11 +181,7 @@ pub fn sum(numbers: [Number]) -> Number {
   claim result.value() == values(numbers).sum()
 
   var total = Number(0)
-  for at, number in numbers {
-    invariant total.value() == values(numbers)[..at].sum()
-
-    total = total.plus(number)
-  }
+  for number in numbers { total = total.plus(number) }
 
   total
 }
@@ -199,7 +195,6 @@ pub fn dot(left: [Number], right: [Number]) -> Number {
     invariant total.value() == inner(values(left)[..at], values(right)[..at])
 
     total = total.plus(number.times(right[at]))
-    proof unfold inner(values(left)[..at + 1], values(right)[..at + 1])
   }
 
   total

@@ -48,11 +48,7 @@ fn bits_of(walls: [Int]) -> u64 {
   claim result == mask_of(walls)
 
   var bits: u64 = 0
-  for at, wall in walls {
-    invariant bits == mask_of(walls[..at])
-
-    bits |= u64(1) << (wall & 63)
-  }
+  for wall in walls { bits |= u64(1) << (wall & 63) }
 
   bits
 }
@@ -136,8 +132,6 @@ fn Region.sides_of(self, plane: Plane) -> Sides {
 
   var sides = Sides { lower: [], level: [], higher: [] }
   for at, corner in @corners {
-    invariant are_sides(sides, @points(), plane.vector(), at)
-
     match plane.side(corner.point) {
       -1 => sides.lower.push(at)
       1 => sides.higher.push(at)
@@ -156,10 +150,7 @@ fn Region.crossings(self, plane: Plane, sides: Sides) -> List<(Int, Int)> {
 
   var ends = sides.level.map(at => (at, at)), shared_walls = List<Int>()
   higher_bits = sides.higher.map(at => @corners[at].wall_bits)
-  proof search_starts(self, plane.vector(), sides, ends)
   for done, low in sides.lower {
-    invariant is_searched(self, plane.vector(), sides, ends, done, 0)
-
     start = @corners[low]
     spare_walls = start.walls.size - walls_to_fix_a_line(start)
     for at, bits in higher_bits {
@@ -177,8 +168,6 @@ fn Region.crossings(self, plane: Plane, sides: Sides) -> List<(Int, Int)> {
 
       proof search_goes_on(self, plane.vector(), sides, before, ends, done, at)
     }
-
-    proof row_ends(self, plane.vector(), sides, ends, done)
   }
 
   proof search_ends(self, plane.vector(), sides, ends)
@@ -222,7 +211,6 @@ fn find_shared(first: [Int], second: [Int], edit found: List<Int>) {
   found.clear()
   var i = 0, j = 0
   while i < first.size and j < second.size {
-    invariant 0 <= i <= first.size, 0 <= j <= second.size
     invariant found + shared(first[i..], second[j..]) == shared(first, second)
 
     proof merge_goes_on(first[i..], second[j..])

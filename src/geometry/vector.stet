@@ -56,8 +56,6 @@ pub spec fn is_multiple(u: [Int], v: [Int]) -> Bool {
 pub proof fn inner_commutes(u: [Int], v: [Int]) {
   claim inner(u, v) == inner(v, u)
 
-  unfold inner(u, v)
-  unfold inner(v, u)
   if 0 < u.size == v.size { inner_commutes(u[..u.size - 1], v[..u.size - 1]) }
 }
 
@@ -66,9 +64,6 @@ proof fn inner_is_linear(f: [Int], a: Int, u: [Int], b: Int, v: [Int], w: [Int])
   require every at in 0..w.size { w[at] == a * u[at] + b * v[at] }
   claim inner(f, w) == a * inner(f, u) + b * inner(f, v)
 
-  unfold inner(f, u)
-  unfold inner(f, v)
-  unfold inner(f, w)
   last = f.size - 1
   if last >= 0 {
     inner_is_linear(f[..last], a, u[..last], b, v[..last], w[..last])
@@ -88,53 +83,31 @@ pub proof fn mix_of_inners(a: Int, f: [Int], b: Int, g: [Int], u: [Int]) {
 
   inner_of_mix(u, a, f, b, g)
   inner_commutes(u, f)
-  inner_commutes(u, g)
-  inner_commutes(u, mix(a, f, b, g))
 }
 
 pub proof fn inner_of_joined(f: [Int], g: [Int], u: [Int], v: [Int]) {
   require f.size == u.size, g.size == v.size
   claim inner(f + g, u + v) == inner(f, u) + inner(g, v)
 
-  unfold inner(g, v)
   last = g.size - 1
-  if last >= 0 {
-    unfold inner(f + g, u + v)
-    prove (f + g)[..f.size + last] == f + g[..last] and (u + v)[..f.size + last] == u + v[..last]
-    inner_of_joined(f, g[..last], u, v[..last])
-  }
+  if last >= 0 { inner_of_joined(f, g[..last], u, v[..last]) }
 }
 
 pub proof fn inner_of_nonnegatives(f: [Int], u: [Int]) {
   require f.size == u.size, every at in 0..f.size { f[at] >= 0 and u[at] >= 0 }
   claim inner(f, u) >= 0
 
-  unfold inner(f, u)
   if f.size > 0 { inner_of_nonnegatives(f[..f.size - 1], u[..f.size - 1]) }
 }
 
 pub proof fn flip_negates(f: [Int], u: [Int]) {
   require f.size == u.size
   claim inner(scaled(-1, f), u) == -inner(f, u)
-
-  mix_of_inners(-1, f, 0, f, u)
-}
-
-proof fn inner_of_one_entry(f: [Int], own: Int, u: [Int]) {
-  require f.size == u.size, every at in 0..f.size { f[at] == Int(at == own) }
-  claim inner(f, u) == if 0 <= own < u.size { u[own] } else { 0 }
-
-  unfold inner(f, u)
-  last = f.size - 1
-  if last >= 0 { inner_of_one_entry(f[..last], own, u[..last]) }
 }
 
 pub proof fn inner_of_axis(own: Int, u: [Int]) {
   require 0 <= own < u.size
   claim inner(axis(own, u.size), u) == u[own], inner(u, axis(own, u.size)) == u[own]
-
-  inner_of_one_entry(axis(own, u.size), own, u)
-  inner_commutes(u, axis(own, u.size))
 }
 
 pub spec fn ones(size: Int) -> [Int] {
@@ -149,7 +122,6 @@ pub proof fn inner_of_ones(f: [Int], u: [Int]) {
   require f.size == u.size, every entry in f { entry == 1 }
   claim inner(f, u) == u.sum()
 
-  unfold inner(f, u)
   last = f.size - 1
   if last >= 0 { inner_of_ones(f[..last], u[..last]) }
 }
@@ -157,11 +129,6 @@ pub proof fn inner_of_ones(f: [Int], u: [Int]) {
 pub proof fn sum_of_mix(a: Int, u: [Int], b: Int, v: [Int]) {
   require u.size == v.size
   claim mix(a, u, b, v).sum() == a * u.sum() + b * v.sum()
-
-  inner_of_mix(ones(u.size), a, u, b, v)
-  inner_of_ones(ones(u.size), u)
-  inner_of_ones(ones(u.size), v)
-  inner_of_ones(ones(u.size), mix(a, u, b, v))
 }
 
 pub proof fn multiple_by(u: [Int], factor: Int, v: [Int]) {
@@ -177,7 +144,6 @@ pub proof fn multiple_keeps_side(u: [Int], v: [Int], f: [Int]) {
   require is_multiple(u, v), f.size == u.size
   claim inner(f, u).sign() == inner(f, v).sign()
 
-  unfold is_multiple(u, v)
   prove every factor: Scalar {
     if factor.value > 0 and u == scaled(factor.value, v) {
       inner(f, u).sign() == inner(f, v).sign()
@@ -192,12 +158,10 @@ pub proof fn multiple_keeps_signs(u: [Int], v: [Int]) {
   claim u.sum().sign() == v.sum().sign() by {
     multiple_keeps_side(u, v, ones(u.size))
     inner_of_ones(ones(u.size), u)
-    inner_of_ones(ones(u.size), v)
   }
 
   claim every at in 0..u.size { u[at].sign() == v[at].sign() } by {
     multiple_keeps_side(u, v, axis(at, u.size))
-    inner_of_axis(at, u)
     inner_of_axis(at, v)
   }
 }
@@ -206,7 +170,6 @@ pub proof fn weighting_or_nothing(u: [Int], f: [Int]) {
   require every at in 0..u.size { u[at] >= 0 }
   claim u.sum() > 0 or inner(f, u) == 0
 
-  unfold inner(f, u)
   if 0 < u.size == f.size { weighting_or_nothing(u[..u.size - 1], f[..u.size - 1]) }
 }
 

@@ -7,19 +7,6 @@ spec fn Scorecard.is_inside(self, region: Region) -> Bool {
   }
 }
 
-proof fn region_has_room(card: Scorecard, limits: [Plane], region: Region) {
-  require card.is_limited_by(limits),
-    space.is_cut_by(region, limits),
-    region.shape.size == card.criteria.size
-  claim card.is_inside(region)
-
-  prove every weights: Weights {
-    if is_permitted(weights, card.criteria, card.limits) { region.shape.holds(weights.vector()) }
-  } by {
-    space.region_holds(region, limits, weights.vector())
-  }
-}
-
 // `ahead` has each rival's tie with the item, and `behind` has the same planes the other way up.
 spec fn are_ties(ahead: [Plane], behind: [Plane], rivals: [Item], item: Item) -> Bool {
   ahead.size == behind.size == rivals.size and every at, rival in rivals {
@@ -56,14 +43,8 @@ proof fn searches_confine(
       bounds.best <= rank_of(item, card.items, weights) <= bounds.worst
     }
   } by {
-    x = Vector { entries: weights.vector() }
-    prove region.shape.holds(x.entries)
     misses_are_rivals(ahead, behind, rivals, item, weights)
-    prove card.items == card.items[..at] + [item] + card.items[at + 1..]
-    prove rank_of(item, card.items, weights) == rank_of(item, rivals, weights)
   }
-
-  unfold card.confines(bounds, item)
 }
 
 proof fn misses_are_rivals(

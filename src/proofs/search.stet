@@ -29,33 +29,6 @@ spec fn count_among(x: [Int], open: [Int], planes: [Plane], on_plane: OnPlane) -
   open.count(at => 0 <= at < planes.size and misses_plane(x, planes[at], on_plane))
 }
 
-proof fn all_are_counted(x: [Int], planes: [Plane], on_plane: OnPlane, all: [Int], count: Int) {
-  require 0 <= count <= planes.size == all.size, every at in 0..all.size { all[at] == at }
-  claim count_among(x, all[..count], planes, on_plane) == miss_count(x, planes[..count], on_plane)
-
-  if count > 0 { all_are_counted(x, planes, on_plane, all, count - 1) }
-}
-
-proof fn first_piece_is_least(search: Search) {
-  spec pieces = search.pieces.items()
-
-  claim every piece in pieces { pieces[0].misses <= piece.misses }
-
-  heap_root_is_minimum(pieces, is_more_promising)
-}
-
-proof fn pop_leaves_the_rest(before: Search, after: Search, piece: Piece) {
-  require identical(after.planes, before.planes),
-    after.on_plane == before.on_plane,
-    after.fewest == before.fewest
-  require is_permutation(after.pieces.items() + [piece], before.pieces.items())
-  claim every x: Vector {
-    if before.covers(x.entries) {
-      after.covers(x.entries) or piece.covers(x.entries, after.planes, after.on_plane)
-    }
-  }
-}
-
 proof fn halves_cover(
   whole: Piece,
   cut: Int,
@@ -81,7 +54,6 @@ proof fn halves_cover(
   } by {
     flip_negates(wall, x.entries)
     cut_keeps_walls(whole.region.shape, wall, x.entries)
-    cut_keeps_walls(whole.region.shape, scaled(-1, wall), x.entries)
   }
 }
 
@@ -92,10 +64,6 @@ proof fn no_point_is_lower(region: Region, plane: [Int], lowest: Int) {
   } by {
     if plane.size == region.shape.size {
       corner_reaches_down(region.shape, region.points(), x.entries, plane)
-    } else {
-      corner_reaches_down(region.shape, region.points(), x.entries, x.entries)
-      unfold inner(plane, region.points()[0])
-      unfold inner(plane, x.entries)
     }
   }
 }

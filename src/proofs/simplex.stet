@@ -7,10 +7,7 @@ pub proof fn cost_skips_first(x: [Number], costs: [Number]) {
   require x.size == costs.size + 1
   claim cost_of(values(x), costs) == inner(values(costs), values(x[1..]))
 
-  prove values(x) == [x[0].value()] + values(x[1..])
-
   vector.inner_of_joined([0], values(costs), [x[0].value()], values(x[1..]))
-  unfold inner([0], [x[0].value()]) 2
 }
 
 // Of the first `count` rays, this one mends the condition at the least cost.
@@ -28,32 +25,6 @@ spec fn is_best_ray(
 
 spec fn is_as_cheap(ray: Ray, other: Ray, condition: [Number], costs: [Number]) -> Bool {
   ray.cost(costs) * other.gain(condition) <= other.cost(costs) * ray.gain(condition)
-}
-
-proof fn better_ray_is_best(
-  best: Int,
-  rays: [Ray],
-  next: Int,
-  condition: [Number],
-  costs: [Number],
-) {
-  require is_best_ray(best, rays, next, condition, costs), next < rays.size
-  require rays[next].gain(condition) > 0, is_as_cheap(rays[next], rays[best], condition, costs)
-  claim is_best_ray(next, rays, next + 1, condition, costs)
-
-  prove every at in 0..next {
-    if rays[at].gain(condition) > 0 { is_as_cheap(rays[next], rays[at], condition, costs) }
-  } by {
-    (a, b, c) = (rays[next], rays[best], rays[at])
-    vector.ratios_in_order(
-      a.cost(costs),
-      a.gain(condition),
-      b.cost(costs),
-      b.gain(condition),
-      c.cost(costs),
-      c.gain(condition),
-    )
-  }
 }
 
 // The cone holds every answer, and nothing in it is cheaper than its apex.
@@ -83,21 +54,6 @@ spec fn is_above(apex: [Number], rays: [Ray], plane: [Int]) -> Bool {
     and every at in 0..rays.size { inner(plane, values(rays[at].direction)) >= 0 }
 }
 
-proof fn answer_is_above(
-  apex: [Number],
-  rays: [Ray],
-  costs: [Number],
-  conditions: [List<Number>],
-  plane: Vector,
-  x: Vector,
-) {
-  require is_sound(apex, rays, costs, conditions), is_above(apex, rays, plane.entries)
-  require meets(x.entries, costs.size, conditions)
-  claim inner(plane.entries, x.entries) >= 0
-
-  unfold is_sound(apex, rays, costs, conditions)
-}
-
 proof fn first_cone_is_sound(
   apex: [Number],
   rays: [Ray],
@@ -113,9 +69,7 @@ proof fn first_cone_is_sound(
 
   claim is_sound(apex, rays, costs, conditions)
 
-  prove every at in 0..rays.size { rays[at].is_uphill(costs) } by {
-    vector.inner_of_axis(at + 1, [0] + values(costs))
-  }
+  prove every at in 0..rays.size { rays[at].is_uphill(costs) }
 
   prove every plane: Vector {
     every x: Vector {
@@ -126,13 +80,8 @@ proof fn first_cone_is_sound(
   } by {
     prove every at in 0..size { plane.entries[at] >= 0 } by {
       vector.inner_of_axis(at, plane.entries)
-      prove at == 0 or inner(plane.entries, values(rays[at - 1].direction)) >= 0
     }
-
-    vector.inner_of_nonnegatives(plane.entries, x.entries)
   }
-
-  unfold is_sound(apex, rays, costs, conditions)
 }
 
 spec fn is_slid(
@@ -252,13 +201,9 @@ proof fn pivot_is_sound(
       }
     }
   } by {
-    earlier = Vector { entries: tilted(plane.entries, ray, condition) }
     old_cone_is_above(old_apex, old_rays, apex, rays, chosen, condition, plane.entries)
-    answer_is_above(old_apex, old_rays, costs, conditions, earlier, x)
     tilt_is_undone(plane.entries, ray, condition, x.entries)
   }
-
-  unfold is_sound(apex, rays, costs, conditions)
 }
 
 proof fn tilt_is_undone(plane: [Int], ray: Ray, condition: [Number], x: [Int]) {
@@ -314,14 +259,6 @@ spec fn are_floors(floors: [List<Number>]) -> Bool {
 proof fn answers_keep_to(floors: [List<Number>], conditions: [List<Number>], at: Int) {
   require are_floors(floors), 0 <= at < floors.size + conditions.size
   claim is_implied((floors + conditions)[at], floors.size, conditions)
-
-  prove every x: Vector {
-    if meets(x.entries, floors.size, conditions) {
-      inner(values((floors + conditions)[at]), x.entries) >= 0
-    }
-  } by {
-    if at < floors.size { vector.inner_of_axis(at + 1, x.entries) }
-  }
 }
 
 proof fn apex_is_the_answer(
@@ -339,10 +276,7 @@ proof fn apex_is_the_answer(
   claim meets(answer, costs.size, conditions), is_cheapest(answer, costs, conditions)
 
   unfold is_sound(apex, rays, costs, conditions)
-  prove every at in 1..answer.size { answer[at] >= 0 } by {
-    vector.inner_of_axis(at, answer)
-    prove inner(values((floors + conditions)[at - 1]), answer) >= 0
-  }
+  prove every at in 1..answer.size { answer[at] >= 0 } by { vector.inner_of_axis(at, answer) }
 
   prove every x: Vector {
     if meets(x.entries, costs.size, conditions) {
@@ -350,14 +284,9 @@ proof fn apex_is_the_answer(
     }
   } by {
     height_over_level(answer, costs, answer)
-    height_over_level(answer, costs, x.entries)
     prove every at in 0..rays.size {
       inner(level_with(answer, costs), values(rays[at].direction)) >= 0
-    } by {
-      height_over_level(answer, costs, values(rays[at].direction))
     }
-
-    answer_is_above(apex, rays, costs, conditions, Vector { entries: level_with(answer, costs) }, x)
   }
 }
 

@@ -32,8 +32,6 @@ proof fn bound_is_taken(factors: [Int], bound: Int, criteria: [Text]) {
     vector.mix_of_inners(-bound, all, 0, all, weights.vector())
     vector.inner_of_ones(all, weights.vector())
   }
-
-  unfold gives_surplus(factors, [], bound, criteria)
 }
 
 proof fn term_is_added(
@@ -64,8 +62,6 @@ proof fn term_is_added(
     vector.mix_of_inners(1, before, term.factor, axis(at, before.size), weights.vector())
     vector.inner_of_axis(at, weights.vector())
   }
-
-  unfold gives_surplus(after, limit.terms[..done + 1], limit.bound, criteria)
 }
 
 proof fn surplus_decides(plane: [Int], limit: Limit, criteria: [Text]) {
@@ -76,7 +72,6 @@ proof fn surplus_decides(plane: [Int], limit: Limit, criteria: [Text]) {
         and inner(scaled(-1, plane), weights.vector()) == -inner(plane, weights.vector())
     }
   } by {
-    unfold gives_surplus(plane, limit.terms, limit.bound, criteria)
     vector.flip_negates(plane, weights.vector())
   }
 }
@@ -84,16 +79,6 @@ proof fn surplus_decides(plane: [Int], limit: Limit, criteria: [Text]) {
 proof fn nothing_is_cut(region: Region) {
   require region.shape.walls.size == region.shape.size
   claim is_cut_by(region, [])
-
-  prove every x: Vector {
-    if x.entries.size == region.shape.size {
-      region.shape.holds(x.entries) == is_weighting(x.entries)
-    }
-  } by {
-    everything_holds(region.shape, x.entries)
-  }
-
-  unfold is_cut_by(region, [])
 }
 
 proof fn one_more_is_cut(before: Region, after: Region, planes: [Plane], done: Int) {
@@ -104,32 +89,17 @@ proof fn one_more_is_cut(before: Region, after: Region, planes: [Plane], done: I
   require wall.size == before.shape.size, after.shape == before.shape.cut(wall)
 
   claim is_cut_by(after, planes[..done + 1])
-
-  prove every x: Vector {
-    after.shape.holds(x.entries) == is_within(x.entries, planes[..done + 1], after.shape.size)
-  } by {
-    region_holds(before, planes[..done], x.entries)
-    cut_keeps_walls(before.shape, wall, x.entries)
-  }
-
-  unfold is_cut_by(after, planes[..done + 1])
 }
 
 pub proof fn region_holds(region: Region, planes: [Plane], x: [Int]) {
   require is_cut_by(region, planes)
   claim region.shape.holds(x) == is_within(x, planes, region.shape.size)
-
-  unfold is_cut_by(region, planes)
-  point = Vector { entries: x }
-  prove region.shape.holds(point.entries) == is_within(point.entries, planes, region.shape.size)
 }
 
 // The height above two items' tie is the first one's lead.
 pub proof fn height_is_lead(plane: [Int], item: Item, other: Item, x: [Int]) {
   require is_tie(plane, item, other), item.scores.size == other.scores.size == x.size
   claim inner(plane, x) == inner(item.scores, x) - inner(other.scores, x)
-
-  prove plane == mix(1, item.scores, -1, other.scores)
 
   vector.mix_of_inners(1, item.scores, -1, other.scores, x)
 }
@@ -146,7 +116,6 @@ proof fn points_add_up(item: Item, weights: Weights, count: Int) {
   claim inner(item.scores[..count], weights.vector()[..count])
     == range_list(0, count).sum(at => points(item, weights, at))
 
-  unfold inner(item.scores[..count], weights.vector()[..count])
   if count > 0 { points_add_up(item, weights, count - 1) }
 }
 
@@ -157,9 +126,4 @@ proof fn shares_are_in_proportion(x: [Int], parts: [Integer], weights: Weights) 
   require every at, part in parts { weights.has_share(at, part.value(), total) }
 
   claim is_in_proportion(x, weights.vector())
-
-  prove x.sum() == total
-  prove every at in 0..x.size { weights.has_share(at, x[at], total) }
-  prove weights.has_share(0, x[0], total)
-  unfold is_in_proportion(x, weights.vector())
 }

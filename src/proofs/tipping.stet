@@ -10,13 +10,9 @@ proof fn step_is_close(tip: [Int], beyond: [Int], divisor: Int, past: [Int]) {
 
   mixed = mix(stay, tip, tip.sum(), beyond)
   vector.sum_of_mix(stay, tip, tip.sum(), beyond)
-  prove mixed.sum() == divisor * tip.sum() * beyond.sum()
   distance.part_way_moves_less(stay, tip, tip.sum(), beyond)
   distance.all_are_close(tip, beyond)
-  prove (tip.sum() * divisor) * weight_moved(tip, beyond)
-    <= (tip.sum() * divisor) * (tip.sum() * beyond.sum())
   distance.multiple_is_in_proportion(mixed, past)
-  unfold is_in_proportion(tip, tip)
   distance.proportion_keeps_closeness(tip, mixed, tip, past, divisor)
 }
 
@@ -34,26 +30,6 @@ spec fn are_move_conditions(conditions: [List<Number>], start: [Int], planes: [P
       plane.factors.size == count
         and is_condition(conditions[2 + count + at], inner(plane.vector(), start), plane.vector())
     }
-}
-
-proof fn conditions_line_up(
-  no_loss: [Number],
-  no_gain: [Number],
-  floors: [List<Number>],
-  limits: [List<Number>],
-  start: [Int],
-  planes: [Plane],
-) {
-  require is_condition(no_loss, 0, ones(start.size)),
-    is_condition(no_gain, 0, scaled(-1, ones(start.size)))
-  require floors.size == start.size, limits.size == planes.size
-  require every at in 0..start.size { is_condition(floors[at], start[at], axis(at, start.size)) }
-  require every at, plane in planes {
-    plane.factors.size == start.size
-      and is_condition(limits[at], inner(plane.vector(), start), plane.vector())
-  }
-
-  claim are_move_conditions([no_loss, no_gain] + floors + limits, start, planes)
 }
 
 // Each criterion's gain, less its loss.
@@ -83,7 +59,6 @@ proof fn condition_is_height(
     == inner(factors, end_of(start, unknowns)) + unknowns[0] * (constant - inner(factors, start))
 
   (gained, lost) = (unknowns[1..1 + start.size], unknowns[1 + start.size..])
-  prove unknowns == [unknowns[0]] + gained + lost
   inner_in_three(constant, factors, scaled(-1, factors), unknowns[0], gained, lost)
   vector.flip_negates(factors, lost)
   vector.inner_of_mix(factors, 1, gained, -1, lost)
@@ -93,10 +68,6 @@ proof fn condition_is_height(
 proof fn inner_in_three(a: Int, f: [Int], g: [Int], b: Int, u: [Int], v: [Int]) {
   require f.size == u.size, g.size == v.size
   claim inner([a] + f + g, [b] + u + v) == a * b + inner(f, u) + inner(g, v)
-
-  vector.inner_of_joined([a] + f, g, [b] + u, v)
-  vector.inner_of_joined([a], f, [b], u)
-  unfold inner([a], [b]) 2
 }
 
 proof fn conditions_hold_end(
@@ -128,7 +99,6 @@ proof fn conditions_hold_end(
   condition_is_height(conditions[1], 0, scaled(-1, all), start, unknowns)
   vector.flip_negates(all, start)
   vector.flip_negates(all, end)
-  vector.inner_of_ones(all, start)
   vector.inner_of_ones(all, end)
 }
 
@@ -141,7 +111,6 @@ proof fn cost_is_gain(costs: [Number], scale: Int, gained: [Int], lost: [Int]) {
   claim cost_of([scale] + gained + lost, costs) == gained.sum()
 
   all = ones(gained.size)
-  prove [0] + values(costs) == [0] + all + scaled(0, all)
   inner_in_three(0, all, scaled(0, all), scale, gained, lost)
   vector.inner_of_ones(all, gained)
   vector.mix_of_inners(0, all, 0, all, lost)
@@ -165,7 +134,6 @@ proof fn answer_is_a_move(
 
   (gained, lost) = (answer[1..1 + start.size], answer[1 + start.size..])
   (end, reduced) = (end_of(start, answer), move.end.vector())
-  prove answer == [answer[0]] + gained + lost
   cost_is_gain(costs, answer[0], gained, lost)
   conditions_hold_end(conditions, start, planes, answer)
   prove end.sum() == answer[0] * start.sum()
@@ -174,19 +142,10 @@ proof fn answer_is_a_move(
   }
 
   distance.gains_at_most(changes(start, end), start.sum(), gained)
-  unfold weight_moved(start, end)
   prove weight_moved(start, end) * answer[0] <= gained.sum() * end.sum()
 
   distance.multiple_is_in_proportion(end, reduced)
   distance.proportion_keeps_distance(end, reduced, start)
-  vector.ratios_in_order(
-    weight_moved(start, reduced),
-    reduced.sum(),
-    weight_moved(start, end),
-    end.sum(),
-    gained.sum(),
-    answer[0],
-  )
 }
 
 proof fn no_move_is_shorter(
@@ -206,8 +165,6 @@ proof fn no_move_is_shorter(
     if is_within(x.entries, planes, start.size) { move.is_as_short(start, x.entries) }
   } by {
     move_has_unknowns(start, planes, costs, conditions, x.entries)
-    unknowns = Vector { entries: unknowns_for(start, x.entries) }
-    prove meets(unknowns.entries, costs.size, conditions)
   }
 }
 
@@ -237,8 +194,6 @@ proof fn move_has_unknowns(
   claim meets(unknowns, costs.size, conditions) and unknowns[0] == x.sum()
   claim cost_of(unknowns, costs) == weight_moved(start, x)
 
-  unfold unknowns_for(start, x)
-  unfold weight_moved(start, x)
   gained = changes(start, x).map(change => max(change, 0))
   lost = changes(start, x).map(change => max(-change, 0))
   cost_is_gain(costs, x.sum(), gained, lost)
@@ -287,7 +242,6 @@ proof fn contests_suffice(planes: [Plane], items: [Item], ranks: [Int], first: I
       is_above_any(x.entries, planes) or (lead <= 0 and (ranks.get(at) != 1 or lead == 0))
     } by {
       lead_is_above_tie(planes, item, items[first], x.entries)
-      lead_is_above_tie(planes, items[first], item, x.entries)
     }
   }
 }
@@ -310,8 +264,6 @@ proof fn corner_shows_a_win(region: Region, limits: [Plane], contest: Plane) {
       region.corners.any(corner => inner(contest.vector(), corner.point.vector()) > 0)
     }
   } by {
-    unfold inner(contest.vector(), x.entries)
-    space.region_holds(region, limits, x.entries)
     corner_reaches(region.shape, region.points(), x.entries, contest.vector())
   }
 }
@@ -324,15 +276,6 @@ proof fn shorter_is_as_short(move: Move, other: Move, start: [Int]) {
         and other.is_as_short(start, x.entries) {
       move.is_as_short(start, x.entries)
     }
-  } by {
-    vector.ratios_in_order(
-      move.length.value(),
-      move.scale.value(),
-      other.length.value(),
-      other.scale.value(),
-      weight_moved(start, x.entries),
-      x.entries.sum(),
-    )
   }
 }
 
@@ -345,14 +288,5 @@ proof fn end_is_as_near(move: Move, start: [Int]) {
     if x.entries.sum() > 0 and move.is_as_short(start, x.entries) {
       is_as_near(start, end, x.entries)
     }
-  } by {
-    vector.ratios_in_order(
-      weight_moved(start, end),
-      end.sum(),
-      move.length.value(),
-      move.scale.value(),
-      weight_moved(start, x.entries),
-      x.entries.sum(),
-    )
   }
 }

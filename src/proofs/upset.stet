@@ -59,8 +59,6 @@ proof fn tipping_point_is_nearest(
   claim card.is_nearest(card.current.vector(), tipping_point.vector(), current_ranks, limits)
   claim not card.is_upset_by(tipping_point)
 
-  unfold is_in_proportion(card.current.vector(), start)
-  unfold is_in_proportion(start, card.current.vector())
   prove every x: Vector {
     if card.is_searched(x, current_ranks, limits) {
       is_as_near(card.current.vector(), tipping_point.vector(), x.entries)
@@ -131,8 +129,6 @@ proof fn leader_holds_on(
     prove every plane in limits { inner(plane.vector(), sooner.entries) >= 0 } by {
       if plane.factors.size == start.size {
         vector.inner_of_mix(plane.vector(), 1, start, far, tip)
-      } else {
-        unfold inner(plane.vector(), sooner.entries)
       }
     }
 

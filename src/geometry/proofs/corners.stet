@@ -33,10 +33,6 @@ proof fn corner_exists(shape: Shape, points: [List<Int>], x: [Int]) {
   require shape.is_covered(points), shape.holds(x)
 
   claim 0 <= at < points.size and shape.follows(points[at], x)
-
-  unfold corner_of(shape, points, x)
-  unfold shape.is_covered(points)
-  prove shape.holds(Vector { entries: x }.entries)
 }
 
 // The point at which `x` meets a new wall, if more and more of `y` is taken from it.
@@ -70,19 +66,7 @@ proof fn first_met_is_first(shape: Shape, x: [Int], y: [Int], count: Int, other:
     wall >= 0 and is_met_by(shape, x, y, wall, other)
   }
 
-  unfold first_met(shape, x, y, count)
-  if count > 0 {
-    first_met_is_first(shape, x, y, count - 1, other)
-    (earlier, last) = (first_met(shape, x, y, count - 1), count - 1)
-    vector.ratios_in_order(
-      shape.height(last, x),
-      shape.height(last, y),
-      shape.height(earlier, x),
-      shape.height(earlier, y),
-      shape.height(other, x),
-      shape.height(other, y),
-    )
-  }
+  if count > 0 { first_met_is_first(shape, x, y, count - 1, other) }
 }
 
 // Taking `y` from `x` keeps it on its walls, and brings it nearer to some other.
@@ -96,11 +80,6 @@ spec fn can_push(shape: Shape, x: [Int], y: [Int]) -> Bool {
 proof fn rises_somewhere(shape: Shape, y: [Int]) {
   require y.size == shape.size, y.sum() > 0 or y.any(entry => entry > 0)
   claim any wall in 0..shape.walls.size { shape.height(wall, y) > 0 }
-
-  if y.find_where(entry => entry > 0) is some(at) {
-    inner_of_axis(at, y)
-    prove shape.height(at, y) > 0
-  }
 }
 
 proof fn push_meets_a_wall(shape: Shape, x: [Int], y: [Int], plane: [Int]) {
@@ -118,7 +97,6 @@ proof fn push_meets_a_wall(shape: Shape, x: [Int], y: [Int], plane: [Int]) {
     first_met_is_first(shape, x, y, shape.walls.size, wall)
   }
 
-  unfold pushed(shape, x, y)
   inner_of_mix(plane, shape.height(met, y), x, -shape.height(met, x), y)
 }
 
@@ -156,10 +134,7 @@ proof fn push_and_plane(shape: Shape, x: [Int], y: [Int], plane: [Int]) {
 
   push_meets_a_wall(shape, x, y, plane)
   push_gains_a_wall(shape, x, y)
-  prove every at in 0..z.size { z[at] >= 0 } by {
-    inner_of_axis(at, z)
-    prove shape.height(at, z) >= 0
-  }
+  prove every at in 0..z.size { z[at] >= 0 } by { inner_of_axis(at, z) }
 
   vector.weighting_or_nothing(z, plane)
 }

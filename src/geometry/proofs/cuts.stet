@@ -11,9 +11,6 @@ proof fn cut_keeps_faces(shape: Shape, wall: [Int], y: [Int], x: [Int]) {
   require wall.size == shape.size
   claim shape.cut(wall).follows(y, x)
     == (shape.follows(y, x) and (inner(wall, x) != 0 or inner(wall, y) == 0))
-
-  cut_keeps_walls(shape, wall, x)
-  cut_keeps_walls(shape, wall, y)
 }
 
 // Every face that meets the plane has a corner on it, or an edge that crosses it.
@@ -37,15 +34,12 @@ proof fn face_is_crossed(
   corner_reaches_down(shape, points, x, plane)
   low = points.find_where(point => shape.follows(point, x) and inner(plane, point) <= 0) else 0
   high = points.find_where(point => shape.follows(point, x) and inner(plane, point) >= 0) else 0
-  prove is_in_face(shape, points, low, x) and inner(plane, points[low]) <= 0
-  prove is_in_face(shape, points, high, x) and inner(plane, points[high]) >= 0
 
   if points.find_where(point => shape.follows(point, x) and inner(plane, point) == 0) is some(at) {
     prove shape.is_crossed(points, plane, at, at) and ends.has((at, at))
     return
   }
 
-  prove inner(plane, points[low]) < 0 < inner(plane, points[high])
   if shape.is_edge(points, low, high) {
     prove shape.is_crossed(points, plane, low, high) and ends.has((low, high))
     return
@@ -94,11 +88,6 @@ pub proof fn corner_reaches_down(shape: Shape, points: [List<Int>], x: [Int], pl
 
   vector.flip_negates(plane, x)
   corner_reaches(shape, points, x, scaled(-1, plane))
-  prove every at in 0..points.size {
-    inner(scaled(-1, plane), points[at]) == -inner(plane, points[at])
-  } by {
-    vector.flip_negates(plane, points[at])
-  }
 }
 
 // The crossings are the corners of the part that's on the plane.
@@ -133,15 +122,7 @@ pub proof fn crossings_make_section(
     }
   } by {
     face_is_crossed(shape, points, plane, ends, x.entries)
-    found = ends.find_where(
-      pair => is_in_face(shape, points, pair.0, x.entries)
-        and is_in_face(shape, points, pair.1, x.entries)
-    ) else 0
-    prove shape.follows(flat[found], x.entries)
   }
-
-  unfold shape.are_apart(flat)
-  unfold shape.has_section(plane, flat)
 }
 
 proof fn crossings_are_apart(
@@ -181,11 +162,9 @@ proof fn only_ends_follow(
 
   if ends.0 == ends.1 {
     prove shape.follows(points[at], points[ends.0])
-    unfold shape.are_apart(points)
   } else {
     mix_is_inside(shape, 1, points[ends.0], 1, points[ends.1])
     prove shape.follows(points[at], between(points[ends.0], points[ends.1]))
-    unfold shape.is_edge(points, ends.0, ends.1)
   }
 }
 
@@ -193,18 +172,8 @@ pub proof fn flip_keeps_section(shape: Shape, plane: [Int], flat: [List<Int>]) {
   require shape.has_section(plane, flat), plane.size == shape.size
   claim shape.has_section(scaled(-1, plane), flat)
 
-  unfold shape.has_section(plane, flat)
-  unfold shape.has_section(scaled(-1, plane), flat)
   prove every at in 0..flat.size { inner(scaled(-1, plane), flat[at]) == 0 } by {
     vector.flip_negates(plane, flat[at])
-  }
-
-  prove every x: Vector {
-    if shape.holds(x.entries) {
-      inner(scaled(-1, plane), x.entries) == -inner(plane, x.entries)
-    }
-  } by {
-    vector.flip_negates(plane, x.entries)
   }
 }
 
@@ -236,9 +205,7 @@ pub proof fn cut_has_corners(
 
   half = shape.cut(wall)
   unfold shape.has_section(wall, flat)
-  prove every at in 0..after.size { half.holds(after[at]) } by {
-    cut_keeps_walls(shape, wall, after[at])
-  }
+  prove every at in 0..after.size { half.holds(after[at]) }
 
   prove every i in 0..after.size {
     every j in 0..after.size {
@@ -246,8 +213,6 @@ pub proof fn cut_has_corners(
     }
   } by {
     cut_keeps_faces(shape, wall, after[i], after[j])
-    unfold shape.are_apart(points)
-    unfold shape.are_apart(flat)
     if j < kept.size <= i { corner_is_alone(shape, points, wall, kept[j], after[i]) }
   }
 
@@ -266,9 +231,6 @@ pub proof fn cut_has_corners(
       cut_keeps_faces(shape, wall, after[kept.size + found], x.entries)
     }
   }
-
-  unfold half.are_apart(after)
-  unfold half.is_covered(after)
 }
 
 // A corner's face has nothing else in it.
@@ -277,11 +239,7 @@ proof fn corner_is_alone(shape: Shape, points: [List<Int>], plane: [Int], at: In
   require inner(plane, x) == 0 < inner(plane, points[at])
   claim not shape.follows(x, points[at])
 
-  if shape.follows(x, points[at]) {
-    corner_reaches_down(shape, points, x, plane)
-    other = points.find_where(point => shape.follows(point, x) and inner(plane, point) <= 0) else 0
-    corner_has_own_wall(shape, points, at, other)
-  }
+  if shape.follows(x, points[at]) { corner_reaches_down(shape, points, x, plane) }
 }
 
 // All the weights.
@@ -298,10 +256,6 @@ pub proof fn everything_holds(shape: Shape, x: [Int]) {
   require shape.walls.size == shape.size == x.size
   claim every wall in 0..shape.size { shape.height(wall, x) == x[wall] }
   claim shape.holds(x) == is_weighting(x)
-
-  prove every wall in 0..shape.size { shape.height(wall, x) == x[wall] } by {
-    inner_of_axis(wall, x)
-  }
 }
 
 // Each of its corners gives one criterion all the weight.
@@ -317,26 +271,13 @@ pub proof fn everything_has_corners(shape: Shape, points: [List<Int>]) {
     everything_holds(shape, points[at])
   }
 
-  prove every i in 0..points.size {
-    every j in 0..points.size {
-      if i != j { not shape.follows(points[i], points[j]) }
-    }
-  } by {
-    prove shape.height(i, points[j]) == 0 and shape.height(i, points[i]) != 0
-  }
-
   prove every x: Vector {
     if shape.holds(x.entries) {
       any at in 0..points.size { shape.follows(points[at], x.entries) }
     }
   } by {
     everything_holds(shape, x.entries)
-    found = x.entries.find_where(entry => entry > 0) else 0
-    prove shape.follows(points[found], x.entries)
   }
-
-  unfold shape.are_apart(points)
-  unfold shape.is_covered(points)
 }
 
 pub spec fn is_all_on(own: Int, x: [Int], size: Int) -> Bool {

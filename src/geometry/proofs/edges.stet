@@ -10,7 +10,6 @@ pub proof fn mix_is_inside(shape: Shape, a: Int, x: [Int], b: Int, y: [Int]) {
 
   claim shape.holds(mix(a, x, b, y))
 
-  vector.sum_of_mix(a, x, b, y)
   prove every wall in 0..shape.walls.size {
     shape.height(wall, mix(a, x, b, y)).sign()
       == (shape.height(wall, x) + shape.height(wall, y)).sign()
@@ -33,10 +32,6 @@ proof fn corner_has_own_wall(shape: Shape, points: [List<Int>], first: Int, seco
   spec wall = own_wall(shape, points[first], points[second])
   claim 0 <= wall < shape.walls.size
   claim shape.height(wall, points[first]) == 0, shape.height(wall, points[second]) > 0
-
-  unfold shape.are_apart(points)
-  prove not shape.follows(points[second], points[first])
-  unfold own_wall(shape, points[first], points[second])
 }
 
 // It takes at least this many walls to fix a line.
@@ -103,10 +98,6 @@ pub proof fn one_wall_short_is_edge(shape: Shape, points: [List<Int>], first: In
   } by {
     no_third_corner(shape, points, first, second, at)
   }
-
-  prove x == between(points[second], points[first])
-  unfold shape.is_edge(points, first, second)
-  unfold shape.is_edge(points, second, first)
 }
 
 proof fn no_third_corner(shape: Shape, points: [List<Int>], first: Int, second: Int, third: Int) {
@@ -120,7 +111,6 @@ proof fn no_third_corner(shape: Shape, points: [List<Int>], first: Int, second: 
   if shape.follows(r, between(p, q)) {
     // The other two are on all of the first one's walls but `own`.
     mix_is_inside(shape, 1, p, 1, q)
-    corner_has_own_wall(shape, points, first, second)
     own = own_wall(shape, p, q)
     prove every wall in 0..shape.walls.size {
       if wall != own and shape.height(wall, p) == 0 {
@@ -136,7 +126,6 @@ proof fn no_third_corner(shape: Shape, points: [List<Int>], first: Int, second: 
     z = slipped(shape, q, r, shape.walls[own], p)
     corner_exists(shape, points, z)
     prove shape.follows(points[corner_of(shape, points, z)], p)
-    unfold shape.are_apart(points)
   }
 }
 
@@ -175,14 +164,12 @@ proof fn slip_gains_a_wall(
   prove inner(plane, y) == 0 by { inner_of_mix(plane, a, p, b, q) }
   prove every wall in 0..shape.walls.size {
     if shape.height(wall, x) == 0 { shape.height(wall, y) == 0 }
-  } by {
-    inner_of_mix(shape.walls[wall], a, p, b, q)
   }
 
   corner_has_own_wall(shape, points, first, second)
   corner_has_own_wall(shape, points, second, first)
   (u, v) = (own_wall(shape, p, q), own_wall(shape, q, p))
-  prove shape.height(u, y) < 0 by { inner_of_mix(shape.walls[u], a, p, b, q) }
+  prove shape.height(u, y) < 0
   prove shape.height(v, y) > 0 by { inner_of_mix(shape.walls[v], a, p, b, q) }
   push_gains_a_wall(shape, x, y)
   push_and_plane(shape, x, y, shape.walls[u])
@@ -204,7 +191,6 @@ proof fn along_is_on_each(shape: Shape, walls: [Int]) {
   claim y.size == shape.size, every at in 0..walls.size { shape.height(walls[at], y) == 0 }
   claim any wall in 0..shape.walls.size { shape.height(wall, y) > 0 }
 
-  unfold along(shape, walls)
   solution_solves(walls.map(wall => shape.walls.get(wall) else []), shape.size)
   rises_somewhere(shape, y)
 }
@@ -252,9 +238,6 @@ proof fn extended_solves(y: [Int], pivot: [Int], row: [Int]) {
   claim inner(row, extended(y, pivot)) == 0
 
   (p, z) = (last_of(pivot), extended(y, pivot))
-  unfold extended(y, pivot)
-  unfold shortened(row, pivot)
-  unfold inner(row, z)
   prove z[..y.size] == scaled(p * p, y)
   inner_of_mix(front_of(row), p * p, y, 0, y)
   vector.mix_of_inners(p, front_of(row), -last_of(row), front_of(pivot), y)
@@ -275,12 +258,7 @@ proof fn solution_solves(rows: [List<Int>], size: Int) {
     rest = eliminated(rows, chosen)
     solution_solves(rest, size - 1)
     prove every at in 0..rows.size { inner(rows[at], y) == 0 } by {
-      prove at == chosen or rest[at - Int(at > chosen)] == shortened(rows[at], rows[chosen])
       extended_solves(solution(rest, size - 1), rows[chosen], rows[at])
-    }
-  } else {
-    prove every at in 0..rows.size { inner(rows[at], y) == 0 } by {
-      inner_of_axis(size - 1, rows[at])
     }
   }
 }

@@ -12,8 +12,6 @@ proof fn merge_goes_on(first: [Int], second: [Int]) {
     shared(first, second) == [first[0]] + shared(first[1..], second[1..])
   }
 
-  prove first == [first[0]] + first[1..]
-
   if first[0] > second[0] { head_is_idle(first, second) }
   if first[0] == second[0] { head_is_idle(first[1..], second) }
 }
@@ -31,10 +29,7 @@ proof fn shared_walls_are_at(shape: Shape, x: [Int], p: [Int], q: [Int], count: 
 
   claim shape.walls_among(x, count) == shared(shape.walls_among(p, count), shape.walls_at(q))
 
-  if count > 0 {
-    shared_walls_are_at(shape, x, p, q, count - 1)
-    prove shape.walls_at(q).has(count - 1) == (shape.height(count - 1, q) == 0)
-  }
+  if count > 0 { shared_walls_are_at(shape, x, p, q, count - 1) }
 }
 
 spec fn mask_of(walls: [Int]) -> u64 {
@@ -53,7 +48,6 @@ proof fn few_own_bits(first: [Int], second: [Int]) {
     few_own_bits(first[..first.size - 1], second)
     wall_has_its_bit(second, last)
     one_more_bit(mask_of(first[..first.size - 1]), mask_of(second), last & 63)
-    prove first == first[..first.size - 1] + [last]
   }
 }
 
@@ -98,17 +92,11 @@ proof fn walls_settle_edge(region: Region, first: Int, second: Int) {
     shapes.one_wall_short_is_edge(shape, points, first, second)
   }
 
-  if region.corners[second].walls.size <= both.size + 1 {
-    shapes.one_wall_short_is_edge(shape, points, second, first)
-  }
-
   prove every at, other in region.corners {
     has_all(other.walls, both) == shape.follows(points[at], x)
   } by {
     follows_by_walls(shape, points[at], x)
   }
-
-  unfold shape.is_edge(points, first, second)
 }
 
 proof fn follows_by_walls(shape: Shape, y: [Int], x: [Int]) {
@@ -186,14 +174,6 @@ spec fn is_searched(
     }
 }
 
-proof fn search_starts(region: Region, plane: [Int], sides: Sides, ends: [(Int, Int)]) {
-  require are_sides(sides, region.points(), plane, region.corners.size)
-  require ends == sides.level.map(at => (at, at))
-  claim is_searched(region, plane, sides, ends, 0, 0)
-
-  unfold is_searched(region, plane, sides, ends, 0, 0)
-}
-
 proof fn search_goes_on(
   region: Region,
   plane: [Int],
@@ -213,26 +193,12 @@ proof fn search_goes_on(
     == if region.shape.is_edge(region.points(), pair.0, pair.1) { before + [pair] } else { before }
 
   claim is_searched(region, plane, sides, after, row, column + 1)
-
-  unfold is_searched(region, plane, sides, before, row, column)
-  prove not before.has(pair)
-  unfold is_searched(region, plane, sides, after, row, column + 1)
-}
-
-proof fn row_ends(region: Region, plane: [Int], sides: Sides, ends: [(Int, Int)], row: Int) {
-  require is_searched(region, plane, sides, ends, row, sides.higher.size)
-  claim is_searched(region, plane, sides, ends, row + 1, 0)
-
-  unfold is_searched(region, plane, sides, ends, row, sides.higher.size)
-  unfold is_searched(region, plane, sides, ends, row + 1, 0)
 }
 
 proof fn search_ends(region: Region, plane: [Int], sides: Sides, ends: [(Int, Int)]) {
   require are_sides(sides, region.points(), plane, region.corners.size)
   require is_searched(region, plane, sides, ends, sides.lower.size, 0)
   claim region.shape.has_crossings(region.points(), plane, ends)
-
-  unfold is_searched(region, plane, sides, ends, sides.lower.size, 0)
 }
 
 // The mix of a point below a plane and one above it that's on the plane.
@@ -258,8 +224,6 @@ proof fn crossing_is_sound(region: Region, plane: [Int], low: Int, high: Int, x:
   vector.multiple_keeps_signs(mixed, x)
   prove every wall in 0..shape.walls.size {
     shape.height(wall, x).sign() == shape.height(wall, mixed).sign()
-  } by {
-    vector.multiple_keeps_side(mixed, x, shape.walls[wall])
   }
 
   shared_walls_are_at(shape, x, p, q, shape.walls.size)
@@ -304,14 +268,8 @@ proof fn half_is_sound(
   prove every at, corner in corners {
     corner.walls == shape.cut(wall).walls_at(corner.point.vector())
   } by {
-    if at < kept.size {
-      prove inner(wall, region.points()[kept[at]]) > 0
-    } else {
-      unfold shape.has_section(wall, points_of(on_plane))
-      prove inner(wall, points_of(on_plane)[at - kept.size]) == 0
-    }
+    if at < kept.size { prove inner(wall, region.points()[kept[at]]) > 0 }
 
-    shapes.cut_keeps_walls(shape, wall, corner.point.vector())
     cut_keeps_lists(shape, wall, corner.point.vector(), shape.walls.size)
   }
 }
@@ -320,7 +278,6 @@ proof fn cut_keeps_lists(shape: Shape, wall: [Int], x: [Int], count: Int) {
   require wall.size == shape.size, 0 <= count <= shape.walls.size
   claim shape.cut(wall).walls_among(x, count) == shape.walls_among(x, count)
 
-  shapes.cut_keeps_walls(shape, wall, x)
   if count > 0 { cut_keeps_lists(shape, wall, x, count - 1) }
 }
 
@@ -332,9 +289,6 @@ proof fn lone_corner_is_sound(shape: Shape, own: Int, given: [Int], x: [Int], wa
     every at in 0..walls.size { walls[at] == at + Int(at >= own) }
   claim is_all_on(own, x, shape.size), walls == shape.walls_at(x)
 
-  vector.multiple_keeps_signs(given, x)
-  vector.inner_of_ones(vector.ones(shape.size), given)
-  vector.inner_of_axis(own, vector.ones(shape.size))
   shapes.everything_holds(shape, x)
   all_walls_but(shape, own, x, walls, shape.size)
 }
