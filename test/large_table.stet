@@ -5,8 +5,8 @@ import random
 import rankings { Item, Limit, Scorecard, Weights }
 
 fn main() {
-  check(league_table(), rankings.default_max_steps)
-  check(purchasing_scorecard(), 1_000_000_000)
+  check(league_table())
+  check(purchasing_scorecard())
 }
 
 fn league_table() -> Scorecard {
@@ -28,8 +28,8 @@ fn purchasing_scorecard() -> Scorecard {
   Scorecard(criteria, items, Weights(criteria.map(_ => 1)), limits)
 }
 
-fn check(card: Scorecard, max_steps: Size) {
-  for at, range in card.ranges(max_steps) {
+fn check(card: Scorecard) {
+  for at, range in card.ranges() {
     if range.extent is :partial(_) { panic("the search didn't finish: {range}") }
     for placing in [range.best, range.worst] {
       is_right =
