@@ -58,33 +58,51 @@ demo/main.stet is a longer version.
 `weights.fractions()` lists the weights, and `fraction.to_float()` is for display. A rank may depend on an exact tie, so rounded weights may not give it.
 
 ## How it works, and how long it takes
-The permitted weights form a convex region. For each end of an item's range, the search cuts it along the planes where that item ties with a rival, and discards each piece that can't beat the best result so far. Floats only settle what's beyond their rounding error, and whole numbers of any size settle the rest. The nearest upset comes from an exact linear program for each rival.
+The permitted weights form a convex region. For each end of an item's range, the search cuts it along the planes where that item ties with a rival, and discards each piece that can't beat the best result so far. Whole numbers of any size settle which side of a plane a point is on, and floats only choose among cuts and weights that would all do. The nearest upset comes from an exact linear program for each rival.
 
-`max_steps` limits each of those searches, two for each item, and is 20 million by default. Time and memory grow with the steps taken. These are times for `ranges` on one core, on random scores with one limit (bench/main.stet). `nearest_upset` took under 20 ms on each.
+`max_steps` limits each of those searches, two for each item, and is 20 million by default. Time and memory grow with the steps taken. These are times for `ranges` on one core, with one limit, on random scores up to 100 for 100 items and up to 1,000 for more (bench/main.stet). `nearest_upset` took under 20 ms on each.
 
 | Items | Criteria | By default | With a billion steps |
 |-:|-:|-|-|
-| 100 | 5 | 0.04 s | |
-| 100 | 10 | 0.4 s, 10 partial | 0.8 s, none partial, 32 MB |
-| 1,000 | 3 | 0.7 s | |
-| 1,000 | 5 | 16 s, 58 partial | 19 s, none partial, 93 MB |
-| 10,000 | 3 | 97 s | |
+| 100 | 5 | 0.03 s | |
+| 100 | 10 | 0.3 s, 10 partial | 0.7 s, none partial, 34 MB |
+| 1,000 | 3 | 0.6 s | |
+| 1,000 | 5 | 14 s, 60 partial | 18 s, none partial, 110 MB |
+| 10,000 | 3 | 76 s | |
 
 It's meant for a few criteria. Both calls start by listing the permitted region's corners, which `max_steps` doesn't limit, and their number can double with each criterion. With a floor and a ceiling on each of 16 criteria, that takes 0.2 s.
 
 ## What's proved
-These hold for every call that returns, and rely on the claims of Stet's big integers.
+These hold for every call that returns, with any number of criteria and limits. They rely on the claims of Stet's big integers.
+
+**What you give it**
+- `Weights(…)` accepts exactly those proportions that aren't negative and aren't all 0, and keeps them. `Fraction(…)` and `fractions()` keep their values.
+- `at_least`, `at_most`, `exactly` and `at_least_as_much` mean what the table above says. `permits` is true exactly when there's a weight for each criterion and they meet every limit.
+- `Scorecard(…)` refuses only the faults that are listed above, refuses all of those, and keeps what it's given.
+
+**Ranks and ranges**
 - Every rank that's reported is the item's true rank at the weights that come with it, partial or not. Those weights aren't negative, and add up to exactly 1.
+- No permitted weights take an item outside a complete range. So a search that stopped short of the true range is always marked as partial.
+- No permitted weights take it outside a partial range's bounds. Those lie between 1 and the number of items, hold the range that was found, and are wider than it at one end or both.
 - An item that's worse on every criterion ranks strictly below the item that beats it at any weights, and at both ends of their reported ranges.
 - Each range includes the item's current rank.
-- `permits` is true exactly when there's a weight for each criterion and they meet every `Limit`'s terms.
+
+**Upsets**
+- `nearest_upset` returns none only if no permitted weights unseat a leader.
+- `moved` is the weight that moves from the current weights to `tipping_point`, and no permitted weights unseat a leader by moving less.
+- Every current leader and every one of the `winners` ranks first at `tipping_point`, and `weights` are at most 1/`precision` from there.
 - `leaders_at`, and an upset's `winners`, name exactly the items that rank first at those weights.
 
-**Checked on every call,** with a panic if the search were ever wrong: all reported weights obey the limits, and an upset's weights take first place from a current leader. It's proved that no answer skips these checks.
+**Checked on every call,** with a panic if it were ever wrong. It's proved that no answer skips these checks.
+- All reported weights obey the limits, and an upset's weights take first place from a current leader.
+- A common factor divides its numbers exactly. The proofs above rest on this check wherever numbers are reduced, since the `gcd` of big integers isn't proved.
 
 **Only tested:**
-- No permitted weights take an item outside a complete range, or outside a partial range's bounds, and an unfinished search is marked as partial.
-- No smaller move unseats a leader, `moved` is right, and none is returned only if there's no upset.
-- The searches end without a panic, a valid scorecard is accepted, and `Weights(…)` and the `Limit` shorthands mean what they say.
+- Calls end, and without a panic. The linear programs end by Bland's rule, which is tested on programs that cycle without it.
+- A search that has enough steps gives a complete range. The proofs would allow a range to be partial, or its bounds to be loose, without need.
+- Fractions and weights are in lowest terms, which `==` relies on, and a range's weights are round where the search finds some that will do.
+- Which error a refusal gives, `to_float()`, and how fractions, weights and ranges are printed.
 
-The searches are compared with an independent exact model on up to four criteria, with many ties and with scores near the ends of an Int. With six and eight criteria, they're checked by sampling, and by rewriting a scorecard in ways that mustn't change its answers.
+The searches are also compared with an independent exact model, with many ties and with scores near the ends of an Int. That covers up to four criteria with up to two limits, and five to ten criteria with a floor and a ceiling on each as well. The model tries every set of rivals, so those larger scorecards have six items for ranges, and twelve for upsets. Longer tables are checked by sampling, and by rewriting them in ways that mustn't change their answers.
+
+The claims are at the top of the functions that they're about. Their lemmas are mostly in src/proofs and src/geometry/proofs, and src/geometry/shape.stet says why it's enough to look at a region's corners.
