@@ -38,6 +38,13 @@ pub fn fenced_card(seed: Int, item_count: Size, criterion_count: Size, scale: Sc
   Scorecard(card.criteria, card.items, card.current, limits + card.limits)
 }
 
+// Keeps each weight between half an equal share and one and a half.
+pub fn fences(criterion_count: Size) -> List<Limit> {
+  names = List.filled_by(criterion_count, at => "c{at}")
+  halves = 2 * criterion_count
+  names.flat_map(name => [Limit.at_least(name, 1, halves), Limit.at_most(name, 3, halves)])
+}
+
 fn score(edit rng: random.Rng, scale: Scale) -> Int {
   match scale {
     :coarse => rng.below(4)

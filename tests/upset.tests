@@ -1,5 +1,5 @@
 import rankings { Fraction, Limit, Scorecard }
-import ./cards { Scale, card_of, fenced_card, random_card }
+import ./cards { Scale, card_of, fenced_card, fences, random_card }
 import ./model
 
 fn summary(card: Scorecard) -> Text {
@@ -99,4 +99,12 @@ test "upsets agree with the model for five to ten criteria, each with a floor an
     (top, bottom) = (upset.moved.numerator.shl(40), upset.moved.denominator.shl(40))
     expect model.can_upset(card, within: Fraction(top.add_int(1), bottom))
   }
+}
+
+test "an upset is found among twenty criteria, each with a floor and a ceiling" {
+  // The second item is 1 point behind on every criterion but the first, where it's 15 ahead.
+  rows: List<List<Int>> = [List.filled(20, 10), [25] + List.filled(19, 9)]
+  card = card_of(rows, List.filled(20, 1), fences(20))
+  upset = card.nearest_upset() else panic("the first criterion may have over 1/16 of the weight")
+  expect upset.winners == ["i1"] and "{upset.moved}" == "1/80"
 }
