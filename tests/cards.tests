@@ -38,6 +38,32 @@ pub fn fenced_card(seed: Int, item_count: Size, criterion_count: Size, scale: Sc
   Scorecard(card.criteria, card.items, card.current, limits + card.limits)
 }
 
+// The kinds of limit that people put on all their criteria at once. With each but the first, the
+// permitted weights have about twice as many corners for each further criterion.
+pub type Policy = anything | fenced | capped | first_counts_most | none_counts_double
+
+pub type Many = Int where 12 <= it <= 30
+
+// Returns a scorecard with equal weights, which every policy permits.
+pub fn wide_card(seed: Int, item_count: Size, criterion_count: Size, policy: Policy) -> Scorecard {
+  card = random_card(seed, item_count, criterion_count, :percent)
+  names = card.criteria
+  limits: List<Limit> = match policy {
+    :anything => []
+    :fenced => fences(criterion_count)
+    :capped => names.map(name => Limit.at_most(name, 2, out_of: criterion_count))
+    :first_counts_most => names[1..].map(name => Limit.at_least_as_much(names[0], name))
+    :none_counts_double => names.flat_map(name => names.map(other => at_most_double(name, other)))
+  }
+
+  Scorecard(names, card.items, Weights(names.map(_ => 1)), limits)
+}
+
+fn at_most_double(criterion: Str, other: Str) -> Limit {
+  terms: List<Term> = [Term { criterion }, Term { criterion: other, factor: -2 }]
+  Limit { terms, relation: :at_most, bound: 0 }
+}
+
 // Keeps each weight between half an equal share and one and a half.
 pub fn fences(criterion_count: Size) -> List<Limit> {
   names = List.filled_by(criterion_count, at => "c{at}")

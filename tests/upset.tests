@@ -1,5 +1,5 @@
-import rankings { Fraction, Limit, Scorecard }
-import ./cards { Scale, card_of, fenced_card, fences, random_card }
+import rankings { Fraction, Item, Limit, Scorecard, Upset }
+import ./cards { Many, Policy, Scale, card_of, fenced_card, fences, random_card, wide_card }
 import ./model
 
 fn summary(card: Scorecard) -> Text {
@@ -57,6 +57,10 @@ fn check_upset(card: Scorecard, precision: Int) {
   }
 
   expect not model.can_upset(card, within: upset.moved)
+  check_weights(card, upset, precision)
+}
+
+fn check_weights(card: Scorecard, upset: Upset, precision: Int) {
   expect upset.moved == model.distance(card.current, upset.tipping_point)
   expect model.is_permitted(card, upset.tipping_point) and model.is_permitted(card, upset.weights)
 
@@ -107,4 +111,23 @@ test "an upset is found among twenty criteria, each with a floor and a ceiling" 
   card = card_of(rows, List.filled(20, 1), fences(20))
   upset = card.nearest_upset() else panic("the first criterion may have over 1/16 of the weight")
   expect upset.winners == ["i1"] and "{upset.moved}" == "1/80"
+}
+
+// This has no `set_time_limit`, so that the usual limit on a test's steps bounds the work.
+test "an upset is found quickly under any limits" (seed: u32, count: Many, policy: Policy) {
+  card = wide_card(seed, 4, count, policy)
+
+  // The leader has a rival that's a point behind it now, and gains from each criterion but one.
+  leader = card.items.max_by(item => item.scores.sum()) else panic("there are items")
+  scores =
+    List.filled_by(count, at => leader.scores[at] + if at == 1 { -20 * count + 19 } else { 20 })
+  rivaled = Scorecard(
+    card.criteria,
+    card.items + [Item { name: "rival", scores }],
+    card.current,
+    card.limits,
+  )
+
+  upset = rivaled.nearest_upset() else panic("the second criterion may give up some weight")
+  check_weights(rivaled, upset, 1_000)
 }
