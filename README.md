@@ -58,7 +58,7 @@ demo/main.stet is a longer version.
 `weights.fractions()` lists the weights, and `fraction.to_float()` is for display. A rank may depend on an exact tie, so rounded weights may not give it.
 
 ## How it works, and how long it takes
-The permitted weights form a convex region. For each end of an item's range, the search cuts it along the planes where that item ties with a rival, and discards each piece that can't beat the best result so far. Whole numbers of any size settle which side of a plane a point is on, and floats only choose among cuts and weights that would all do. The nearest upset comes from an exact linear program for each rival.
+The permitted weights form a convex region. For each end of an item's range, the search cuts it along the planes where that item ties with a rival, and discards each piece that can't beat the best result so far. Whole numbers of any size settle which side of a plane a point is on, and floats only choose among cuts and weights that would all do. The nearest upset comes from exact linear programs, two for each rival.
 
 `max_steps` limits each of those searches, two for each item, and is 20 million by default. Time and memory grow with the steps taken. These are times for `ranges` on one core, with one limit, on random scores up to 100 for 100 items and up to 1,000 for more (bench/main.stet). `nearest_upset` took under 20 ms on each.
 
@@ -70,7 +70,7 @@ The permitted weights form a convex region. For each end of an item's range, the
 | 1,000 | 5 | 14 s, 60 partial | 18 s, none partial, 110 MB |
 | 10,000 | 3 | 76 s | |
 
-It's meant for a few criteria. Both calls start by listing the permitted region's corners, which `max_steps` doesn't limit, and their number can double with each criterion. With a floor and a ceiling on each of 16 criteria, that takes 0.2 s.
+It's meant for a few criteria. `ranges` starts by listing the permitted region's corners, which `max_steps` doesn't limit, and their number can double with each criterion. With a floor and a ceiling on each of 16 criteria, that takes 0.2 s.
 
 ## What's proved
 These hold for every call that returns, with any number of criteria and limits. They rely on the claims of Stet's big integers.

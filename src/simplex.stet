@@ -37,6 +37,9 @@ pub fn cheapest(costs: [Number], conditions: [List<Number>]) -> List<Number>? {
   require costs.all(cost => cost.sign() >= 0)
   claim if result is some(answer) { meets(values(answer), costs.size, conditions) }
   claim if result is some(answer) { is_cheapest(values(answer), costs, conditions) }
+  claim every x: Vector {
+    if meets(x.entries, costs.size, conditions) { result is not none }
+  }
 
   // `apex` is the cheapest point of a cone that holds every answer. The first cone only says that
   // no unknown is negative, and each pass swaps one of its conditions for one that `apex` breaks.
@@ -52,14 +55,16 @@ pub fn cheapest(costs: [Number], conditions: [List<Number>]) -> List<Number>? {
     // The cone still holds every answer, and nothing in it is cheaper than its apex.
     invariant is_sound(apex, rays, costs, conditions)
 
-    chosen = try cheapest_ray(rays, all[broken], costs)
+    proof answers_keep_to(floors, conditions, broken)
+    chosen = cheapest_ray(rays, all[broken], costs) else {
+      proof nothing_mends(apex, rays, all[broken], costs, conditions)
+      return none
+    }
+
     spec (old_apex, old_rays) = (apex, rays)
     pivot(edit apex, edit rays, chosen, all[broken])
     rays[chosen].condition = broken
-    proof {
-      answers_keep_to(floors, conditions, broken)
-      pivot_is_sound(old_apex, old_rays, apex, rays, chosen, all[broken], costs, conditions)
-    }
+    proof pivot_is_sound(old_apex, old_rays, apex, rays, chosen, all[broken], costs, conditions)
   }
 
   proof apex_is_the_answer(apex, rays, costs, floors, conditions)
@@ -80,6 +85,9 @@ fn pivot(edit apex: List<Number>, edit rays: [Ray], chosen: Int, condition: [Num
 // Returns the position of the ray that mends the condition at the least cost, if any ray mends it.
 fn cheapest_ray(rays: [Ray], condition: [Number], costs: [Number]) -> Int? {
   claim if result is some(found) { is_best_ray(found, rays, rays.size, condition, costs) }
+  claim if result is none {
+    every at in 0..rays.size { rays[at].gain(condition) <= 0 }
+  }
 
   var chosen: Int? = none, chosen_cost = Number(0), chosen_gain = Number(0)
   for at, ray in rays {

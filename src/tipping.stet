@@ -3,12 +3,11 @@
 import ./geometry/distance { changes, gains, is_as_near, is_close, is_in_proportion, weight_moved }
 import ./geometry/number { Number, combine, dot, sum, unit, values }
 import ./geometry/plane { Plane, Point, clears }
-import ./geometry/region { Region }
-import ./geometry/shape { corner_reaches }
 import ./geometry/vector { Vector, axis, inner, is_multiple, is_weighting, mix, ones, scaled }
 import ./ranking { Item }
 import ./simplex { cheapest, cost_of, is_cheapest, meets }
-import ./space { is_cut_by, is_tie, is_within, region_above, tie_plane }
+import ./space { is_tie, is_within, tie_plane }
+import ./witness { find_witness }
 
 part proofs/tipping
 
@@ -33,7 +32,6 @@ pub fn nearest_tipping(items: [Item], ranks: [Int], current: Point, limits: [Pla
     }
   }
 
-  region = region_above(limits, current.parts.size)
   var nearest: (Move, Point)? = none
   all = contests(items, ranks)
   for done, contest in all {
@@ -47,11 +45,8 @@ pub fn nearest_tipping(items: [Item], ranks: [Int], current: Point, limits: [Pla
       }
     }
 
-    proof corner_shows_a_win(region, limits, contest)
-
     // A rival that can only ever draw level doesn't take the lead.
-    wins = region.corners.filter(corner => contest.side(corner.point) > 0)
-    clearest_win = wins.max_by(corner => contest.rough_height(corner.point)) else continue
+    clearest_win = find_witness(limits, [contest], current.parts.size) else continue
 
     move = shortest_move(current, limits + [contest])
     if nearest is some((shortest, _)) {
@@ -60,7 +55,7 @@ pub fn nearest_tipping(items: [Item], ranks: [Int], current: Point, limits: [Pla
       if not move.is_shorter_than(shortest) { continue }
     }
 
-    nearest = (move, clearest_win.point)
+    nearest = (move, clearest_win)
   }
 
   (move, beyond) = try nearest

@@ -261,6 +261,47 @@ proof fn answers_keep_to(floors: [List<Number>], conditions: [List<Number>], at:
   claim is_implied((floors + conditions)[at], floors.size, conditions)
 }
 
+// If the apex breaks a condition and no ray mends it, the whole cone breaks it.
+proof fn nothing_mends(
+  apex: [Number],
+  rays: [Ray],
+  condition: [Number],
+  costs: [Number],
+  conditions: [List<Number>],
+) {
+  require is_sound(apex, rays, costs, conditions), is_implied(condition, costs.size, conditions)
+  require inner(values(condition), values(apex)) < 0
+  require every at in 0..rays.size { rays[at].gain(condition) <= 0 }
+  claim every x: Vector { not meets(x.entries, costs.size, conditions) }
+
+  unfold is_sound(apex, rays, costs, conditions)
+  (wall, tip) = (values(condition), values(apex))
+  unfold inner(wall, tip)
+  plane = Vector { entries: parallel_through(wall, tip) }
+  height_under_parallel(wall, tip, tip)
+  prove every at in 0..rays.size { inner(plane.entries, values(rays[at].direction)) >= 0 } by {
+    height_under_parallel(wall, tip, values(rays[at].direction))
+  }
+
+  prove is_above(apex, rays, plane.entries)
+  prove every x: Vector { not meets(x.entries, costs.size, conditions) } by {
+    if meets(x.entries, costs.size, conditions) { height_under_parallel(wall, tip, x.entries) }
+  }
+}
+
+// The wall, moved until it goes through `tip`, and turned over.
+spec fn parallel_through(wall: [Int], tip: [Int]) -> [Int] {
+  mix(-(tip.first() else 0), wall, inner(wall, tip), vector.axis(0, tip.size))
+}
+
+proof fn height_under_parallel(wall: [Int], tip: [Int], x: [Int]) {
+  require wall.size == tip.size == x.size, x.size > 0
+  claim inner(parallel_through(wall, tip), x) == inner(wall, tip) * x[0] - tip[0] * inner(wall, x)
+
+  vector.mix_of_inners(-tip[0], wall, inner(wall, tip), vector.axis(0, x.size), x)
+  vector.inner_of_axis(0, x)
+}
+
 proof fn apex_is_the_answer(
   apex: [Number],
   rays: [Ray],

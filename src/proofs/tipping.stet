@@ -257,17 +257,6 @@ proof fn lead_is_above_tie(planes: [Plane], item: Item, other: Item, x: [Int]) {
   }
 }
 
-proof fn corner_shows_a_win(region: Region, limits: [Plane], contest: Plane) {
-  require is_cut_by(region, limits)
-  claim every x: Vector {
-    if is_within(x.entries, limits, region.shape.size) and inner(contest.vector(), x.entries) > 0 {
-      region.corners.any(corner => inner(contest.vector(), corner.point.vector()) > 0)
-    }
-  } by {
-    corner_reaches(region.shape, region.points(), x.entries, contest.vector())
-  }
-}
-
 proof fn shorter_is_as_short(move: Move, other: Move, start: [Int]) {
   require move.is_from(start), other.is_from(start)
   claim every x: Vector {

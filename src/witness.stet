@@ -1,0 +1,41 @@
+// Finds permitted weights that clear some planes, by a linear program. It never lists corners, of
+// which the permitted weights may have twice as many for each further criterion.
+
+import ./geometry/number { Number, values }
+import ./geometry/plane { Plane, Point }
+import ./geometry/vector { Vector, inner, is_multiple, ones }
+import ./simplex { cheapest, meets }
+import ./space { is_within }
+
+part proofs/witness
+
+// `x` is on or above each of `limits`, and strictly above each of `goals`.
+pub spec fn is_witness(x: [Int], limits: [Plane], goals: [Plane], criterion_count: Int) -> Bool {
+  is_within(x, limits, criterion_count) and every goal in goals { inner(goal.vector(), x) > 0 }
+}
+
+// Returns the witness that clears its nearest goal by the most, or none if there's no witness.
+pub fn find_witness(limits: [Plane], goals: [Plane], criterion_count: Size) -> Point? {
+  require limits.all(limit => limit.factors.size == criterion_count)
+  require goals.size > 0, goals.all(goal => goal.factors.size == criterion_count)
+  claim if result is some(point) { is_witness(point.vector(), limits, goals, criterion_count) }
+  claim every x: Vector {
+    if is_witness(x.entries, limits, goals, criterion_count) { result is not none }
+  }
+
+  // The unknowns are proportions, so any witness can be scaled up until it clears each goal by 1.
+  // The clearest is the one with the smallest sum.
+  conditions = goals.map(goal => at_least(1, goal)) + limits.map(limit => at_least(0, limit))
+  proof witnesses_meet(conditions, limits, goals, criterion_count)
+  answer = try cheapest(List.filled(criterion_count, Number(1)), conditions)
+  point = Point(answer[1..])
+  proof answer_is_witness(conditions, limits, goals, values(answer), point.vector())
+  point
+}
+
+// Says that the unknowns are at least this far above the plane.
+fn at_least(height: Size, plane: Plane) -> List<Number> {
+  claim is_at_least(result, height, plane)
+
+  [Number(-height)] + plane.factors
+}

@@ -1,0 +1,19 @@
+fn planes_of(rows: [List<Int>]) -> List<Plane> {
+  rows.map(row => Plane(row.map(factor => Number(factor))))
+}
+
+fn witness_of(limits: [List<Int>], goals: [List<Int>]) -> Text {
+  point = find_witness(planes_of(limits), planes_of(goals), 3) else return "none"
+  point.parts.map(part => "{part.to_big()}").join(":")
+}
+
+test "the witness clears its goals by as much as the limits allow" {
+  expect witness_of([], [[1, 3, -1]]) == "0:1:0"
+  expect witness_of([[1, -1, 0]], [[1, 3, -1]]) == "1:1:0"
+  expect witness_of([], [[1, -1, 0], [0, 1, -1]]) == "2:1:0"
+}
+
+test "a goal that can only be touched has no witness" {
+  expect witness_of([], [[0, -1, -1]]) == "none"
+  expect witness_of([[1, -1, 0]], [[-1, 1, 0]]) == "none"
+}
