@@ -1,5 +1,5 @@
 import rankings { Limit, Scorecard, Weights }
-import ./cards { Scale, card_of, fenced_card, random_card }
+import ./cards { Scale, card_of, fenced_card, fences, random_card }
 import ./model
 
 fn summary(card: Scorecard) -> Text { card.ranges().map(range => "{range}").join("; ") }
@@ -88,4 +88,17 @@ test "ranges agree with the model for five to ten criteria, each with a floor an
   set_time_limit(120s)
   criterion_count = each(5..=10)
   check_ranges(fenced_card(criterion_count + each(0, 100), 6, criterion_count, each(Scale.all)))
+}
+
+test "ranges are found among twenty criteria, each with a floor and a ceiling" {
+  // The second item passes the first if the first criterion has over 1/16 of the weight. The third
+  // would need over 1/12, which is above the ceiling of 3/40.
+  rows: List<List<Int>> = [
+    List.filled(20, 10),
+    [25] + List.filled(19, 9),
+    [21] + List.filled(19, 9),
+  ]
+  card = card_of(rows, List.filled(20, 1), fences(20))
+  expect card.ranges(max_steps: 0)[0].extent is :partial(_)
+  expect summary(card) == "i0: 1 to 2; i1: 1 to 2; i2: 3 to 3"
 }
