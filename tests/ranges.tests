@@ -1,5 +1,5 @@
 import rankings { Limit, Scorecard, Weights }
-import ./cards { Scale, card_of, fenced_card, fences, random_card }
+import ./cards { Many, Policy, Scale, card_of, fenced_card, fences, random_card, wide_card }
 import ./model
 
 fn summary(card: Scorecard) -> Text { card.ranges().map(range => "{range}").join("; ") }
@@ -101,4 +101,17 @@ test "ranges are found among twenty criteria, each with a floor and a ceiling" {
   card = card_of(rows, List.filled(20, 1), fences(20))
   expect card.ranges(max_steps: 0)[0].extent is :partial(_)
   expect summary(card) == "i0: 1 to 2; i1: 1 to 2; i2: 3 to 3"
+}
+
+// This has no `set_time_limit`, so that the usual limit on a test's steps bounds the work.
+test "ranges are found quickly under any limits" (seed: u32, count: Many, policy: Policy) {
+  card = wide_card(seed, 4, count, policy)
+  hurried = card.ranges(max_steps: 0)
+  for at, range in card.ranges(max_steps: 1_000_000_000) {
+    expect range.extent is :complete
+    for placing in [range.best, range.worst, hurried[at].best, hurried[at].worst] {
+      expect model.is_permitted(card, placing.weights)
+      expect model.rank_at(card, card.items[at], placing.weights) == placing.rank
+    }
+  }
 }
