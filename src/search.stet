@@ -186,7 +186,7 @@ fn Search.examine(edit self, take region: Region, earlier_misses: Int, unsettled
   }
 }
 
-fn is_miss(side: Int, on_plane: OnPlane) -> Bool { side + Int(on_plane is :misses) > 0 }
+pub fn is_miss(side: Int, on_plane: OnPlane) -> Bool { side + Int(on_plane is :misses) > 0 }
 
 type Verdict = passes | misses | open
 

@@ -23,7 +23,7 @@ spec fn is_counted_fairly(
     and misses + count_among(x, open, planes, on_plane) <= miss_count(x, planes, on_plane)
 }
 
-spec fn count_among(x: [Int], open: [Int], planes: [Plane], on_plane: OnPlane) -> Int {
+pub spec fn count_among(x: [Int], open: [Int], planes: [Plane], on_plane: OnPlane) -> Int {
   claim result >= 0
 
   open.count(at => 0 <= at < planes.size and misses_plane(x, planes[at], on_plane))

@@ -1,0 +1,88 @@
+part of wide_search
+
+spec fn Search.has_same_task(self, other: Search) -> Bool {
+  identical(@limits, other.limits)
+    and identical(@planes, other.planes)
+    and @on_plane == other.on_plane
+    and @criterion_count == other.criterion_count
+}
+
+// The point is no better than the best so far, or it's in a branch that's still to be searched.
+spec fn Search.covers(self, x: [Int]) -> Bool {
+  @fewest <= miss_count(x, @planes, @on_plane)
+    or @branches.items().any(branch => branch.covers(x, @planes, @on_plane))
+}
+
+spec fn Branch.covers(self, x: [Int], planes: [Plane], on_plane: OnPlane) -> Bool {
+  is_counted_fairly(x, @passed, @misses, @open, planes, on_plane)
+}
+
+// The point is in the branch, and isn't charged with more misses than it has.
+spec fn is_counted_fairly(
+  x: [Int],
+  passed: [Plane],
+  misses: Int,
+  open: [Int],
+  planes: [Plane],
+  on_plane: OnPlane,
+) -> Bool {
+  passes_all(x, passed, on_plane)
+    and misses + count_among(x, open, planes, on_plane) <= miss_count(x, planes, on_plane)
+}
+
+spec fn passes_all(x: [Int], planes: [Plane], on_plane: OnPlane) -> Bool {
+  every plane in planes { not misses_plane(x, plane, on_plane) }
+}
+
+proof fn halves_cover(
+  whole: Branch,
+  cut: Int,
+  passed: [Plane],
+  planes: [Plane],
+  on_plane: OnPlane,
+) {
+  require 0 <= cut < whole.open.size, 0 <= whole.open[cut] < planes.size
+  require identical(passed, whole.passed + [planes[whole.open[cut]]])
+
+  spec open = whole.open.swap_removed(cut)
+
+  claim every x: Vector {
+    if whole.covers(x.entries, planes, on_plane) {
+      is_counted_fairly(x.entries, passed, whole.misses, open, planes, on_plane)
+        or is_counted_fairly(x.entries, whole.passed, whole.misses + 1, open, planes, on_plane)
+    }
+  }
+}
+
+proof fn passing_is_witness(
+  limits: [Plane],
+  planes: [Plane],
+  flipped: [Plane],
+  all_above: Plane,
+  on_plane: OnPlane,
+) {
+  spec size = all_above.factors.size
+
+  require flipped.size == planes.size,
+    every at, plane in planes {
+      plane.factors.size == size and flipped[at].vector() == scaled(-1, plane.vector())
+    }
+
+  require every factor in all_above.vector() { factor == 1 }
+
+  claim every x: Vector {
+    if is_within(x.entries, limits, size) and passes_all(x.entries, planes, on_plane) {
+      match on_plane {
+        :misses => is_witness(x.entries, limits, flipped, size)
+        :passes => is_witness(x.entries, flipped + limits, [all_above], size)
+      }
+    }
+  } by {
+    inner_of_ones(all_above.vector(), x.entries)
+    prove every at, plane in planes {
+      inner(flipped[at].vector(), x.entries) == -inner(plane.vector(), x.entries)
+    } by {
+      flip_negates(plane.vector(), x.entries)
+    }
+  }
+}

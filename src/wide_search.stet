@@ -1,0 +1,165 @@
+// Does the job of search.stet where there are too many corners to list. It branches on whether a
+// plane is passed, and a linear program says whether any permitted weights pass all those chosen.
+
+import ./geometry/number { Number }
+import ./geometry/plane { Plane, Point }
+import ./geometry/vector { Vector, flip_negates, inner, inner_of_ones, scaled }
+import ./search { OnPlane, Outcome, count_among, is_miss, miss_count, misses_plane }
+import ./space { is_within }
+import ./witness { find_witness, is_witness }
+
+part proofs/wide_search
+
+// The weights that pass each plane in `passed`, of which `point` is one. The branch has given up on
+// `misses` planes, and `open` lists the rest.
+type Branch { passed: List<Plane>, point: Point, misses: Int, open: List<Int> }
+
+type Search {
+  limits: [Plane],
+  planes: [Plane],
+  on_plane: OnPlane,
+  criterion_count: Size,
+  fewest: Int,
+  best: Point? = none,
+  branches: Heap<Branch> = Heap(),
+  steps: Int = 0,
+}
+  claim is_heap(@branches.items(), is_more_promising)
+  claim @fewest >= 0 and every branch in @branches.items() { branch.misses >= 0 }
+
+// The search stops dividing once it has taken `max_steps` steps. `start` has to obey the limits.
+pub fn fewest_misses(
+  limits: [Plane],
+  start: Point,
+  planes: [Plane],
+  on_plane: OnPlane,
+  to_beat: Int,
+  max_steps: Int,
+) -> Outcome {
+  require to_beat >= 0
+  claim result.bound >= 0
+  claim every x: Vector {
+    if is_within(x.entries, limits, start.parts.size) {
+      result.bound <= miss_count(x.entries, planes, on_plane)
+    }
+  }
+
+  var search = Search {
+    limits,
+    planes,
+    on_plane,
+    criterion_count: start.parts.size,
+    fewest: to_beat,
+  }
+
+  all = List.filled_by(planes.size, at => at)
+  search.examine(Branch { passed: [], point: start, misses: 0, open: all })
+
+  while search.branches.peek()?.misses is some(least) and least < search.fewest {
+    invariant every x: Vector {
+      if is_within(x.entries, limits, start.parts.size) { search.covers(x.entries) }
+    }
+
+    if search.steps >= max_steps { return Outcome { point: search.best, bound: least } }
+    search.divide_first()
+  }
+
+  Outcome { point: search.best, bound: search.fewest }
+}
+
+fn is_more_promising(a: Branch, b: Branch) -> Bool {
+  (a.misses, a.open.size) < (b.misses, b.open.size)
+}
+
+fn Search.divide_first(edit self) {
+  claim @has_same_task(old self)
+  claim every x: Vector {
+    if is_within(x.entries, @limits, @criterion_count) and (old self).covers(x.entries) {
+      @covers(x.entries)
+    }
+  }
+
+  branch = @branches.pop(is_more_promising) else panic("the caller saw a branch")
+  @divide(branch)
+}
+
+// Takes a plane that the branch's point misses. One half has to pass it, and the other gives it up.
+fn Search.divide(edit self, take branch: Branch) {
+  proved require branch.misses >= 0
+  claim @has_same_task(old self)
+  claim every x: Vector {
+    if is_within(x.entries, @limits, @criterion_count)
+        and ((old self).covers(x.entries) or branch.covers(x.entries, @planes, @on_plane)) {
+      @covers(x.entries)
+    }
+  }
+
+  spec whole = branch
+  cut = @choose_cut(branch)
+  passed = branch.passed + [@planes[branch.open.swap_remove(cut)]]
+  @steps += @steps_to_divide(passed.size)
+  proof halves_cover(whole, cut, passed, @planes, @on_plane)
+
+  if find_passing(@limits, passed, @on_plane, @criterion_count) is some(point) {
+    @examine(Branch { passed, point, misses: branch.misses, open: branch.open })
+  }
+
+  branch.misses += 1
+  @branches.push(branch, is_more_promising)
+}
+
+// Returns the position in `branch.open` of the plane that its point misses by the most. That one is
+// the likeliest to be out of reach, which ends a half at once.
+fn Search.choose_cut(self, branch: Branch) -> Int {
+  chosen = branch.open.find_max_by(at => {
+    (is_miss(@planes[at].side(branch.point), @on_plane), @planes[at].rough_height(branch.point))
+  })
+
+  chosen else panic("a branch with no open planes can't beat its own point")
+}
+
+// An estimate, which makes a step take about as long as one of search.stet's. A linear program
+// takes a few pivots for each criterion, and each pivot goes through every condition and every ray.
+fn Search.steps_to_divide(self, passed_count: Int) -> Int {
+  rows = @limits.size + passed_count + @criterion_count
+  4 * @criterion_count * @criterion_count * rows + 2 * @planes.size
+}
+
+// Tries the branch's point, and keeps the branch.
+fn Search.examine(edit self, take branch: Branch) {
+  proved require branch.misses >= 0
+  claim @has_same_task(old self)
+  claim every x: Vector {
+    if (old self).covers(x.entries) or branch.covers(x.entries, @planes, @on_plane) {
+      @covers(x.entries)
+    }
+  }
+
+  count = @planes.count(plane => is_miss(plane.side(branch.point), @on_plane))
+  if count < @fewest { (@fewest, @best) = (count, branch.point) }
+  @branches.push(branch, is_more_promising)
+}
+
+// Returns permitted weights that pass all the planes, or none if there aren't any.
+fn find_passing(
+  limits: [Plane],
+  planes: [Plane],
+  on_plane: OnPlane,
+  criterion_count: Size,
+) -> Point? {
+  require planes.all(plane => plane.factors.size == criterion_count)
+  claim every x: Vector {
+    if is_within(x.entries, limits, criterion_count) and passes_all(x.entries, planes, on_plane) {
+      result is not none
+    }
+  }
+
+  flipped = planes.map(plane => plane.flipped())
+  all_above = Plane(List.filled(criterion_count, Number(1)))
+  proof passing_is_witness(limits, planes, flipped, all_above, on_plane)
+  match on_plane {
+    :misses => find_witness(limits, flipped, criterion_count)
+    // A witness needs some goal, so this gives it one that all weights clear.
+    :passes => find_witness(flipped + limits, [all_above], criterion_count)
+  }
+}
