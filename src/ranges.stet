@@ -55,7 +55,9 @@ pub fn Scorecard.ranges(self, max_steps: Size = default_max_steps) -> List<Range
   limits = space.limit_planes(@limits, @criteria)
   region = space.region_above(limits, @criteria.size)
   var seen = @start_spans(), bounds = List<Bounds>()
-  for corner in region.corners { @try_weights(space.weights_at(corner.point), edit seen) }
+  if region is some(listed) {
+    for corner in listed.corners { @try_weights(space.weights_at(corner.point), edit seen) }
+  }
 
   for at in 0..@items.size {
     invariant @is_sound(seen), bounds.size == at
@@ -94,33 +96,61 @@ spec fn is_wider(bounds: Bounds, found: Bounds, item_count: Int) -> Bool {
 fn Scorecard.search_both_ends(
   self,
   at: Int,
-  region: Region,
+  region: Region?,
   limits: [Plane],
   max_steps: Size,
   edit seen: List<Span>,
 ) -> Bounds {
-  proved require 0 <= at < @items.size, @is_sound(seen), @is_inside(region)
+  proved require 0 <= at < @items.size, @is_sound(seen), @is_limited_by(limits)
+  proved require @has_region(region, limits)
   claim @is_sound(seen)
   claim @confines(result, @items[at]), 1 <= result.best, result.worst <= @items.size
 
   // The item's rank is 1 more than the number of rivals that are ahead of it.
   rivals = @items[..at] + @items[at + 1..]
   ahead = rivals.map(rival => space.tie_plane(rival, @items[at]))
-  best = fewest_misses(region, ahead, :passes, seen[at].best.rank - 1, max_steps)
+  best = @fewest_misses(region, limits, ahead, :passes, seen[at].best.rank - 1, max_steps)
   if best.point is some(point) {
     @try_weights(space.weights_at(rounded(point, limits, ahead)), edit seen)
   }
 
   // It's also the number of items, less the rivals that are behind it or level with it.
   behind = ahead.map(plane => plane.flipped())
-  worst = fewest_misses(region, behind, :misses, @items.size - seen[at].worst.rank, max_steps)
+  worst =
+    @fewest_misses(region, limits, behind, :misses, @items.size - seen[at].worst.rank, max_steps)
   if worst.point is some(point) {
     @try_weights(space.weights_at(rounded(point, limits, ahead)), edit seen)
   }
 
   bounds = Bounds { best: 1 + best.bound, worst: @items.size - worst.bound }
-  proof searches_confine(self, at, region, ahead, behind, bounds)
+  proof searches_confine(self, at, limits, ahead, behind, bounds)
   bounds
+}
+
+// Searches the region's corners if they were listed, and otherwise works from the limits alone.
+fn Scorecard.fewest_misses(
+  self,
+  region: Region?,
+  limits: [Plane],
+  planes: [Plane],
+  on_plane: OnPlane,
+  to_beat: Int,
+  max_steps: Size,
+) -> Outcome {
+  proved require @has_region(region, limits)
+  claim result.bound >= 0
+  claim every x: Vector {
+    if is_within(x.entries, limits, @criteria.size) {
+      result.bound <= miss_count(x.entries, planes, on_plane)
+    }
+  }
+
+  listed = region else {
+    start = space.point_at(@current)
+    return wide_search.fewest_misses(limits, start, planes, on_plane, to_beat, max_steps)
+  }
+
+  search.fewest_misses(listed, planes, on_plane, to_beat, max_steps)
 }
 
 // The placing's weights are permitted, and give the item that rank.

@@ -7,10 +7,11 @@ import ./geometry/rounding { rounded }
 import ./geometry/vector { Vector, inner, is_weighting, mix, scaled }
 import ./limit { Limit, allows, obeys }
 import ./ranking { Item, is_worse_everywhere, rank_of, ranks }
-import ./search { fewest_misses, miss_count }
+import ./search { OnPlane, Outcome, miss_count }
 import ./space { is_within }
 import ./tipping { Tipping, is_overtaken, nearest_tipping }
 import ./weights { Weights }
+import ./wide_search
 
 part ranges, upset, proofs/ranges, proofs/upset
 

@@ -53,8 +53,18 @@ fn planes_of(limit: Limit, criteria: [Text]) -> List<Plane> {
   }
 }
 
-pub fn region_above(planes: [Plane], criterion_count: Size) -> Region {
-  claim result.shape.size == criterion_count, is_cut_by(result, planes)
+// Past either of these, linear programs search better than corners do, as timed on random scores.
+const most_criteria = 14
+const most_corners = 1_000
+
+// Returns the weights that are on or above the planes, or none if their corners aren't worth
+// listing. Each further criterion can double them, and makes each cut add more.
+pub fn region_above(planes: [Plane], criterion_count: Size) -> Region? {
+  claim if result is some(region) {
+    region.shape.size == criterion_count and is_cut_by(region, planes)
+  }
+
+  if criterion_count > most_criteria { return none }
 
   var region = Region.everything(criterion_count)
   proof nothing_is_cut(region)
@@ -62,6 +72,7 @@ pub fn region_above(planes: [Plane], criterion_count: Size) -> Region {
     spec before = region
     region = region.split(plane).above
     proof one_more_is_cut(before, region, planes, done)
+    if region.corners.size > most_corners { return none }
   }
 
   region

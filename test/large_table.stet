@@ -6,7 +6,8 @@ import rankings { Item, Limit, Scorecard, Weights }
 
 fn main() {
   check(league_table())
-  check(purchasing_scorecard())
+  check(purchasing_scorecard(10))
+  check(purchasing_scorecard(20))
 }
 
 fn league_table() -> Scorecard {
@@ -18,13 +19,13 @@ fn league_table() -> Scorecard {
   Scorecard(criteria, items, Weights([4, 3, 2, 1]), [limit])
 }
 
-// It has ten criteria, each with a floor and a ceiling.
-fn purchasing_scorecard() -> Scorecard {
+// Each criterion has a floor and a ceiling.
+fn purchasing_scorecard(criterion_count: Size) -> Scorecard {
   var rng = random.new(7)
-  criteria = List.filled_by(10, at => "c{at}")
+  criteria = List.filled_by(criterion_count, at => "c{at}")
   items = List.filled_by(20, at => Item { name: "{at}", scores: criteria.map(_ => rng.below(101)) })
-  limits = criteria.map(name => Limit.at_least(name, 5, out_of: 100))
-    + criteria.map(name => Limit.at_most(name, 25, out_of: 100))
+  limits = criteria.map(name => Limit.at_least(name, 5, out_of: 10 * criterion_count))
+    + criteria.map(name => Limit.at_most(name, 25, out_of: 10 * criterion_count))
   Scorecard(criteria, items, Weights(criteria.map(_ => 1)), limits)
 }
 

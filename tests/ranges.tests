@@ -51,7 +51,7 @@ test "a range from an unfinished search is marked as partial" {
 // Checks the ranges against the model, both when the searches finish and when they're cut short.
 fn check_ranges(card: Scorecard) {
   finished = card.ranges()
-  hurried = [0, 30, 100].map(max_steps => card.ranges(Size(max_steps)))
+  hurried = [0, 30, 100, 40_000].map(max_steps => card.ranges(Size(max_steps)))
   for at, item in card.items {
     possible = model.possible_ranks(card, item).sorted()
     (best, worst) = (possible[0], possible[possible.size - 1])
@@ -90,6 +90,11 @@ test "ranges agree with the model for five to ten criteria, each with a floor an
   check_ranges(fenced_card(criterion_count + each(0, 100), 6, criterion_count, each(Scale.all)))
 }
 
+test "ranges agree with the model where there are too many criteria to list corners" {
+  set_time_limit(120s)
+  check_ranges(random_card(each(0..4), 5, 15, each(Scale.all)))
+}
+
 test "ranges are found among twenty criteria, each with a floor and a ceiling" {
   // The second item passes the first if the first criterion has over 1/16 of the weight. The third
   // would need over 1/12, which is above the ceiling of 3/40.
@@ -111,6 +116,17 @@ test "ranges are found quickly under any limits" (seed: u32, count: Many, policy
     expect range.extent is :complete
     for placing in [range.best, range.worst, hurried[at].best, hurried[at].worst] {
       expect model.is_permitted(card, placing.weights)
+      expect model.rank_at(card, card.items[at], placing.weights) == placing.rank
+    }
+  }
+}
+
+// There are only a hundred corners, but one cut can make thousands more.
+test "ranges are found quickly among a hundred criteria with no limits" {
+  card = wide_card(0, 40, 100, :anything)
+  for at, range in card.ranges() {
+    expect range.best.rank < range.worst.rank
+    for placing in [range.best, range.worst] {
       expect model.rank_at(card, card.items[at], placing.weights) == placing.rank
     }
   }

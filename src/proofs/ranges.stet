@@ -1,10 +1,9 @@
 part of scorecard
 
-// The region holds all the permitted weights.
-spec fn Scorecard.is_inside(self, region: Region) -> Bool {
-  every weights: Weights {
-    if is_permitted(weights, @criteria, @limits) { region.shape.holds(weights.vector()) }
-  }
+// If there's a region, it holds exactly the weights that are within the limits.
+spec fn Scorecard.has_region(self, region: Region?, limits: [Plane]) -> Bool {
+  listed = region else return true
+  listed.shape.size == @criteria.size and space.is_cut_by(listed, limits)
 }
 
 // `ahead` has each rival's tie with the item, and `behind` has the same planes the other way up.
@@ -18,19 +17,19 @@ spec fn are_ties(ahead: [Plane], behind: [Plane], rivals: [Item], item: Item) ->
 proof fn searches_confine(
   card: Scorecard,
   at: Int,
-  region: Region,
+  limits: [Plane],
   ahead: [Plane],
   behind: [Plane],
   bounds: Bounds,
 ) {
-  require 0 <= at < card.items.size, card.is_inside(region)
+  require 0 <= at < card.items.size, card.is_limited_by(limits)
 
   spec item = card.items[at]
   spec rivals = card.items[..at] + card.items[at + 1..]
 
   require are_ties(ahead, behind, rivals, item)
   require every x: Vector {
-    if region.shape.holds(x.entries) {
+    if is_within(x.entries, limits, card.criteria.size) {
       bounds.best <= 1 + miss_count(x.entries, ahead, :passes)
         and bounds.worst >= card.items.size - miss_count(x.entries, behind, :misses)
     }
