@@ -60,11 +60,14 @@ pub fn fewest_misses(
       if is_within(x.entries, limits, start.parts.size) { search.covers(x.entries) }
     }
 
-    if search.steps >= max_steps { return Outcome { point: search.best, bound: least } }
+    if search.steps >= max_steps {
+      return Outcome { point: search.best_clear_of_ties(), bound: least }
+    }
+
     search.divide_first()
   }
 
-  Outcome { point: search.best, bound: search.fewest }
+  Outcome { point: search.best_clear_of_ties(), bound: search.fewest }
 }
 
 fn is_more_promising(a: Branch, b: Branch) -> Bool {
@@ -138,6 +141,16 @@ fn Search.examine(edit self, take branch: Branch) {
   count = @planes.count(plane => is_miss(plane.side(branch.point), @on_plane))
   if count < @fewest { (@fewest, @best) = (count, branch.point) }
   @branches.push(branch, is_more_promising)
+}
+
+// A linear program stops on the planes that it only has to reach, where the item ties with rivals
+// and no round weights will do. This returns a point that's below them all, if there is one.
+fn Search.best_clear_of_ties(self) -> Point? {
+  point = try @best
+  if @on_plane is :misses or @planes.all(plane => plane.side(point) != 0) { return point }
+
+  passed = @planes.filter(plane => plane.side(point) <= 0)
+  find_passing(@limits, passed, :misses, @criterion_count) else point
 }
 
 // Returns permitted weights that pass all the planes, or none if there aren't any.

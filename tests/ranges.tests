@@ -24,6 +24,13 @@ test "weights are round where round ones will do" {
   expect best.rank == 1 and "{best.weights}" == "1/2, 1/2"
 }
 
+test "with many criteria too, a best rank isn't shown at a tie if the item can win outright" {
+  padding = List.filled(13, 0)
+  rows: List<List<Int>> = [[97, 11] + padding, [13, 89] + padding, [61, 53] + padding]
+  card = card_of(rows, [1, 9] + padding)
+  expect card.leaders_at(card.ranges()[2].best.weights) == ["i2"]
+}
+
 test "a sliver that's too thin for floats is found" {
   // The third item only leads within about 10^-18 of equal weights.
   large = 1_000_000_000_000_000_000
