@@ -274,16 +274,11 @@ proof fn nothing_mends(
   require every at in 0..rays.size { rays[at].gain(condition) <= 0 }
   claim every x: Vector { not meets(x.entries, costs.size, conditions) }
 
-  unfold is_sound(apex, rays, costs, conditions)
   (wall, tip) = (values(condition), values(apex))
-  unfold inner(wall, tip)
   plane = Vector { entries: parallel_through(wall, tip) }
   height_under_parallel(wall, tip, tip)
-  prove every at in 0..rays.size { inner(plane.entries, values(rays[at].direction)) >= 0 } by {
-    height_under_parallel(wall, tip, values(rays[at].direction))
-  }
+  prove every at in 0..rays.size { inner(plane.entries, values(rays[at].direction)) >= 0 }
 
-  prove is_above(apex, rays, plane.entries)
   prove every x: Vector { not meets(x.entries, costs.size, conditions) } by {
     if meets(x.entries, costs.size, conditions) { height_under_parallel(wall, tip, x.entries) }
   }

@@ -28,6 +28,7 @@ proof fn witnesses_meet(conditions: [List<Number>], limits: [Plane], goals: [Pla
       meets(Vector { entries: [1] + x.entries }.entries, size, conditions)
     }
   } by {
+    // With a scale of 1, each condition is just a goal's height or a limit's.
     prove every at in 0..conditions.size {
       inner(values(conditions[at]), [1] + x.entries) >= 0
     } by {
@@ -52,7 +53,7 @@ proof fn answer_is_witness(
   require meets(answer, x.size, conditions), is_multiple(answer[1..], x)
   claim is_witness(x, limits, goals, x.size)
 
-  prove answer == [answer[0]] + answer[1..]
+  // Reducing the unknowns to a point keeps them on the same side of each goal, limit and axis.
   prove every at, goal in goals { inner(goal.vector(), x) > 0 } by {
     condition_is_height(conditions[at], 1, goal, answer[0], answer[1..])
     vector.multiple_keeps_side(answer[1..], x, goal.vector())
