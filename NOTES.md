@@ -5,6 +5,7 @@
 - **What's "the smallest change"?** Here, it's the least weight moved from some criteria to others. Going from 50/30/20 to 40/35/25 moves 10 points.
 - **Which weights are "the nearest that change the leader"?** Strictly, there are none: at the nearest point the rival only draws level, and any step past it wins. So the answer has both that tipping point and weights just past it.
 - **What if several items lead now?** Here, the winner has changed as soon as any of them loses first place. So the answer is usually that no weight has to move, which doesn't make a tie look safer than it is.
+- **How long can a table be?** The spec doesn't say. Here, there's no limit, but the time for the ranges grows with the square of the number of items, whatever `max_steps` is. That suits a few thousand. Longer tables would need a call for chosen items' ranges.
 
 ## Rules that must always hold
 1. Every rank that I'm shown comes with exact weights that obey my limits and give that rank.
@@ -13,6 +14,7 @@
 4. The weights that are said to change the winner obey my limits and do change it.
 5. No smaller change would change the winner, and if I'm told that nothing can, nothing can.
 6. No answer depends on rounding or overflow, however large or close the scores are.
+7. Many criteria or limits never keep me waiting without end. A search that's too large stops, and its range is marked as partial.
 
 ## Other rules
 - A rival that can draw level with a leader, but never pass it, doesn't change the winner.

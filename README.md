@@ -45,7 +45,7 @@ demo/main.stet is a longer version.
 | `Limit.at_least_as_much("quality", "price")` | Quality counts at least as much as price. Add `times: 2` for twice as much. |
 | `Limit { terms: [Term { criterion: "price", factor: 2 }, Term { criterion: "delivery", factor: 2 }], relation: :at_most, bound: 1 }` | Price and delivery have at most half between them. Any linear limit can be written this way. |
 
-`Scorecard(…)` fails with a `ScorecardError` if a name is repeated or unknown, a count doesn't match, or the current weights break a limit.
+`Scorecard(…)` fails with a `ScorecardError` if a name is repeated or unknown, a count doesn't match, or the current weights break a limit. It's a caller's mistake, and panics, to pass an `out_of`, `times` or `precision` below 1, or the wrong number of weights to `ranks_at` or `leaders_at`.
 
 ## What you get
 | Call | What it returns |
@@ -58,9 +58,9 @@ demo/main.stet is a longer version.
 `weights.fractions()` lists the weights, and `fraction.to_float()` is for display. A rank may depend on an exact tie, so rounded weights may not give it.
 
 ## How it works, and how long it takes
-The permitted weights form a convex region. For each end of an item's range, the search cuts it along the planes where that item ties with a rival, and discards each piece that can't beat the best result so far. Whole numbers of any size settle which side of a plane a point is on, and floats only choose among cuts and weights that would all do. The nearest upset comes from exact linear programs, two for each rival.
+The permitted weights form a convex region. For each end of an item's range, the search cuts it along the planes where that item ties with a rival, and discards each piece that can't beat the best result so far. Whole numbers of any size settle which side of a plane a point is on, and floats only choose among cuts and weights that would all do. With more than 14 criteria, or limits that give the region more than 1,000 corners, the search instead chooses which rivals to pass, and a linear program says whether any permitted weights do that. The nearest upset comes from exact linear programs, two for each rival.
 
-`max_steps` limits each of those searches, two for each item, and is 20 million by default. Time and memory grow with the steps taken. These are times for `ranges` on one core, with one limit, on random scores up to 100 for 100 items and up to 1,000 for more (bench/main.stet). `nearest_upset` took under 20 ms on each.
+`max_steps` limits each of those searches, two for each item, and is 20 million by default. Time and memory grow with the steps taken. These are times for `ranges` on one core, with one limit, on random scores up to 100 for 100 items and up to 1,000 for more (bench/main.stet). `nearest_upset` took under 50 ms on each.
 
 | Items | Criteria | By default | With a billion steps |
 |-:|-:|-|-|
@@ -70,7 +70,9 @@ The permitted weights form a convex region. For each end of an item's range, the
 | 1,000 | 5 | 14 s, 60 partial | 18 s, none partial, 110 MB |
 | 10,000 | 3 | 76 s | |
 
-It's meant for a few criteria. `ranges` starts by listing the permitted region's corners, which `max_steps` doesn't limit, and their number can double with each criterion. With a floor and a ceiling on each of 16 criteria, that takes 0.2 s.
+With a floor and a ceiling on each of 20 criteria, 20 items take 0.3 s, and 100 items take 16 s with about half of their ranges partial.
+
+`max_steps` doesn't limit comparing every item with every other, so 10,000 items take some 20 s even if it's 0.
 
 ## What's proved
 These hold for every call that returns, with any number of criteria and limits. They rely on the claims of Stet's big integers.
@@ -99,10 +101,11 @@ These hold for every call that returns, with any number of criteria and limits. 
 
 **Only tested:**
 - Calls end, and without a panic. The linear programs end by Bland's rule, which is tested on programs that cycle without it.
+- The work doesn't double with each criterion. That's tested with up to 30 criteria under common kinds of limit, and 100 with none.
 - A search that has enough steps gives a complete range. The proofs would allow a range to be partial, or its bounds to be loose, without need.
 - Fractions and weights are in lowest terms, which `==` relies on, and a range's weights are round where the search finds some that will do.
 - Which error a refusal gives, `to_float()`, and how fractions, weights and ranges are printed.
 
-The searches are also compared with an independent exact model, with many ties and with scores near the ends of an Int. That covers up to four criteria with up to two limits, and five to ten criteria with a floor and a ceiling on each as well. The model tries every set of rivals, so those larger scorecards have six items for ranges, and twelve for upsets. Longer tables are checked by sampling, and by rewriting them in ways that mustn't change their answers.
+The searches are also compared with an independent exact model, with many ties and with scores near the ends of an Int. That covers up to four criteria with up to two limits, five to ten criteria with a floor and a ceiling on each as well, and fifteen criteria for ranges. The model tries every set of rivals, so those larger scorecards have five or six items for ranges, and twelve for upsets. The two kinds of search are compared with each other too. Longer tables are checked by sampling, and by rewriting them in ways that mustn't change their answers.
 
 The claims are at the top of the functions that they're about. Their lemmas are mostly in src/proofs and src/geometry/proofs, and src/geometry/shape.stet says why it's enough to look at a region's corners.
