@@ -19,10 +19,10 @@ pub fn Fraction.new(numerator: Integer, denominator: Integer) -> Fraction {
   Fraction { numerator: quotient(numerator, common), denominator: quotient(denominator, common) }
 }
 
-// Returns the nearest float, for display. Weights that were rounded may give other ranks. It panics
-// if no float is large enough, but the fractions that the package returns are at most 1.
+// Returns the nearest float, for display. Weights that were rounded may give other ranks. It's an
+// infinity if no float is large enough.
 pub fn Fraction.to_float(self) -> F64 {
-  @numerator.divide_to_float(@denominator) else panic("the fraction is too large for a float")
+  @numerator.divide_to_float(@denominator) else (F64(@numerator.sign()) * F64.infinity())
 }
 
 Fraction is Shown {

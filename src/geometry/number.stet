@@ -58,6 +58,16 @@ pub fn Number.sign(self) -> Int {
   }
 }
 
+// Returns -1, 0 or 1, as this number is less than, equal to or greater than `other`.
+pub inline fn Number.compare(self, other: Number) -> Int {
+  claim result == (@value() - other.value()).sign()
+
+  if self is :small(a) and other is :small(b) { return Int(a > b) - Int(a < b) }
+  if self is :large(a) and other is :large(b) { return a.compare(b) }
+
+  @to_big().compare(other.to_big())
+}
+
 pub fn Number.negated(self) -> Number {
   claim result.value() == -@value()
 

@@ -18,6 +18,7 @@ test "arithmetic agrees with big integers, across the edges" {
       expect x.plus(y) == Number.from_big(a.add(b))
       expect x.minus(y) == Number.from_big(a.sub(b))
       expect x.times(y) == Number.from_big(a.mul(b))
+      expect x.compare(y) == a.compare(b)
       expect x.gcd(y).to_big().magnitude == a.magnitude.gcd(b.magnitude)
       if not b.is_zero() { expect x.times(y).quotient(y) == x }
     }

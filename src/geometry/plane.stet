@@ -46,7 +46,8 @@ pub spec fn clears(x: [Int], planes: [Plane]) -> Bool {
 pub fn Plane.new(take factors: List<Number>) -> Plane {
   claim result.factors == factors
 
-  rough = factors.map(factor => factor.float_ratio(Number(1)))
+  unit = rough_unit(factors)
+  rough = factors.map(factor => factor.float_ratio(unit))
   var largest = 0.0
   for factor in rough { largest = max(largest, factor.abs()) }
 
@@ -56,6 +57,19 @@ pub fn Plane.new(take factors: List<Number>) -> Plane {
   tolerance = largest * F64.epsilon() * F64(factors.size + 9)
   estimate = Estimate(factors)
   Plane { factors, rough, tolerance, estimate }
+}
+
+// Large factors may not fit in a float, so their rough heights are measured against the largest.
+fn rough_unit(factors: [Number]) -> Number {
+  if factors.all(factor => factor is :small(_)) { return Number(1) }
+
+  var largest = Number(1)
+  for factor in factors {
+    size = if factor.sign() < 0 { factor.negated() } else { factor }
+    if size.compare(largest) > 0 { largest = size }
+  }
+
+  largest
 }
 
 pub fn Plane.flipped(self) -> Plane {

@@ -34,3 +34,10 @@ test "the side is found for numbers of every length" {
     }
   }
 }
+
+test "a plane's factors may be too large for a float" {
+  huge = Number.from_big(Number(10).to_big().pow(400))
+  plane = Plane([huge, huge.negated(), Number(1)])
+  expect plane.side(Point(numbers([1, 1, 1]))) == 1
+  expect plane.rough_height(Point(numbers([1, 3, 0]))) == -0.5
+}
