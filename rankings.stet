@@ -5,13 +5,12 @@ pub module
 
 import ./src/fraction
 import ./src/limit
-import ./src/ranking
 import ./src/scorecard
 import ./src/weights
 
 pub type Scorecard = scorecard.Scorecard
 pub type ScorecardError = scorecard.ScorecardError
-pub type Item = ranking.Item
+pub type Item = scorecard.Item
 
 pub type Fraction = fraction.Fraction
 pub type Weights = weights.Weights

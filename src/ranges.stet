@@ -27,16 +27,16 @@ pub const default_max_steps = 20_000_000
 // Returns each item's range, in the items' order. `max_steps` limits the search for each end of
 // each range.
 pub fn Scorecard.ranges(self, max_steps: Size = default_max_steps) -> List<Range> {
-  claim result.size == @items.size
-  claim every at, item in @items {
+  claim result.size == @rows.size
+  claim every at, item in @rows {
     result[at].item == item.name
       and @gives(result[at].best, item)
       and @gives(result[at].worst, item)
-      and result[at].best.rank <= rank_of(item, @items, @current) <= result[at].worst.rank
+      and result[at].best.rank <= rank_of(item, @rows, @current) <= result[at].worst.rank
   }
 
-  claim every worse, item in @items {
-    every better, other in @items {
+  claim every worse, item in @rows {
+    every better, other in @rows {
       if is_worse_everywhere(item, other) {
         result[worse].best.rank > result[better].best.rank
           and result[worse].worst.rank > result[better].worst.rank
@@ -44,11 +44,11 @@ pub fn Scorecard.ranges(self, max_steps: Size = default_max_steps) -> List<Range
     }
   }
 
-  claim every at, item in @items {
+  claim every at, item in @rows {
     found = Bounds { best: result[at].best.rank, worst: result[at].worst.rank }
     match result[at].extent {
       :complete => @confines(found, item)
-      :partial(bounds) => @confines(bounds, item) and is_wider(bounds, found, @items.size)
+      :partial(bounds) => @confines(bounds, item) and is_wider(bounds, found, @rows.size)
     }
   }
 
@@ -59,30 +59,30 @@ pub fn Scorecard.ranges(self, max_steps: Size = default_max_steps) -> List<Range
     for corner in listed.corners { @try_weights(space.weights_at(corner.point), edit seen) }
   }
 
-  for at in 0..@items.size {
+  for at in 0..@rows.size {
     invariant @is_sound(seen), bounds.size == at
     invariant every done in 0..at {
-      @confines(bounds[done], @items[done])
+      @confines(bounds[done], @rows[done])
         and 1 <= bounds[done].best
-        and bounds[done].worst <= @items.size
+        and bounds[done].worst <= @rows.size
     }
 
     bounds.push(@search_both_ends(at, region, limits, max_steps, edit seen))
   }
 
-  List.filled_by(@items.size, at => {
+  List.filled_by(@rows.size, at => {
     Span { best, worst } = seen[at]
-    Range { item: @items[at].name, best, worst, extent: extent_of(seen[at], bounds[at]) }
+    Range { item: @rows[at].name, best, worst, extent: extent_of(seen[at], bounds[at]) }
   })
 }
 
 // No permitted weights give the item a rank outside the bounds.
-spec fn Scorecard.confines(self, bounds: Bounds, item: Item) -> Bool {
+spec fn Scorecard.confines(self, bounds: Bounds, item: Row) -> Bool {
   opaque
 
   every weights: Weights {
     if is_permitted(weights, @criteria, @limits) {
-      bounds.best <= rank_of(item, @items, weights) <= bounds.worst
+      bounds.best <= rank_of(item, @rows, weights) <= bounds.worst
     }
   }
 }
@@ -101,14 +101,16 @@ fn Scorecard.search_both_ends(
   max_steps: Size,
   edit seen: List<Span>,
 ) -> Bounds {
-  proved require 0 <= at < @items.size, @is_sound(seen), @is_limited_by(limits)
+  proved require 0 <= at < @rows.size, @is_sound(seen), @is_limited_by(limits)
   proved require @has_region(region, limits)
   claim @is_sound(seen)
-  claim @confines(result, @items[at]), 1 <= result.best, result.worst <= @items.size
+  claim @confines(result, @rows[at]), 1 <= result.best, result.worst <= @rows.size
 
   // The item's rank is 1 more than the number of rivals that are ahead of it.
-  rivals = @items[..at] + @items[at + 1..]
-  ahead = rivals.map(rival => space.tie_plane(rival, @items[at]))
+  ahead = List.filled_by(@rows.size - 1, rival => {
+    space.tie_plane(@rows[rival + Int(rival >= at)], @rows[at])
+  })
+
   best = @fewest_misses(region, limits, ahead, :passes, seen[at].best.rank - 1, max_steps)
   if best.point is some(point) {
     @try_weights(space.weights_at(rounded(point, limits, ahead)), edit seen)
@@ -117,12 +119,12 @@ fn Scorecard.search_both_ends(
   // It's also the number of items, less the rivals that are behind it or level with it.
   behind = ahead.map(plane => plane.flipped())
   worst =
-    @fewest_misses(region, limits, behind, :misses, @items.size - seen[at].worst.rank, max_steps)
+    @fewest_misses(region, limits, behind, :misses, @rows.size - seen[at].worst.rank, max_steps)
   if worst.point is some(point) {
     @try_weights(space.weights_at(rounded(point, limits, ahead)), edit seen)
   }
 
-  bounds = Bounds { best: 1 + best.bound, worst: @items.size - worst.bound }
+  bounds = Bounds { best: 1 + best.bound, worst: @rows.size - worst.bound }
   proof searches_confine(self, at, limits, ahead, behind, bounds)
   bounds
 }
@@ -154,9 +156,9 @@ fn Scorecard.fewest_misses(
 }
 
 // The placing's weights are permitted, and give the item that rank.
-spec fn Scorecard.gives(self, placing: Placing, item: Item) -> Bool {
+spec fn Scorecard.gives(self, placing: Placing, item: Row) -> Bool {
   is_permitted(placing.weights, @criteria, @limits)
-    and placing.rank == rank_of(item, @items, placing.weights)
+    and placing.rank == rank_of(item, @rows, placing.weights)
 }
 
 // The best and worst ranks that an item has been seen to take.
@@ -164,14 +166,14 @@ type Span { best: Placing, worst: Placing }
 
 // What's always true of the spans, which are in the items' order.
 spec fn Scorecard.is_sound(self, seen: [Span]) -> Bool {
-  seen.size == @items.size
-    and every at, item in @items {
+  seen.size == @rows.size
+    and every at, item in @rows {
       @gives(seen[at].best, item)
         and @gives(seen[at].worst, item)
-        and seen[at].best.rank <= rank_of(item, @items, @current) <= seen[at].worst.rank
+        and seen[at].best.rank <= rank_of(item, @rows, @current) <= seen[at].worst.rank
     }
-    and every worse, item in @items {
-      every better, other in @items {
+    and every worse, item in @rows {
+      every better, other in @rows {
         if is_worse_everywhere(item, other) {
           seen[worse].best.rank > seen[better].best.rank
             and seen[worse].worst.rank > seen[better].worst.rank

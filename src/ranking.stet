@@ -1,77 +1,89 @@
 // Ranks items at one set of weights.
 
-import big { Integer }
+import ./geometry/number { Number, dot, values }
+import ./geometry/vector { inner }
+import ./row { Row }
 import ./weights { Weights }
 
 part proofs/ranking
 
-// An item has a score for each criterion, and a higher score is better.
-pub data Item { name: Text, scores: List<Int> }
+// A row's weighted total, times its denominator and the sum of `x`.
+pub spec fn total_of(row: Row, x: [Int]) -> Int { inner(row.vector(), x) }
 
-// An item's weighted total, times the weights' whole.
-pub spec fn total_of(item: Item, weights: Weights) -> Int {
-  range_list(0, item.scores.size).sum(at => points(item, weights, at))
-}
+// With weights in the proportions of `x`, `row` has a strictly higher total than `other`.
+pub spec fn is_ahead(row: Row, other: Row, x: [Int]) -> Bool {
+  opaque
 
-pub spec fn points(item: Item, weights: Weights, at: Int) -> Int {
-  if 0 <= at < min(item.scores.size, weights.parts.size) {
-    item.scores[at] * weights.parts[at].value()
-  } else {
-    0
-  }
+  total_of(row, x) * other.denominator.value() > total_of(other, x) * row.denominator.value()
 }
 
 // Only a strictly higher total pushes an item down, so tied items share the better rank.
-pub spec fn rank_of(item: Item, items: [Item], weights: Weights) -> Int {
-  1 + items.count(other => total_of(other, weights) > total_of(item, weights))
+pub spec fn rank_of(row: Row, rows: [Row], weights: Weights) -> Int {
+  1 + rows.count(other => is_ahead(other, row, weights.vector()))
 }
 
-pub spec fn is_worse_everywhere(item: Item, other: Item) -> Bool {
-  item.scores.size == other.scores.size
-    and every at in 0..item.scores.size { item.scores[at] < other.scores[at] }
+// This has the sign of `row`'s lead over `other` on one criterion.
+pub spec fn lead_on(at: Int, row: Row, other: Row) -> Int {
+  (row.vector().get(at) else 0) * other.denominator.value()
+    - (other.vector().get(at) else 0) * row.denominator.value()
 }
 
-fn total(item: Item, weights: Weights) -> Integer {
-  claim result.value() == total_of(item, weights)
+pub spec fn is_worse_everywhere(row: Row, other: Row) -> Bool {
+  row.numerators.size == other.numerators.size
+    and every at in 0..row.numerators.size { lead_on(at, other, row) > 0 }
+}
 
-  var sum = Integer.from_int(0)
-  for at, score in item.scores {
-    invariant sum.value() == range_list(0, at).sum(each => points(item, weights, each))
+// Returns each row's rank, in the rows' order.
+pub fn ranks(rows: [Row], weights: Weights) -> List<Int> {
+  claim result.size == rows.size
+  claim every at, row in rows { result[at] == rank_of(row, rows, weights) }
 
-    sum = sum.add(weights.parts[at].mul_int(score))
+  totals = totals_of(rows, weights)
+  order = highest_first(totals)
+
+  // Going down the order, the rank only changes where the total drops.
+  var found = List.filled(rows.size, 1), rank = 1
+  for place, at in order {
+    invariant found.size == rows.size
+    invariant rank == if place == 0 { 1 } else { rank_among(totals, order[place - 1]) }
+    invariant every done in order[..place] { found[done] == rank_among(totals, done) }
+
+    proof rank_follows_order(totals, order, place)
+    if place > 0 and is_higher(totals[order[place - 1]], totals[at]) { rank = place + 1 }
+    found[at] = rank
   }
 
-  sum
-}
-
-// Returns each item's rank, in the items' order.
-pub fn ranks(items: [Item], weights: Weights) -> List<Int> {
-  claim result.size == items.size
-  claim every at, item in items { result[at] == rank_of(item, items, weights) }
-
-  totals = items.map(item => total(item, weights))
-  var descending = copy totals
-  descending.sort_with((a, b) => a.compare(b) > 0)
-
-  var found = List<Int>()
-  for at, own in totals {
-    invariant found.size == at
-
-    ahead = count_above(descending, own)
-    proof counts_agree(items, weights, totals, own.value())
-    prove ahead == totals.count(other => other.value() > own.value())
-    found.push(1 + ahead)
-  }
-
+  proof ranks_agree(rows, weights, totals)
   found
 }
 
-fn count_above(descending: [Integer], own: Integer) -> Int {
-  proved require every i in 0..descending.size {
-    every j in i..descending.size { descending[i].value() >= descending[j].value() }
+// A weighted total, times the weights' whole. It isn't reduced, which would take longer.
+type Total { numerator: Number, denominator: Number } where denominator.sign() > 0
+
+fn totals_of(rows: [Row], weights: Weights) -> List<Total> {
+  claim result.size == rows.size, every at, row in rows { result[at].is_of(row, weights.vector()) }
+
+  parts = weights.parts.map(part => Number.from_big(part))
+  prove values(parts) == weights.vector()
+  rows.map(row => Total { numerator: dot(row.numerators, parts), denominator: row.denominator })
+}
+
+inline fn is_higher(own: Total, other: Total) -> Bool {
+  claim result == own.is_above(other)
+
+  if own.denominator.compare(other.denominator) == 0 {
+    return own.numerator.compare(other.numerator) > 0
   }
 
-  claim result == descending.count(other => other.value() > own.value())
+  own.numerator.times(other.denominator).compare(other.numerator.times(own.denominator)) > 0
+}
 
-  descending.partition_point(other => other.compare(own) > 0)
+// Returns the totals' positions.
+fn highest_first(totals: [Total]) -> List<Int> {
+  claim is_descending(totals, result)
+
+  var order = List.filled_by(totals.size, at => at)
+  proof totals_have_an_order(totals)
+  order.sort_with((a, b) => is_higher(totals[a], totals[b]))
+  order
 }

@@ -1,4 +1,4 @@
-fn items_of(rows: [List<Int>]) -> List<Item> { rows.map(scores => Item { name: "", scores }) }
+fn items_of(rows: [List<Int>]) -> List<Row> { rows.map(scores => Row.from_scores("", scores)) }
 
 test "tied items share the better rank" {
   items = items_of([[1, 1], [4, 2], [2, 4], [9, 9]])
@@ -10,6 +10,14 @@ test "totals that a float would confuse are told apart" {
   most = Int.max_value()
   items = items_of([[most, most - 1], [most - 1, most], [Int.min_value(), most]])
   expect ranks(items, Weights([most, most - 1])) == [1, 2, 3]
+}
+
+test "rows with different denominators are ranked by their points" {
+  rows = [(1, 3), (2, 6), (1, 2), (-1, 7), (2, 5)].map(((top, bottom)) => {
+    Row { name: "", numerators: [Number(top)], denominator: Number(bottom) }
+  })
+
+  expect ranks(rows, Weights([1])) == [3, 3, 1, 5, 2]
 }
 
 expect ranks([], Weights([1])) == []

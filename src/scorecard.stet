@@ -6,7 +6,8 @@ import ./geometry/region { Region }
 import ./geometry/rounding { rounded }
 import ./geometry/vector { Vector, inner, is_weighting, mix, scaled }
 import ./limit { Limit, allows, obeys }
-import ./ranking { Item, is_worse_everywhere, rank_of, ranks }
+import ./ranking { is_ahead, is_worse_everywhere, rank_of, ranks }
+import ./row { Row }
 import ./search { OnPlane, Outcome, miss_count }
 import ./space { is_within }
 import ./tipping { Tipping, is_overtaken, nearest_tipping }
@@ -15,15 +16,22 @@ import ./wide_search
 
 part ranges, upset, proofs/ranges, proofs/upset
 
+// An item has a score for each criterion, and a higher score is better.
+pub data Item { name: Text, scores: List<Int> }
+
 // Items that are scored on some criteria, with the weights in use and the limits on any others.
 pub type Scorecard {
   pub readonly criteria: List<Text>,
   pub readonly items: List<Item>,
   pub readonly current: Weights,
   pub readonly limits: List<Limit>,
+  // The items' points, in the items' order. Every answer is worked out from these.
+  rows: List<Row>,
 }
-  claim every item in @items { item.scores.size == @criteria.size }
+  claim every row in @rows { row.numerators.size == @criteria.size }
   claim is_permitted(@current, @criteria, @limits)
+
+pub Scorecard is Equal
 
 pub type ScorecardError =
   | repeated_criterion(Text)
@@ -78,6 +86,10 @@ pub fn Scorecard.new(
       and result.items == items
       and result.current == current
       and result.limits == limits
+      and result.rows.size == items.size
+      and every at, item in items {
+        result.rows[at].name == item.name and result.rows[at].has_scores(item.scores)
+      }
   }
 
   if first_repeat(criteria) is some(name) { fail :repeated_criterion(name) }
@@ -95,7 +107,8 @@ pub fn Scorecard.new(
     if not allows(limit, current, criteria) { fail :limit_broken(at) }
   }
 
-  Scorecard { criteria, items, current, limits }
+  rows = items.map(item => Row.from_scores(item.name, item.scores))
+  Scorecard { criteria, items, current, limits, rows }
 }
 
 spec fn are_distinct(names: [Text]) -> Bool {
@@ -123,14 +136,14 @@ pub fn Scorecard.permits(self, weights: Weights) -> Bool {
 // Returns each item's rank, in the items' order. The weights needn't obey the limits.
 pub fn Scorecard.ranks_at(self, weights: Weights) -> List<Int> {
   require weights.parts.size == @criteria.size
-  claim result.size == @items.size
-  claim every at, item in @items { result[at] == rank_of(item, @items, weights) }
-  claim every worse, item in @items {
-    every better, other in @items {
+  claim result.size == @rows.size
+  claim every at, item in @rows { result[at] == rank_of(item, @rows, weights) }
+  claim every worse, item in @rows {
+    every better, other in @rows {
       if is_worse_everywhere(item, other) { result[worse] > result[better] }
     }
   }
 
-  proof ranking.beaten_items_rank_lower(@items, weights)
-  ranks(@items, weights)
+  proof ranking.beaten_items_rank_lower(@rows, weights)
+  ranks(@rows, weights)
 }

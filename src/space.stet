@@ -2,13 +2,14 @@
 
 import big { Integer }
 import ./geometry/distance { is_in_proportion }
-import ./geometry/number { Number, values }
+import ./geometry/number { Number, combine, values }
 import ./geometry/plane { Plane, Point, clears }
 import ./geometry/region { Region }
 import ./geometry/shape { cut_keeps_walls, everything_holds }
 import ./geometry/vector { Vector, axis, inner, is_multiple, is_weighting, mix, ones, scaled }
 import ./limit { Limit, Term, obeys, part_of, position }
-import ./ranking { Item, points, total_of }
+import ./ranking { is_ahead }
+import ./row { Row }
 import ./weights { Weights }
 
 part proofs/space
@@ -92,17 +93,19 @@ pub spec fn is_within(x: [Int], planes: [Plane], criterion_count: Int) -> Bool {
 }
 
 // Returns the plane where two items tie. Above it, `item` is ahead of `other`.
-pub fn tie_plane(item: Item, other: Item) -> Plane {
+pub fn tie_plane(item: Row, other: Row) -> Plane {
   claim is_tie(result.vector(), item, other)
 
-  Plane(
-    List.filled_by(item.scores.size, at => Number(item.scores[at]).minus(Number(other.scores[at])))
-  )
+  Plane(combine(other.denominator, item.numerators, item.denominator.negated(), other.numerators))
 }
 
-pub spec fn is_tie(plane: [Int], item: Item, other: Item) -> Bool {
-  plane.size == item.scores.size <= other.scores.size
-    and every at in 0..plane.size { plane[at] == item.scores[at] - other.scores[at] }
+pub spec fn is_tie(plane: [Int], item: Row, other: Row) -> Bool {
+  item.numerators.size == other.numerators.size and plane == tie_of(item, other)
+}
+
+// The differences between two items' points, times both their denominators.
+pub spec fn tie_of(item: Row, other: Row) -> [Int] {
+  mix(other.denominator.value(), item.vector(), -item.denominator.value(), other.vector())
 }
 
 pub fn point_at(weights: Weights) -> Point {

@@ -4,7 +4,8 @@ import ./geometry/distance { changes, gains, is_as_near, is_close, is_in_proport
 import ./geometry/number { Number, combine, dot, sum, unit, values }
 import ./geometry/plane { Plane, Point, clears }
 import ./geometry/vector { Vector, axis, inner, is_multiple, is_weighting, mix, ones, scaled }
-import ./ranking { Item }
+import ./ranking { is_ahead }
+import ./row { Row }
 import ./simplex { cheapest, cost_of, is_cheapest, meets }
 import ./space { is_tie, is_within, tie_plane }
 import ./witness { find_witness }
@@ -15,16 +16,16 @@ part proofs/tipping
 pub data Tipping { point: Point, beyond: Point }
 
 // At `x`, some item is ahead of one that `ranks` puts first.
-pub spec fn is_overtaken(x: [Int], items: [Item], ranks: [Int]) -> Bool {
+pub spec fn is_overtaken(x: [Int], items: [Row], ranks: [Int]) -> Bool {
   any at, leader in items {
-    ranks.get(at) == 1 and any rival in items { inner(rival.scores, x) > inner(leader.scores, x) }
+    ranks.get(at) == 1 and any rival in items { is_ahead(rival, leader, x) }
   }
 }
 
 // `ranks` are the items' ranks at `current`. Returns none if no leader can be overtaken.
-pub fn nearest_tipping(items: [Item], ranks: [Int], current: Point, limits: [Plane]) -> Tipping? {
+pub fn nearest_tipping(items: [Row], ranks: [Int], current: Point, limits: [Plane]) -> Tipping? {
   proved require current.vector().sum() > 0, ranks.size == items.size
-  proved require every item in items { item.scores.size == current.parts.size }
+  proved require every item in items { item.numerators.size == current.parts.size }
   claim if result is some(found) { is_weighting(found.beyond.vector()) }
   claim every x: Vector {
     if is_within(x.entries, limits, current.parts.size) and is_overtaken(x.entries, items, ranks) {
@@ -65,9 +66,9 @@ pub fn nearest_tipping(items: [Item], ranks: [Int], current: Point, limits: [Pla
 
 // Returns planes above which some leader has been overtaken. The first leader stands for them all,
 // since any that's neither ahead of it nor behind it at any permitted weights shares its fate.
-fn contests(items: [Item], ranks: [Int]) -> List<Plane> {
+fn contests(items: [Row], ranks: [Int]) -> List<Plane> {
   claim every x: Vector {
-    if items.all(item => item.scores.size == x.entries.size)
+    if items.all(item => item.numerators.size == x.entries.size)
         and is_overtaken(x.entries, items, ranks) {
       is_above_any(x.entries, result)
     }

@@ -15,25 +15,25 @@ pub data Upset {
 // Returns the names of the items that rank first. The weights needn't obey the limits.
 pub fn Scorecard.leaders_at(self, weights: Weights) -> List<Text> {
   require weights.parts.size == @criteria.size
-  claim result == leaders_of(@items, @items, weights)
+  claim result == leaders_of(@rows, @rows, weights)
 
   found = @ranks_at(weights)
   var names = List<Text>()
-  for at, item in @items {
+  for at, item in @rows {
     if found[at] == 1 { names.push(item.name) }
   }
 
   names
 }
 
-spec fn leaders_of(candidates: [Item], items: [Item], weights: Weights) -> [Text] {
+spec fn leaders_of(candidates: [Row], items: [Row], weights: Weights) -> [Text] {
   candidates.filter(item => rank_of(item, items, weights) == 1).map(item => item.name)
 }
 
 // An item that ranks first now doesn't at these weights.
 spec fn Scorecard.is_upset_by(self, weights: Weights) -> Bool {
-  any item in @items {
-    rank_of(item, @items, @current) == 1 and rank_of(item, @items, weights) > 1
+  any item in @rows {
+    rank_of(item, @rows, @current) == 1 and rank_of(item, @rows, weights) > 1
   }
 }
 
@@ -44,7 +44,7 @@ pub fn Scorecard.nearest_upset(self, precision: Int = 1_000) -> Upset? {
   claim if result is some(upset) {
     is_permitted(upset.tipping_point, @criteria, @limits)
       and is_permitted(upset.weights, @criteria, @limits)
-      and upset.winners == leaders_of(@items, @items, upset.weights)
+      and upset.winners == leaders_of(@rows, @rows, upset.weights)
       and @is_upset_by(upset.weights)
   }
 
@@ -53,7 +53,7 @@ pub fn Scorecard.nearest_upset(self, precision: Int = 1_000) -> Upset? {
   claim if result is some(upset) {
     (start, tip) = (@current.vector(), upset.tipping_point.vector())
     upset.moved.is_ratio(weight_moved(start, tip), start.sum() * tip.sum())
-      and upset.winners.all(name => leaders_of(@items, @items, upset.tipping_point).has(name))
+      and upset.winners.all(name => leaders_of(@rows, @rows, upset.tipping_point).has(name))
       and is_close(tip, upset.weights.vector(), precision)
   }
 
@@ -71,7 +71,7 @@ pub fn Scorecard.nearest_upset(self, precision: Int = 1_000) -> Upset? {
   limits = space.limit_planes(@limits, @criteria)
   (start, current_ranks) = (space.point_at(@current), @ranks_at(@current))
   proof upsets_are_searched(self, current_ranks, limits)
-  tipping = try nearest_tipping(@items, current_ranks, start, limits)
+  tipping = try nearest_tipping(@rows, current_ranks, start, limits)
   tipping_point = space.weights_at(tipping.point)
   weights = @just_past(tipping, tipping_point, precision)
 
@@ -96,8 +96,8 @@ fn Scorecard.just_past(self, tipping: Tipping, tipping_point: Weights, precision
   proved require is_weighting(tipping.point.vector()), is_weighting(tipping.beyond.vector())
   proved require is_in_proportion(tipping.point.vector(), tipping_point.vector()), precision > 0
   claim is_close(tipping_point.vector(), result.vector(), precision)
-  claim every name in leaders_of(@items, @items, result) {
-    leaders_of(@items, @items, tipping_point).has(name)
+  claim every name in leaders_of(@rows, @rows, result) {
+    leaders_of(@rows, @rows, tipping_point).has(name)
   }
 
   level = Set.of(@leaders_at(tipping_point))
@@ -127,7 +127,7 @@ fn Scorecard.unseats_a_leader(self, weights: Weights) -> Bool {
 
   before = @ranks_at(@current)
   after = @ranks_at(weights)
-  for at in 0..@items.size {
+  for at in 0..@rows.size {
     if before[at] == 1 and after[at] > 1 { return true }
   }
 

@@ -33,3 +33,9 @@ test "names that differ only by case are different criteria" {
   card = Scorecard(["Price", "price"], [], Weights([3, 1]), [Limit.at_most("price", 1, 4)])
   expect card.permits(Weights([1, 0])) and not card.permits(Weights([0, 1]))
 }
+
+test "scorecards can be compared, and used as keys" {
+  (card, other) = (card_of([[1, 2]], [1, 1]), card_of([[2, 1]], [1, 1]))
+  expect card == card_of([[1, 2]], [1, 1]) and card != other
+  expect Set.of([card, other, card]).size == 2
+}

@@ -7,7 +7,7 @@ spec fn Scorecard.has_region(self, region: Region?, limits: [Plane]) -> Bool {
 }
 
 // `ahead` has each rival's tie with the item, and `behind` has the same planes the other way up.
-spec fn are_ties(ahead: [Plane], behind: [Plane], rivals: [Item], item: Item) -> Bool {
+spec fn are_ties(ahead: [Plane], behind: [Plane], rivals: [Row], item: Row) -> Bool {
   ahead.size == behind.size == rivals.size and every at, rival in rivals {
     space.is_tie(ahead[at].vector(), rival, item)
       and behind[at].vector() == scaled(-1, ahead[at].vector())
@@ -22,16 +22,16 @@ proof fn searches_confine(
   behind: [Plane],
   bounds: Bounds,
 ) {
-  require 0 <= at < card.items.size, card.is_limited_by(limits)
+  require 0 <= at < card.rows.size, card.is_limited_by(limits)
 
-  spec item = card.items[at]
-  spec rivals = card.items[..at] + card.items[at + 1..]
+  spec item = card.rows[at]
+  spec rivals = card.rows[..at] + card.rows[at + 1..]
 
   require are_ties(ahead, behind, rivals, item)
   require every x: Vector {
     if is_within(x.entries, limits, card.criteria.size) {
       bounds.best <= 1 + miss_count(x.entries, ahead, :passes)
-        and bounds.worst >= card.items.size - miss_count(x.entries, behind, :misses)
+        and bounds.worst >= card.rows.size - miss_count(x.entries, behind, :misses)
     }
   }
 
@@ -39,7 +39,7 @@ proof fn searches_confine(
 
   prove every weights: Weights {
     if is_permitted(weights, card.criteria, card.limits) {
-      bounds.best <= rank_of(item, card.items, weights) <= bounds.worst
+      bounds.best <= rank_of(item, card.rows, weights) <= bounds.worst
     }
   } by {
     misses_are_rivals(ahead, behind, rivals, item, weights)
@@ -49,12 +49,12 @@ proof fn searches_confine(
 proof fn misses_are_rivals(
   ahead: [Plane],
   behind: [Plane],
-  rivals: [Item],
-  item: Item,
+  rivals: [Row],
+  item: Row,
   weights: Weights,
 ) {
-  require are_ties(ahead, behind, rivals, item), item.scores.size == weights.parts.size
-  require every rival in rivals { rival.scores.size == weights.parts.size }
+  require are_ties(ahead, behind, rivals, item), item.numerators.size == weights.parts.size
+  require every rival in rivals { rival.numerators.size == weights.parts.size }
   claim miss_count(weights.vector(), ahead, :passes) == rank_of(item, rivals, weights) - 1
   claim miss_count(weights.vector(), behind, :misses)
     == rivals.size + 1 - rank_of(item, rivals, weights)
@@ -63,8 +63,6 @@ proof fn misses_are_rivals(
   if last >= 0 {
     misses_are_rivals(ahead[..last], behind[..last], rivals[..last], item, weights)
     space.height_is_lead(ahead[last].vector(), rivals[last], item, weights.vector())
-    space.total_is_inner(rivals[last], weights)
-    space.total_is_inner(item, weights)
     vector.flip_negates(ahead[last].vector(), weights.vector())
   }
 }

@@ -1,41 +1,132 @@
 part of ranking
 
 // An item that's worse on every criterion ranks below the item that beats it, at any weights.
-pub proof fn beaten_items_rank_lower(items: [Item], weights: Weights) {
-  require every item in items { item.scores.size == weights.parts.size }
-  claim every worse in items {
-    every better in items {
+pub proof fn beaten_items_rank_lower(rows: [Row], weights: Weights) {
+  require every row in rows { row.numerators.size == weights.parts.size }
+  claim every worse in rows {
+    every better in rows {
       if is_worse_everywhere(worse, better) {
-        rank_of(worse, items, weights) > rank_of(better, items, weights)
+        rank_of(worse, rows, weights) > rank_of(better, rows, weights)
       }
     }
   } by {
-    beaten_item_ranks_lower(worse, better, items, weights)
+    beaten_item_ranks_lower(worse, better, rows, weights)
   }
 }
 
-proof fn beaten_item_ranks_lower(worse: Item, better: Item, items: [Item], weights: Weights) {
-  require is_worse_everywhere(worse, better), items.has(better)
-  require worse.scores.size == weights.parts.size
-  claim rank_of(worse, items, weights) > rank_of(better, items, weights)
+proof fn beaten_item_ranks_lower(worse: Row, better: Row, rows: [Row], weights: Weights) {
+  require is_worse_everywhere(worse, better), rows.has(better)
+  require worse.numerators.size == weights.parts.size
+  claim rank_of(worse, rows, weights) > rank_of(better, rows, weights)
 
-  lead_grows(worse, better, weights, weights.parts.size)
+  x = weights.vector()
+  lead_grows(worse, better, x, x.size, 1)
+  prove is_ahead(better, worse, x) and not is_ahead(better, better, x)
+  prove every row in rows { not is_ahead(row, better, x) or is_ahead(row, worse, x) } by {
+    passes_one_of(row, worse, better, x)
+  }
 }
 
-// Over the first few criteria, the better item leads by at least the weight that they have.
-proof fn lead_grows(worse: Item, better: Item, weights: Weights, count: Int) {
-  require is_worse_everywhere(worse, better), worse.scores.size == weights.parts.size
-  require 0 <= count <= weights.parts.size
-  claim range_list(0, count).sum(at => points(better, weights, at))
-    >= range_list(0, count).sum(at => points(worse, weights, at))
-      + weights.parts[..count].sum(part => part.value())
+// Over the first few criteria, the better item leads by at least `least` times their weight.
+proof fn lead_grows(worse: Row, better: Row, x: [Int], count: Int, least: Int) {
+  require 0 <= count <= x.size, x.size == worse.numerators.size == better.numerators.size
+  require every at in 0..x.size { x[at] >= 0 and lead_on(at, better, worse) >= least }
+  claim inner(better.vector()[..count], x[..count]) * worse.denominator.value()
+    >= inner(worse.vector()[..count], x[..count]) * better.denominator.value()
+      + least * x[..count].sum()
 
-  if count > 0 { lead_grows(worse, better, weights, count - 1) }
+  if count > 0 {
+    lead_grows(worse, better, x, count - 1, least)
+    prove lead_on(count - 1, better, worse) * x[count - 1] >= least * x[count - 1]
+  }
 }
 
-proof fn counts_agree(items: [Item], weights: Weights, totals: [Integer], own: Int) {
-  require totals.size == items.size
-  require every at, item in items { totals[at].value() == total_of(item, weights) }
-  claim totals.count(other => other.value() > own)
-    == items.count(other => total_of(other, weights) > own)
+// If one row is ahead of another, any third is behind the first or ahead of the second.
+pub proof fn passes_one_of(high: Row, third: Row, low: Row, x: [Int]) {
+  claim not is_ahead(high, low, x) or is_ahead(high, third, x) or is_ahead(third, low, x)
+
+  vector.ratios_in_order(
+    total_of(high, x),
+    high.denominator.value(),
+    total_of(third, x),
+    third.denominator.value(),
+    total_of(low, x),
+    low.denominator.value(),
+  )
+}
+
+spec fn Total.is_of(self, row: Row, x: [Int]) -> Bool {
+  @numerator.value() == total_of(row, x) and @denominator.value() == row.denominator.value()
+}
+
+spec fn Total.is_above(self, other: Total) -> Bool {
+  opaque
+
+  @numerator.value() * other.denominator.value() > other.numerator.value() * @denominator.value()
+}
+
+spec fn rank_among(totals: [Total], at: Int) -> Int {
+  if 0 <= at < totals.size { 1 + totals.count(other => other.is_above(totals[at])) } else { 0 }
+}
+
+// `order` has each position once, and no total comes after a lower one.
+spec fn is_descending(totals: [Total], order: [Int]) -> Bool {
+  is_permutation(order, range_list(0, totals.size))
+    and (every at in order { 0 <= at < totals.size })
+    and every i in 0..order.size {
+      every j in i..order.size { not totals[order[j]].is_above(totals[order[i]]) }
+    }
+}
+
+proof fn totals_have_an_order(totals: [Total]) {
+  claim is_strict_weak_order(totals, (a, b) => a.is_above(b))
+
+  prove every a in totals {
+    every b in totals {
+      every c in totals { not a.is_above(c) or a.is_above(b) or b.is_above(c) }
+    }
+  } by {
+    vector.ratios_in_order(
+      a.numerator.value(),
+      a.denominator.value(),
+      b.numerator.value(),
+      b.denominator.value(),
+      c.numerator.value(),
+      c.denominator.value(),
+    )
+  }
+}
+
+// A total shares the rank of the one before it, unless it's lower than all that come before.
+proof fn rank_follows_order(totals: [Total], order: [Int], place: Int) {
+  require is_descending(totals, order), 0 <= place < order.size
+  claim rank_among(totals, order[place])
+    == if place == 0 or totals[order[place - 1]].is_above(totals[order[place]]) {
+      place + 1
+    } else {
+      rank_among(totals, order[place - 1])
+    }
+
+  totals_have_an_order(totals)
+  own = totals[order[place]]
+  if place == 0 or totals[order[place - 1]].is_above(own) {
+    prove every at in order[..place] { totals[at].is_above(own) }
+    prove every at in order[place..] { not totals[at].is_above(own) }
+    prove order.count(at => totals[at].is_above(own)) == place
+    prove range_list(0, totals.size).count(at => totals[at].is_above(own)) == place
+  } else {
+    prove every other in totals {
+      other.is_above(own) == other.is_above(totals[order[place - 1]])
+    }
+  }
+}
+
+proof fn ranks_agree(rows: [Row], weights: Weights, totals: [Total]) {
+  require totals.size == rows.size,
+    every at, row in rows { totals[at].is_of(row, weights.vector()) }
+  claim every at, row in rows { rank_among(totals, at) == rank_of(row, rows, weights) } by {
+    prove every k, other in rows {
+      totals[k].is_above(totals[at]) == is_ahead(other, row, weights.vector())
+    }
+  }
 }

@@ -96,27 +96,13 @@ pub proof fn region_holds(region: Region, planes: [Plane], x: [Int]) {
   claim region.shape.holds(x) == is_within(x, planes, region.shape.size)
 }
 
-// The height above two items' tie is the first one's lead.
-pub proof fn height_is_lead(plane: [Int], item: Item, other: Item, x: [Int]) {
-  require is_tie(plane, item, other), item.scores.size == other.scores.size == x.size
-  claim inner(plane, x) == inner(item.scores, x) - inner(other.scores, x)
+// An item is ahead of another just where the weights are above their tie.
+pub proof fn height_is_lead(plane: [Int], item: Row, other: Row, x: [Int]) {
+  require is_tie(plane, item, other), item.numerators.size == x.size
+  claim (inner(plane, x) > 0) == is_ahead(item, other, x)
 
-  vector.mix_of_inners(1, item.scores, -1, other.scores, x)
-}
-
-pub proof fn total_is_inner(item: Item, weights: Weights) {
-  require item.scores.size == weights.parts.size
-  claim total_of(item, weights) == inner(item.scores, weights.vector())
-
-  points_add_up(item, weights, item.scores.size)
-}
-
-proof fn points_add_up(item: Item, weights: Weights, count: Int) {
-  require 0 <= count <= item.scores.size == weights.parts.size
-  claim inner(item.scores[..count], weights.vector()[..count])
-    == range_list(0, count).sum(at => points(item, weights, at))
-
-  if count > 0 { points_add_up(item, weights, count - 1) }
+  (own, theirs) = (item.denominator.value(), other.denominator.value())
+  vector.mix_of_inners(theirs, item.vector(), -own, other.vector(), x)
 }
 
 proof fn shares_are_in_proportion(x: [Int], parts: [Integer], weights: Weights) {

@@ -1,13 +1,13 @@
 part of scorecard
 
 spec fn Scorecard.has_ranks(self, current_ranks: [Int]) -> Bool {
-  current_ranks.size == @items.size
-    and every at, item in @items { current_ranks[at] == rank_of(item, @items, @current) }
+  current_ranks.size == @rows.size
+    and every at, item in @rows { current_ranks[at] == rank_of(item, @rows, @current) }
 }
 
 // `nearest_tipping` speaks for this point.
 spec fn Scorecard.is_searched(self, x: Vector, current_ranks: [Int], limits: [Plane]) -> Bool {
-  is_within(x.entries, limits, @criteria.size) and is_overtaken(x.entries, @items, current_ranks)
+  is_within(x.entries, limits, @criteria.size) and is_overtaken(x.entries, @rows, current_ranks)
 }
 
 proof fn upsets_are_searched(card: Scorecard, current_ranks: [Int], limits: [Plane]) {
@@ -16,17 +16,6 @@ proof fn upsets_are_searched(card: Scorecard, current_ranks: [Int], limits: [Pla
     if is_permitted(other, card.criteria, card.limits) and card.is_upset_by(other) {
       card.is_searched(Vector { entries: other.vector() }, current_ranks, limits)
     }
-  } by {
-    totals_are_inner(card, other)
-  }
-}
-
-proof fn totals_are_inner(card: Scorecard, weights: Weights) {
-  require weights.parts.size == card.criteria.size
-  claim every item in card.items {
-    ranking.total_of(item, weights) == inner(item.scores, weights.vector())
-  } by {
-    space.total_is_inner(item, weights)
   }
 }
 
@@ -73,13 +62,9 @@ proof fn tipping_point_is_nearest(
     )
   }
 
-  totals_are_inner(card, card.current)
-  totals_are_inner(card, tipping_point)
-  prove every at, leader in card.items {
-    every rival in card.items {
-      if current_ranks[at] == 1 {
-        ranking.total_of(rival, tipping_point) <= ranking.total_of(leader, tipping_point)
-      }
+  prove every at, leader in card.rows {
+    every rival in card.rows {
+      if current_ranks[at] == 1 { not is_ahead(rival, leader, tipping_point.vector()) }
     }
   } by {
     leader_holds_on(
@@ -102,29 +87,29 @@ proof fn leader_holds_on(
   start: [Int],
   tip: [Int],
   at: Int,
-  rival: Item,
+  rival: Row,
 ) {
-  require 0 <= at < card.items.size, current_ranks.get(at) == 1, card.items.has(rival)
+  require 0 <= at < card.rows.size, current_ranks.get(at) == 1, card.rows.has(rival)
   require is_within(start, limits, card.criteria.size), is_within(tip, limits, card.criteria.size)
   require card.is_nearest(start, tip, current_ranks, limits)
 
-  spec leader = card.items[at]
+  spec leader = card.rows[at]
 
-  require inner(rival.scores, start) <= inner(leader.scores, start)
+  require not is_ahead(rival, leader, start)
 
-  claim inner(rival.scores, tip) <= inner(leader.scores, tip)
+  claim not is_ahead(rival, leader, tip)
 
-  if inner(rival.scores, tip) > inner(leader.scores, tip) {
-    tie = mix(1, rival.scores, -1, leader.scores)
-    vector.mix_of_inners(1, rival.scores, -1, leader.scores, start)
-    vector.mix_of_inners(1, rival.scores, -1, leader.scores, tip)
+  if is_ahead(rival, leader, tip) {
+    tie = space.tie_of(rival, leader)
+    space.height_is_lead(tie, rival, leader, start)
+    space.height_is_lead(tie, rival, leader, tip)
     distance.crossing_moves_weight(start, tip, tie)
 
     far = 1 - inner(tie, start)
     sooner = Vector { entries: mix(1, start, far, tip) }
     vector.sum_of_mix(1, start, far, tip)
     vector.inner_of_mix(tie, 1, start, far, tip)
-    vector.mix_of_inners(1, rival.scores, -1, leader.scores, sooner.entries)
+    space.height_is_lead(tie, rival, leader, sooner.entries)
     prove inner(tie, sooner.entries) > 0
     prove every plane in limits { inner(plane.vector(), sooner.entries) >= 0 } by {
       if plane.factors.size == start.size {
