@@ -1,5 +1,6 @@
 // Ranks items at one set of weights.
 
+import ./fraction { Fraction }
 import ./geometry/number { Number, dot, values }
 import ./geometry/vector { inner }
 import ./row { Row }
@@ -55,6 +56,19 @@ pub fn ranks(rows: [Row], weights: Weights) -> List<Int> {
 
   proof ranks_agree(rows, weights, totals)
   found
+}
+
+// Returns each row's weighted total, in the rows' order.
+pub fn exact_totals(rows: [Row], weights: Weights) -> List<Fraction> {
+  claim result.size == rows.size, every at, row in rows { is_total(result[at], row, weights) }
+
+  totals_of(rows, weights).map(total => {
+    Fraction(total.numerator.to_big(), total.denominator.to_big().mul(weights.whole))
+  })
+}
+
+pub spec fn is_total(total: Fraction, row: Row, weights: Weights) -> Bool {
+  total.is_ratio(total_of(row, weights.vector()), row.denominator.value() * weights.whole.value())
 }
 
 // A weighted total, times the weights' whole. It isn't reduced, which would take longer.

@@ -1,5 +1,6 @@
 // An item's exact points, in the form that ranks and searches work on.
 
+import ./fraction { Fraction }
 import ./geometry/number { Number, values }
 
 // The points on criterion k are `numerators[k] / denominator`. Each row has its own denominator,
@@ -24,4 +25,12 @@ pub fn Row.from_scores(name: Str, scores: [Int]) -> Row {
   claim result.name == name, result.has_scores(scores)
 
   Row { name, numerators: scores.map(score => Number(score)), denominator: Number(1) }
+}
+
+pub fn Row.points(self) -> List<Fraction> {
+  claim result.size == @numerators.size
+  claim every at, points in result { points.is_ratio(@vector()[at], @denominator.value()) }
+
+  denominator = @denominator.to_big()
+  @numerators.map(numerator => Fraction(numerator.to_big(), denominator))
 }

@@ -133,6 +133,27 @@ pub fn Scorecard.permits(self, weights: Weights) -> Bool {
   weights.parts.size == @criteria.size and @limits.all(limit => allows(limit, weights, @criteria))
 }
 
+// Returns each item's points on each criterion, in their orders. A whole score is its own points.
+pub fn Scorecard.points(self) -> List<List<Fraction>> {
+  claim result.size == @rows.size
+  claim every item, row in @rows {
+    result[item].size == @criteria.size and every at, points in result[item] {
+      points.is_ratio(row.vector()[at], row.denominator.value())
+    }
+  }
+
+  @rows.map(row => row.points())
+}
+
+// Returns each item's weighted total, in the items' order. The weights needn't obey the limits.
+pub fn Scorecard.totals_at(self, weights: Weights) -> List<Fraction> {
+  require weights.parts.size == @criteria.size
+  claim result.size == @rows.size
+  claim every at, row in @rows { ranking.is_total(result[at], row, weights) }
+
+  ranking.exact_totals(@rows, weights)
+}
+
 // Returns each item's rank, in the items' order. The weights needn't obey the limits.
 pub fn Scorecard.ranks_at(self, weights: Weights) -> List<Int> {
   require weights.parts.size == @criteria.size

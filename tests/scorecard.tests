@@ -7,6 +7,13 @@ test "a scorecard ranks its items at any weights" {
   expect card.ranks_at(Weights([1, 0])) == [1, 2, 3]
 }
 
+test "whole scores have exact points and totals" {
+  card = card_of([[90, 55, 70], [70, 85, 60], [65, 60, 95], [60, 80, 55]], [50, 30, 20])
+  expect "{card.points()[0]}" == "[90, 55, 70]"
+  expect "{card.totals_at(card.current)}" == "[151/2, 145/2, 139/2, 65]"
+  expect "{card.totals_at(Weights([0, 1, 2]))}" == "[65, 205/3, 250/3, 190/3]"
+}
+
 test "weights are permitted only if they obey every limit" {
   card = card_of([], [1, 1], [Limit.at_least_as_much("c0", "c1"), Limit.at_most("c0", 3, 4)])
   expect card.permits(Weights([3, 1]))
