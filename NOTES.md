@@ -29,4 +29,5 @@ None.
 - A scorecard may have no items. It then has no ranges and no upset.
 - Names are compared exactly, so "Price" and "price" are different criteria.
 - A measurement may have leading zeros, and "-0" is 0.
-- If a scorecard of measurements has several faults, one is reported. Faults in names, counts, weights and limits come first, then bad scales, then bad measurements.
+- If a scorecard of measurements has several faults, one is reported. Faults in names, counts, weights and limits come first. Then the criteria are taken in order, each one's scale before its measurements.
+- A scorecard of measurements lists its `items` by name alone, with no whole scores.

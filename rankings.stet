@@ -5,12 +5,21 @@ pub module
 
 import ./src/fraction
 import ./src/limit
+import ./src/scale
 import ./src/scorecard
 import ./src/weights
+import ./src/rational
 
 pub type Scorecard = scorecard.Scorecard
 pub type ScorecardError = scorecard.ScorecardError
 pub type Item = scorecard.Item
+
+pub type Criterion = scorecard.Criterion
+pub type MeasuredItem = scorecard.MeasuredItem
+pub type MeasurementError = scorecard.MeasurementError
+pub type Scale = scale.Scale
+pub type Better = scale.Better
+pub type Fault = scale.Fault
 
 pub type Fraction = fraction.Fraction
 pub type Weights = weights.Weights
@@ -26,6 +35,9 @@ pub type Extent = scorecard.Extent
 pub type Bounds = scorecard.Bounds
 
 pub type Upset = scorecard.Upset
+
+// Only claims use this, to speak of measurements and points.
+pub type Rational = rational.Rational
 
 // The limit that `Scorecard.ranges` puts on each search, unless it's given another.
 pub const default_max_steps = scorecard.default_max_steps

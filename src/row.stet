@@ -1,6 +1,7 @@
 // An item's exact points, in the form that ranks and searches work on.
 
-import ./fraction { Fraction }
+import big { Integer }
+import ./fraction { Fraction, quotient }
 import ./geometry/number { Number, values }
 
 // The points on criterion k are `numerators[k] / denominator`. Each row has its own denominator,
@@ -25,6 +26,26 @@ pub fn Row.from_scores(name: Str, scores: [Int]) -> Row {
   claim result.name == name, result.has_scores(scores)
 
   Row { name, numerators: scores.map(score => Number(score)), denominator: Number(1) }
+}
+
+// The denominator is the least that suits all the points.
+pub fn Row.from_points(name: Str, points: [Fraction]) -> Row {
+  claim result.name == name, result.numerators.size == points.size
+  claim every at, given in points {
+    result.has_points(at, given.numerator.value(), given.denominator.value())
+  }
+
+  var common = Integer.from_int(1)
+  for given in points {
+    shared = common.magnitude.gcd(given.denominator.magnitude).to_integer()
+    common = common.mul(quotient(given.denominator, shared))
+  }
+
+  numerators = points.map(given => {
+    Number.from_big(given.numerator.mul(quotient(common, given.denominator)))
+  })
+
+  Row { name, numerators, denominator: Number.from_big(common) }
 }
 
 pub fn Row.points(self) -> List<Fraction> {

@@ -7,14 +7,17 @@ import ./geometry/rounding { rounded }
 import ./geometry/vector { Vector, inner, is_weighting, mix, scaled }
 import ./limit { Limit, allows, obeys }
 import ./ranking { is_ahead, is_worse_everywhere, rank_of, ranks }
+import ./ratio { Ratio, is_decimal, value_of }
+import ./rational { Rational }
 import ./row { Row }
+import ./scale { Fault, Rule, Scale }
 import ./search { OnPlane, Outcome, miss_count }
 import ./space { is_within }
 import ./tipping { Tipping, is_overtaken, nearest_tipping }
 import ./weights { Weights }
 import ./wide_search
 
-part ranges, upset, proofs/ranges, proofs/upset
+part measured, ranges, upset, proofs/ranges, proofs/upset
 
 // An item has a score for each criterion, and a higher score is better.
 pub data Item { name: Text, scores: List<Int> }
@@ -22,6 +25,7 @@ pub data Item { name: Text, scores: List<Int> }
 // Items that are scored on some criteria, with the weights in use and the limits on any others.
 pub type Scorecard {
   pub readonly criteria: List<Text>,
+  // If the scorecard was made from measurements, these have only their names.
   pub readonly items: List<Item>,
   pub readonly current: Weights,
   pub readonly limits: List<Limit>,
@@ -75,11 +79,8 @@ pub fn Scorecard.new(
   take limits: List<Limit> = [],
 ) -> Scorecard fails ScorecardError {
   claim succeeds
-    == (are_distinct(criteria)
-      and are_distinct(items.map(item => item.name))
-      and items.all(item => item.scores.size == criteria.size)
-      and limits.all(limit => limit.terms.all(term => criteria.has(term.criterion)))
-      and is_permitted(current, criteria, limits))
+    == (fits_together(criteria, items.map(item => item.name), current, limits)
+      and items.all(item => item.scores.size == criteria.size))
 
   claim if succeeds {
     result.criteria == criteria
@@ -92,11 +93,31 @@ pub fn Scorecard.new(
       }
   }
 
+  counts = items.map(item => item.scores.size)
+  check_fit(criteria, items.map(item => item.name), counts, current, limits)
+  rows = items.map(item => Row.from_scores(item.name, item.scores))
+  Scorecard { criteria, items, current, limits, rows }
+}
+
+spec fn fits_together(criteria: [Text], names: [Text], current: Weights, limits: [Limit]) -> Bool {
+  are_distinct(criteria)
+    and are_distinct(names)
+    and limits.all(limit => limit.terms.all(term => criteria.has(term.criterion)))
+    and is_permitted(current, criteria, limits)
+}
+
+// `names` are the items' names, and `counts` says how many scores or measurements each one has.
+fn check_fit(criteria: [Text], names: [Text], counts: [Int], current: Weights, limits: [Limit])
+    fails ScorecardError {
+  claim succeeds
+    == (fits_together(criteria, names, current, limits)
+      and counts.all(count => count == criteria.size))
+
   if first_repeat(criteria) is some(name) { fail :repeated_criterion(name) }
-  if first_repeat(items.map(item => item.name)) is some(name) { fail :repeated_item(name) }
+  if first_repeat(names) is some(name) { fail :repeated_item(name) }
   if current.parts.size != criteria.size { fail :wrong_weight_count }
-  for item in items {
-    if item.scores.size != criteria.size { fail :wrong_score_count(item.name) }
+  for at, count in counts {
+    if count != criteria.size { fail :wrong_score_count(names[at]) }
   }
 
   for at, limit in limits {
@@ -106,9 +127,6 @@ pub fn Scorecard.new(
 
     if not allows(limit, current, criteria) { fail :limit_broken(at) }
   }
-
-  rows = items.map(item => Row.from_scores(item.name, item.scores))
-  Scorecard { criteria, items, current, limits, rows }
 }
 
 spec fn are_distinct(names: [Text]) -> Bool {
