@@ -5,10 +5,10 @@ pub module
 
 import ./src/fraction
 import ./src/limit
+import ./src/rational
 import ./src/scale
 import ./src/scorecard
 import ./src/weights
-import ./src/rational
 
 pub type Scorecard = scorecard.Scorecard
 pub type ScorecardError = scorecard.ScorecardError

@@ -1,3 +1,4 @@
+import big { Integer }
 import ./fraction { Fraction }
 import ./geometry/distance { is_as_near, is_close, is_in_proportion, weight_moved }
 import ./geometry/number { Number }

@@ -15,6 +15,13 @@ part proofs/tipping
 // A rival is level with a leader at `point`, and ahead of it everywhere from there to `beyond`.
 pub data Tipping { point: Point, beyond: Point }
 
+// Both points are weights, and the first is in the proportions of `x`.
+pub spec fn Tipping.is_at(self, x: [Int]) -> Bool {
+  is_weighting(@point.vector())
+    and is_weighting(@beyond.vector())
+    and is_in_proportion(@point.vector(), x)
+}
+
 // At `x`, some item is ahead of one that `ranks` puts first.
 pub spec fn is_overtaken(x: [Int], items: [Row], ranks: [Int]) -> Bool {
   any at, leader in items {

@@ -90,35 +90,72 @@ pub fn Scorecard.nearest_upset(self, precision: Int = 1_000) -> Upset? {
   Upset { moved, tipping_point, weights, winners: @leaders_at(weights) }
 }
 
-// Too long a step could carry the lead on to a third item, so this shortens the step until its
-// winners are among those that are level at the tipping point.
+// Too long a step could carry the lead on to a third item, so this divides the step by the least
+// power of ten whose winners are among those that are level at the tipping point. Any greater power
+// would do too. Close measurements can need as many zeros as they have digits, so it doubles the
+// zeros until there are enough, and then halves the gap.
 fn Scorecard.just_past(self, tipping: Tipping, tipping_point: Weights, precision: Int) -> Weights {
-  proved require is_weighting(tipping.point.vector()), is_weighting(tipping.beyond.vector())
-  proved require is_in_proportion(tipping.point.vector(), tipping_point.vector()), precision > 0
-  claim is_close(tipping_point.vector(), result.vector(), precision)
-  claim every name in leaders_of(@rows, @rows, result) {
-    leaders_of(@rows, @rows, tipping_point).has(name)
-  }
+  proved require tipping.is_at(tipping_point.vector()), precision > 0
+  claim @is_just_past(result, tipping_point, precision)
 
   level = Set.of(@leaders_at(tipping_point))
-  var divisor = Number(precision)
-  loop {
-    // The step only gets shorter, so it stays within the precision that was asked for.
-    invariant divisor.value() >= precision
-
-    past = tipping.step_past(divisor)
-    weights = space.weights_at(past)
-    proof distance.proportion_keeps_closeness(
-      tipping.point.vector(),
-      past.vector(),
-      tipping_point.vector(),
-      weights.vector(),
-      precision,
-    )
-    if @leaders_at(weights).all(name => level.has(name)) { return weights }
-
-    divisor = divisor.times(Number(10))
+  var fewest = 0, zeros = 0
+  var found = @try_step(tipping, tipping_point, level, precision, zeros)
+  while found is none {
+    (fewest, zeros) = (zeros + 1, 2 * zeros + 1)
+    found = @try_step(tipping, tipping_point, level, precision, zeros)
   }
+
+  var weights = found else panic("the loop ends with some weights")
+  while fewest < zeros {
+    middle = (fewest + zeros) / 2
+    match @try_step(tipping, tipping_point, level, precision, middle) {
+      some(further) => (weights, zeros) = (further, middle)
+      none => fewest = middle + 1
+    }
+  }
+
+  weights
+}
+
+// The weights are within the precision, and their leaders also lead at the tipping point.
+spec fn Scorecard.is_just_past(
+  self,
+  weights: Weights,
+  tipping_point: Weights,
+  precision: Int,
+) -> Bool {
+  is_close(tipping_point.vector(), weights.vector(), precision)
+    and every name in leaders_of(@rows, @rows, weights) {
+      leaders_of(@rows, @rows, tipping_point).has(name)
+    }
+}
+
+// Steps 1 / (`precision` × 10^`zeros`) of the way. Returns none if a leader there isn't in `level`.
+fn Scorecard.try_step(
+  self,
+  tipping: Tipping,
+  tipping_point: Weights,
+  level: Set<Text>,
+  precision: Int,
+  zeros: Size,
+) -> Weights? {
+  proved require tipping.is_at(tipping_point.vector()), precision > 0
+  proved require every name in level { leaders_of(@rows, @rows, tipping_point).has(name) }
+  claim if result is some(weights) { @is_just_past(weights, tipping_point, precision) }
+
+  divisor = Number.from_big(Integer.from_int(10).pow(zeros).mul_int(precision))
+  prove divisor.value() >= precision
+  past = tipping.step_past(divisor)
+  weights = space.weights_at(past)
+  proof distance.proportion_keeps_closeness(
+    tipping.point.vector(),
+    past.vector(),
+    tipping_point.vector(),
+    weights.vector(),
+    precision,
+  )
+  if @leaders_at(weights).all(name => level.has(name)) { weights } else { none }
 }
 
 fn Scorecard.unseats_a_leader(self, weights: Weights) -> Bool {

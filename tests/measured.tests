@@ -164,3 +164,15 @@ test "a tender may have no items" {
   expect ranges(card) == "" and moved(card) == "safe"
   expect points(card) == "" and totals(card) == "[]"
 }
+
+test "no answer is rounded, however long and close the measurements are" {
+  // The third item only leads within about 10^-6000 of equal weights.
+  zeros = "0".repeat(6_000)
+  card = Scorecard.from_measurements(
+    [Criterion { name: "x", scale: :as_given }, Criterion { name: "y", scale: :as_given }],
+    [item("A", ["0", "2"]), item("B", ["2", "0"]), item("C", ["1", "1.{zeros}1"])],
+    Weights([1, 3]),
+  )
+  expect ranges(card) == "A: 1 to 3; B: 1 to 3; C: 1 to 2"
+  expect card.nearest_upset()?.winners == some(["C"])
+}

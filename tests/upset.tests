@@ -33,6 +33,18 @@ test "the first item to take the lead is named, however briefly it holds it" {
   expect summary(card) == "i2 past 999999/1999999, 1000000/1999999, moving 1999997/7999996"
 }
 
+test "the step past the tipping point is shortened by no more powers of ten than it needs" {
+  large = 10.pow(each(1..=18))
+  card = card_of([[0, 2 * large], [2 * large, 0], [large, large + 1]], [1, 9])
+  upset = card.nearest_upset(precision: 1) else panic("there is one")
+  expect upset.winners == ["i2"]
+
+  // A whole step would move large / (2 * large - 1). The third item leads for just under
+  // 1 / (2 * large - 1), so the step has to be 10 * large times shorter.
+  step = upset.tipping_point.distance_to(upset.weights)
+  expect step.numerator.to_int() == 1 and "{step.denominator}" == "{2 * large - 1}0"
+}
+
 test "a tie for first is upset by any move that breaks it" {
   expect summary(card_of([[2, 0], [0, 2]], [1, 1])) == "i1 past 1/2, 1/2, moving 0"
 
