@@ -37,10 +37,8 @@ pub fn Scorecard.ranges(self, max_steps: Size = default_max_steps) -> List<Range
 
   claim every worse, item in @rows {
     every better, other in @rows {
-      if is_worse_everywhere(item, other) {
-        result[worse].best.rank > result[better].best.rank
-          and result[worse].worst.rank > result[better].worst.rank
-      }
+      are_in_order(item, result[worse].best.rank, other, result[better].best.rank)
+        and are_in_order(item, result[worse].worst.rank, other, result[better].worst.rank)
     }
   }
 
@@ -174,10 +172,8 @@ spec fn Scorecard.is_sound(self, seen: [Span]) -> Bool {
     }
     and every worse, item in @rows {
       every better, other in @rows {
-        if is_worse_everywhere(item, other) {
-          seen[worse].best.rank > seen[better].best.rank
-            and seen[worse].worst.rank > seen[better].worst.rank
-        }
+        are_in_order(item, seen[worse].best.rank, other, seen[better].best.rank)
+          and are_in_order(item, seen[worse].worst.rank, other, seen[better].worst.rank)
       }
     }
 }

@@ -34,6 +34,18 @@ pub spec fn is_worse_everywhere(row: Row, other: Row) -> Bool {
     and every at in 0..row.numerators.size { lead_on(at, other, row) > 0 }
 }
 
+pub spec fn is_nowhere_better(row: Row, other: Row) -> Bool {
+  row.numerators.size == other.numerators.size
+    and every at in 0..row.numerators.size { lead_on(at, other, row) >= 0 }
+}
+
+// An item with fewer points on every criterion ranks below the other, and one with no more points
+// on any doesn't rank above it.
+pub spec fn are_in_order(row: Row, rank: Int, other: Row, other_rank: Int) -> Bool {
+  (not is_worse_everywhere(row, other) or rank > other_rank)
+    and (not is_nowhere_better(row, other) or rank >= other_rank)
+}
+
 // Returns each row's rank, in the rows' order.
 pub fn ranks(rows: [Row], weights: Weights) -> List<Int> {
   claim result.size == rows.size

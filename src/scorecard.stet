@@ -7,7 +7,7 @@ import ./geometry/region { Region }
 import ./geometry/rounding { rounded }
 import ./geometry/vector { Vector, inner, is_weighting, mix, scaled }
 import ./limit { Limit, allows, obeys }
-import ./ranking { is_ahead, is_worse_everywhere, rank_of, ranks }
+import ./ranking { are_in_order, is_ahead, rank_of, ranks }
 import ./ratio { Ratio, is_decimal, value_of }
 import ./rational { Rational }
 import ./row { Row }
@@ -179,9 +179,7 @@ pub fn Scorecard.ranks_at(self, weights: Weights) -> List<Int> {
   claim result.size == @rows.size
   claim every at, item in @rows { result[at] == rank_of(item, @rows, weights) }
   claim every worse, item in @rows {
-    every better, other in @rows {
-      if is_worse_everywhere(item, other) { result[worse] > result[better] }
-    }
+    every better, other in @rows { are_in_order(item, result[worse], other, result[better]) }
   }
 
   proof ranking.beaten_items_rank_lower(@rows, weights)

@@ -4,6 +4,7 @@ import random
 import rankings { Item, Range, Scorecard, Weights }
 import ./cards { Scale, random_card }
 import ./model
+import ./surveys { Spread, measured_card }
 
 fn ends(ranges: [Range]) -> List<Text> { ranges.map(range => "{range}") }
 
@@ -69,10 +70,23 @@ test "a beaten item stays below its better when the searches are cut short" {
 
   for worse, item in card.items {
     for better, other in card.items {
-      if not model.beats(other, item).factors.all(lead => lead.sign() > 0) { continue }
+      if not model.beats(card, other, item).factors.all(lead => lead.sign() > 0) { continue }
 
       expect ranges[worse].best.rank > ranges[better].best.rank
       expect ranges[worse].worst.rank > ranges[better].worst.rank
+    }
+  }
+}
+
+test "an item with no more points on any criterion never ranks above the other" {
+  card = measured_card(each(0..4), 20, 3, each(Spread.all))
+  ranges = card.ranges(max_steps: each(0, 200))
+  for worse, item in card.items {
+    for better, other in card.items {
+      if model.beats(card, other, item).factors.any(lead => lead.sign() < 0) { continue }
+
+      expect ranges[worse].best.rank >= ranges[better].best.rank
+      expect ranges[worse].worst.rank >= ranges[better].worst.rank
     }
   }
 }

@@ -1,5 +1,5 @@
 // A slow, plain account of which weights exist, written from the spec. It has no regions, corners
-// or floats, and only reads a scorecard's fields. It solves conditions on the weights by
+// or floats, and only reads a scorecard's fields and points. It solves conditions on the weights by
 // Fourier-Motzkin elimination. That takes too long with more than four, so it then uses a tableau.
 
 import big { Integer }
@@ -90,7 +90,9 @@ fn conditions_of(limit: Limit, criteria: [Text]) -> List<Condition> {
   }
 }
 
-pub fn beats(item: Item, other: Item) -> Condition {
+pub fn beats(card: Scorecard, item: Item, other: Item) -> Condition {
+  if item.scores.is_empty() { return beats_on_points(card, item, other) }
+
   factors = List.filled_by(item.scores.size, at => {
     Integer.from_int(item.scores[at]).sub_int(other.scores[at])
   })
@@ -98,8 +100,25 @@ pub fn beats(item: Item, other: Item) -> Condition {
   Condition { factors, is_strict: true }
 }
 
-fn keeps_up_with(item: Item, other: Item) -> Condition {
-  Condition { ..beats(item, other), is_strict: false }
+// Measured items have no whole scores. points.tests checks the points that this reads.
+fn beats_on_points(card: Scorecard, item: Item, other: Item) -> Condition {
+  points = card.points()
+  own = points[card.items.find(item) else panic("it's one of the items")]
+  theirs = points[card.items.find(other) else panic("it's one of the items")]
+  var common = Integer.from_int(1)
+  for fraction in own + theirs { common = common.mul(fraction.denominator) }
+
+  factors = List.filled_by(own.size, at => times(own[at], common).sub(times(theirs[at], common)))
+  Condition { factors, is_strict: true }
+}
+
+fn times(fraction: Fraction, multiple: Integer) -> Integer {
+  division = multiple.div_rem_floor(fraction.denominator) else panic("a denominator isn't 0")
+  fraction.numerator.mul(division.quotient)
+}
+
+fn keeps_up_with(card: Scorecard, item: Item, other: Item) -> Condition {
+  Condition { ..beats(card, item, other), is_strict: false }
 }
 
 // Tries each choice of which rivals are ahead.
@@ -108,8 +127,8 @@ pub fn possible_ranks(card: Scorecard, item: Item) -> List<Int> {
   for rival in card.items.filter(other => other.name != item.name) {
     var next = List<(Int, List<Condition>)>()
     for (rank, conditions) in choices {
-      next.push((rank + 1, conditions + [beats(rival, item)]))
-      next.push((rank, conditions + [keeps_up_with(item, rival)]))
+      next.push((rank + 1, conditions + [beats(card, rival, item)]))
+      next.push((rank, conditions + [keeps_up_with(card, item, rival)]))
     }
 
     choices = next.filter(((_, conditions)) => is_possible(conditions))
@@ -130,7 +149,7 @@ pub fn is_permitted(card: Scorecard, weights: Weights) -> Bool {
 }
 
 pub fn rank_at(card: Scorecard, item: Item, weights: Weights) -> Int {
-  1 + card.items.count(other => holds(beats(other, item), weights))
+  1 + card.items.count(other => holds(beats(card, other, item), weights))
 }
 
 // Returns true if some permitted weights unseat a leader. If `within` is given, they also have to
@@ -139,7 +158,7 @@ pub fn can_upset(card: Scorecard, within: Fraction?) -> Bool {
   directions = if within is some(most) { moves_below(card.current, most) } else { [[]] }
   leaders = card.items.filter(item => rank_at(card, item, card.current) == 1)
   leaders.any(leader => card.items.any(rival => directions.any(move => {
-    is_possible(padded(permitted(card) + move + [beats(rival, leader)]))
+    is_possible(padded(permitted(card) + move + [beats(card, rival, leader)]))
   })))
 }
 

@@ -1,6 +1,7 @@
 import rankings { Limit, Scorecard, Weights }
 import ./cards { Many, Policy, Scale, card_of, fenced_card, fences, random_card, wide_card }
 import ./model
+import ./surveys { Spread, measured_card }
 
 fn summary(card: Scorecard) -> Text { card.ranges().map(range => "{range}").join("; ") }
 
@@ -100,6 +101,15 @@ test "ranges agree with the model for five to ten criteria, each with a floor an
 test "ranges agree with the model where there are too many criteria to list corners" {
   set_time_limit(120s)
   check_ranges(random_card(each(0..4), 5, 15, each(Scale.all)))
+}
+
+test "ranges of measured items agree with the model" (seed: u32, spread: Spread) {
+  check_ranges(measured_card(seed, 1 + seed % 5, 1 + seed / 5 % 3, spread))
+}
+
+test "ranges of measured items agree with the model where there are too many criteria for corners" {
+  set_time_limit(120s)
+  check_ranges(measured_card(each(0..2), 4, 15, each(Spread.few, :prices)))
 }
 
 test "ranges are found among twenty criteria, each with a floor and a ceiling" {

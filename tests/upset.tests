@@ -1,6 +1,7 @@
 import rankings { Fraction, Item, Limit, Scorecard, Upset }
 import ./cards { Many, Policy, Scale, card_of, fenced_card, fences, random_card, wide_card }
 import ./model
+import ./surveys { Spread, measured_card }
 
 fn summary(card: Scorecard) -> Text {
   upset = card.nearest_upset() else return "safe"
@@ -115,6 +116,10 @@ test "upsets agree with the model for five to ten criteria, each with a floor an
     (top, bottom) = (upset.moved.numerator.shl(40), upset.moved.denominator.shl(40))
     expect model.can_upset(card, within: Fraction(top.add_int(1), bottom))
   }
+}
+
+test "upsets of measured items agree with the model" (seed: u32, spread: Spread, precision: u8) {
+  check_upset(measured_card(seed, 1 + seed % 6, 1 + seed / 6 % 3, spread), Int(precision) + 1)
 }
 
 test "an upset is found among twenty criteria, each with a floor and a ceiling" {

@@ -1,29 +1,31 @@
 part of ranking
 
-// An item that's worse on every criterion ranks below the item that beats it, at any weights.
 pub proof fn beaten_items_rank_lower(rows: [Row], weights: Weights) {
   require every row in rows { row.numerators.size == weights.parts.size }
   claim every worse in rows {
     every better in rows {
-      if is_worse_everywhere(worse, better) {
-        rank_of(worse, rows, weights) > rank_of(better, rows, weights)
-      }
+      are_in_order(worse, rank_of(worse, rows, weights), better, rank_of(better, rows, weights))
     }
   } by {
-    beaten_item_ranks_lower(worse, better, rows, weights)
+    if is_nowhere_better(worse, better) { beaten_item_ranks_lower(worse, better, rows, weights) }
   }
 }
 
 proof fn beaten_item_ranks_lower(worse: Row, better: Row, rows: [Row], weights: Weights) {
-  require is_worse_everywhere(worse, better), rows.has(better)
+  require is_nowhere_better(worse, better), rows.has(better)
   require worse.numerators.size == weights.parts.size
-  claim rank_of(worse, rows, weights) > rank_of(better, rows, weights)
+  claim are_in_order(worse, rank_of(worse, rows, weights), better, rank_of(better, rows, weights))
 
   x = weights.vector()
-  lead_grows(worse, better, x, x.size, 1)
-  prove is_ahead(better, worse, x) and not is_ahead(better, better, x)
+  lead_grows(worse, better, x, x.size, 0)
+  prove not is_ahead(worse, better, x)
   prove every row in rows { not is_ahead(row, better, x) or is_ahead(row, worse, x) } by {
     passes_one_of(row, worse, better, x)
+  }
+
+  if is_worse_everywhere(worse, better) {
+    lead_grows(worse, better, x, x.size, 1)
+    prove is_ahead(better, worse, x) and not is_ahead(better, better, x)
   }
 }
 
