@@ -103,7 +103,10 @@ fn points_on(criterion: Criterion, items: [MeasuredItem], at: Int) -> List<Fract
   }
 
   var column = List<Ratio>()
-  for item in items {
+  for done, item in items {
+    invariant column.size == done
+    invariant every k in 0..done { column[k].value() == measurement_of(items[k], at) }
+
     own = rule.read(item.measurements[at]) catch fault {
       fail MeasurementError.bad_measurement(item.name, criterion.name, fault)
     }
@@ -111,5 +114,6 @@ fn points_on(criterion: Criterion, items: [MeasuredItem], at: Int) -> List<Fract
     column.push(own)
   }
 
+  prove column.map(own => own.value()) == items.map(item => measurement_of(item, at))
   rule.points(column)
 }

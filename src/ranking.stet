@@ -51,31 +51,66 @@ pub fn ranks(rows: [Row], weights: Weights) -> List<Int> {
   claim result.size == rows.size
   claim every at, row in rows { result[at] == rank_of(row, rows, weights) }
 
-  totals = totals_of(rows, weights)
-  order = highest_first(totals)
+  keys = sort_keys(rows, weights)
+  var order = List.filled_by(rows.size, at => at)
+  order.sort_with((a, b) => keys[a].compare(keys[b]) > 0)
+  prove is_descending(values(keys), order)
 
   // Going down the order, the rank only changes where the total drops.
   var found = List.filled(rows.size, 1), rank = 1
   for place, at in order {
     invariant found.size == rows.size
-    invariant rank == if place == 0 { 1 } else { rank_among(totals, order[place - 1]) }
-    invariant every done in order[..place] { found[done] == rank_among(totals, done) }
+    invariant rank == if place == 0 { 1 } else { rank_among(values(keys), order[place - 1]) }
+    invariant every done in order[..place] { found[done] == rank_among(values(keys), done) }
 
-    proof rank_follows_order(totals, order, place)
-    if place > 0 and is_higher(totals[order[place - 1]], totals[at]) { rank = place + 1 }
+    proof rank_follows_order(values(keys), order, place)
+    if place > 0 and keys[order[place - 1]].compare(keys[at]) > 0 { rank = place + 1 }
     found[at] = rank
   }
 
-  proof ranks_agree(rows, weights, totals)
+  proof ranks_agree(rows, weights, values(keys))
   found
+}
+
+// Returns whole numbers that are in exactly the same order as the rows' totals, ties and all. Two
+// different fractions are at least 1 over the product of their denominators apart. So once they're
+// multiplied by the square of the largest denominator, dropping the remainders can't bring them
+// level.
+fn sort_keys(rows: [Row], weights: Weights) -> List<Number> {
+  claim are_keys(values(result), rows, weights.vector())
+
+  totals = totals_of(rows, weights)
+  var largest = Number(1)
+  for row in rows {
+    if row.denominator.compare(largest) > 0 { largest = row.denominator }
+  }
+
+  if largest is :small(1) {
+    proof whole_totals_are_keys(values(totals), rows, weights.vector())
+    return totals
+  }
+
+  square = largest.times(largest)
+  keys = List.filled_by(rows.size, at => floor_of(totals[at].times(square), rows[at].denominator))
+  proof floors_are_keys(values(keys), rows, weights.vector(), largest.value())
+  keys
+}
+
+fn floor_of(top: Number, bottom: Number) -> Number {
+  proved require bottom.value() > 0
+  claim is_floor(result.value(), top.value(), bottom.value())
+
+  division = top.to_big().div_rem_floor(bottom.to_big()) else panic("a denominator isn't 0")
+  Number.from_big(division.quotient)
 }
 
 // Returns each row's weighted total, in the rows' order.
 pub fn exact_totals(rows: [Row], weights: Weights) -> List<Fraction> {
   claim result.size == rows.size, every at, row in rows { is_total(result[at], row, weights) }
 
-  totals_of(rows, weights).map(total => {
-    Fraction(total.numerator.to_big(), total.denominator.to_big().mul(weights.whole))
+  totals = totals_of(rows, weights)
+  List.filled_by(rows.size, at => {
+    Fraction(totals[at].to_big(), rows[at].denominator.to_big().mul(weights.whole))
   })
 }
 
@@ -83,33 +118,11 @@ pub spec fn is_total(total: Fraction, row: Row, weights: Weights) -> Bool {
   total.is_ratio(total_of(row, weights.vector()), row.denominator.value() * weights.whole.value())
 }
 
-// A weighted total, times the weights' whole. It isn't reduced, which would take longer.
-type Total { numerator: Number, denominator: Number } where denominator.sign() > 0
-
-fn totals_of(rows: [Row], weights: Weights) -> List<Total> {
-  claim result.size == rows.size, every at, row in rows { result[at].is_of(row, weights.vector()) }
+fn totals_of(rows: [Row], weights: Weights) -> List<Number> {
+  claim result.size == rows.size
+  claim every at, row in rows { result[at].value() == total_of(row, weights.vector()) }
 
   parts = weights.parts.map(part => Number.from_big(part))
   prove values(parts) == weights.vector()
-  rows.map(row => Total { numerator: dot(row.numerators, parts), denominator: row.denominator })
-}
-
-inline fn is_higher(own: Total, other: Total) -> Bool {
-  claim result == own.is_above(other)
-
-  if own.denominator.compare(other.denominator) == 0 {
-    return own.numerator.compare(other.numerator) > 0
-  }
-
-  own.numerator.times(other.denominator).compare(other.numerator.times(own.denominator)) > 0
-}
-
-// Returns the totals' positions.
-fn highest_first(totals: [Total]) -> List<Int> {
-  claim is_descending(totals, result)
-
-  var order = List.filled_by(totals.size, at => at)
-  proof totals_have_an_order(totals)
-  order.sort_with((a, b) => is_higher(totals[a], totals[b]))
-  order
+  rows.map(row => dot(row.numerators, parts))
 }

@@ -21,3 +21,13 @@ test "rows with different denominators are ranked by their points" {
 }
 
 expect ranks([], Weights([1])) == []
+
+test "the nearest fractions that their denominators allow are told apart" {
+  // Neighbors here differ by just 1 over the product of their denominators.
+  (bottom, sign) = (each(2, 1_000, Int.max_value() - 2), each(1, -1))
+  rows = List.filled_by(3, at => {
+    Row { name: "", numerators: [Number(sign)], denominator: Number(bottom + at) }
+  })
+
+  expect ranks(rows, Weights([1])) == if sign > 0 { [1, 2, 3] } else { [3, 2, 1] }
+}

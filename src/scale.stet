@@ -49,9 +49,12 @@ pub spec fn Scale.accepts(self, own: Rational) -> Bool {
 
 // The points that `own` earns, if the criterion's measurements are `column`.
 pub spec fn Scale.earns(self, own: Rational, column: [Rational]) -> Rational {
+  @earns_between(own, lowest_of(column), highest_of(column))
+}
+
+spec fn Scale.earns_between(self, own: Rational, low: Rational, high: Rational) -> Rational {
   opaque
 
-  (low, high) = (lowest_of(column), highest_of(column))
   match self {
     :as_given => own
     :marks(top) => percent_of(own, value_of(top))
@@ -139,7 +142,12 @@ pub fn Rule.new(scale: Scale) -> Rule fails Fault {
   Rule { scale, form }
 }
 
-fn number_in(text: Str) -> Ratio fails Fault { parse_decimal(text) else fail Fault.not_a_decimal }
+fn number_in(text: Str) -> Ratio fails Fault {
+  claim succeeds == is_decimal(text)
+  claim if succeeds { result.value() == value_of(text) }
+
+  parse_decimal(text) else fail Fault.not_a_decimal
+}
 
 // Reads a measurement, and checks that the scale has points for it.
 pub fn Rule.read(self, text: Str) -> Ratio fails Fault {
@@ -147,6 +155,7 @@ pub fn Rule.read(self, text: Str) -> Ratio fails Fault {
   claim if succeeds { result.value() == value_of(text) }
 
   own = number_in(text)
+  prove own.value() == value_of(text)
   match @form {
     :marks(_) | :share_of_best(:higher) if own.top.sign() < 0 => fail Fault.negative
     :marks(top) if top.is_below(own) => fail Fault.above_top_mark
@@ -167,20 +176,27 @@ pub fn Rule.points(self, column: [Ratio]) -> List<Fraction> {
   }
 
   (low, high) = extremes(column) else return []
-  column.map(own => {
-    points = match @form {
-      :as_given => own
-      :marks(top) => percent(own, top)
-      :anchored(zero, hundred) => cap(along(own, zero, hundred))
-      :share_of_best(:lower) => percent(low, own)
-      :share_of_best(:higher) => if high.top.is_zero() { Ratio(100) } else { percent(own, high) }
-      :worst_to_best(_) if low.is_same_as(high) => Ratio(100)
-      :worst_to_best(:lower) => along(own, high, low)
-      :worst_to_best(:higher) => along(own, low, high)
-    }
-
+  List.filled_by(column.size, at => {
+    points = @points_for(column[at], low, high)
     Fraction(points.top, points.bottom)
   })
+}
+
+// `low` and `high` are the criterion's lowest and highest measurements.
+fn Rule.points_for(self, own: Ratio, low: Ratio, high: Ratio) -> Ratio {
+  proved require @scale.accepts(own.value())
+  claim result.value() == @scale.earns_between(own.value(), low.value(), high.value())
+
+  match @form {
+    :as_given => own
+    :marks(top) => percent(own, top)
+    :anchored(zero, hundred) => cap(along(own, zero, hundred))
+    :share_of_best(:lower) => percent(low, own)
+    :share_of_best(:higher) => if high.top.is_zero() { Ratio(100) } else { percent(own, high) }
+    :worst_to_best(_) if low.is_same_as(high) => Ratio(100)
+    :worst_to_best(:lower) => along(own, high, low)
+    :worst_to_best(:higher) => along(own, low, high)
+  }
 }
 
 // Returns the lowest and the highest, or none if the column is empty.

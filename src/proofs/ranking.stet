@@ -57,78 +57,105 @@ pub proof fn passes_one_of(high: Row, third: Row, low: Row, x: [Int]) {
   )
 }
 
-spec fn Total.is_of(self, row: Row, x: [Int]) -> Bool {
-  @numerator.value() == total_of(row, x) and @denominator.value() == row.denominator.value()
+spec fn are_keys(keys: [Int], rows: [Row], x: [Int]) -> Bool {
+  keys.size == rows.size and every i, row in rows {
+    every j, other in rows { (keys[i] > keys[j]) == is_ahead(row, other, x) }
+  }
 }
 
-spec fn Total.is_above(self, other: Total) -> Bool {
-  opaque
-
-  @numerator.value() * other.denominator.value() > other.numerator.value() * @denominator.value()
+spec fn is_floor(key: Int, top: Int, bottom: Int) -> Bool {
+  key * bottom <= top < (key + 1) * bottom
 }
 
-spec fn rank_among(totals: [Total], at: Int) -> Int {
-  if 0 <= at < totals.size { 1 + totals.count(other => other.is_above(totals[at])) } else { 0 }
+proof fn whole_totals_are_keys(keys: [Int], rows: [Row], x: [Int]) {
+  require keys.size == rows.size
+  require every at, row in rows {
+    row.denominator.value() == 1 and keys[at] == total_of(row, x)
+  }
+
+  claim are_keys(keys, rows, x)
 }
 
-// `order` has each position once, and no total comes after a lower one.
-spec fn is_descending(totals: [Total], order: [Int]) -> Bool {
-  is_permutation(order, range_list(0, totals.size))
-    and (every at in order { 0 <= at < totals.size })
-    and every i in 0..order.size {
-      every j in i..order.size { not totals[order[j]].is_above(totals[order[i]]) }
-    }
-}
+proof fn floors_are_keys(keys: [Int], rows: [Row], x: [Int], largest: Int) {
+  require keys.size == rows.size, every row in rows { row.denominator.value() <= largest }
+  require every at, row in rows {
+    is_floor(keys[at], total_of(row, x) * (largest * largest), row.denominator.value())
+  }
 
-proof fn totals_have_an_order(totals: [Total]) {
-  claim is_strict_weak_order(totals, (a, b) => a.is_above(b))
+  claim are_keys(keys, rows, x)
 
-  prove every a in totals {
-    every b in totals {
-      every c in totals { not a.is_above(c) or a.is_above(b) or b.is_above(c) }
-    }
+  prove every i, row in rows {
+    every j, other in rows { (keys[i] > keys[j]) == is_ahead(row, other, x) }
   } by {
-    vector.ratios_in_order(
-      a.numerator.value(),
-      a.denominator.value(),
-      b.numerator.value(),
-      b.denominator.value(),
-      c.numerator.value(),
-      c.denominator.value(),
+    (b, d) = (row.denominator.value(), other.denominator.value())
+    prove b * d <= largest * largest
+    floors_keep_order(
+      keys[i],
+      total_of(row, x),
+      b,
+      keys[j],
+      total_of(other, x),
+      d,
+      largest * largest,
     )
   }
 }
 
-// A total shares the rank of the one before it, unless it's lower than all that come before.
-proof fn rank_follows_order(totals: [Total], order: [Int], place: Int) {
-  require is_descending(totals, order), 0 <= place < order.size
-  claim rank_among(totals, order[place])
-    == if place == 0 or totals[order[place - 1]].is_above(totals[order[place]]) {
-      place + 1
-    } else {
-      rank_among(totals, order[place - 1])
-    }
+// `key` and `other_key` come from the fractions a/b and c/d.
+proof fn floors_keep_order(key: Int, a: Int, b: Int, other_key: Int, c: Int, d: Int, scale: Int) {
+  require b > 0, d > 0, b * d <= scale
+  require is_floor(key, a * scale, b), is_floor(other_key, c * scale, d)
+  claim (key > other_key) == (a * d > c * b)
 
-  totals_have_an_order(totals)
-  own = totals[order[place]]
-  if place == 0 or totals[order[place - 1]].is_above(own) {
-    prove every at in order[..place] { totals[at].is_above(own) }
-    prove every at in order[place..] { not totals[at].is_above(own) }
-    prove order.count(at => totals[at].is_above(own)) == place
-    prove range_list(0, totals.size).count(at => totals[at].is_above(own)) == place
+  prove key * (b * d) <= (a * d) * scale < (key + 1) * (b * d)
+  prove other_key * (b * d) <= (c * b) * scale < (other_key + 1) * (b * d)
+
+  if a * d > c * b {
+    prove (a * d) * scale >= (c * b) * scale + scale
+    prove (key + 1) * (b * d) > (other_key + 1) * (b * d)
   } else {
-    prove every other in totals {
-      other.is_above(own) == other.is_above(totals[order[place - 1]])
-    }
+    prove (a * d) * scale <= (c * b) * scale
+    prove key * (b * d) < (other_key + 1) * (b * d)
   }
 }
 
-proof fn ranks_agree(rows: [Row], weights: Weights, totals: [Total]) {
-  require totals.size == rows.size,
-    every at, row in rows { totals[at].is_of(row, weights.vector()) }
-  claim every at, row in rows { rank_among(totals, at) == rank_of(row, rows, weights) } by {
+spec fn rank_among(keys: [Int], at: Int) -> Int {
+  if 0 <= at < keys.size { 1 + keys.count(other => other > keys[at]) } else { 0 }
+}
+
+// `order` has each position once, and no key comes after a lower one.
+spec fn is_descending(keys: [Int], order: [Int]) -> Bool {
+  is_permutation(order, range_list(0, keys.size))
+    and (every at in order { 0 <= at < keys.size })
+    and every i in 0..order.size {
+      every j in i..order.size { keys[order[i]] >= keys[order[j]] }
+    }
+}
+
+// A key shares the rank of the one before it, unless it's lower than all that come before.
+proof fn rank_follows_order(keys: [Int], order: [Int], place: Int) {
+  require is_descending(keys, order), 0 <= place < order.size
+  claim rank_among(keys, order[place])
+    == if place == 0 or keys[order[place - 1]] > keys[order[place]] {
+      place + 1
+    } else {
+      rank_among(keys, order[place - 1])
+    }
+
+  own = keys[order[place]]
+  if place == 0 or keys[order[place - 1]] > own {
+    prove every at in order[..place] { keys[at] > own }
+    prove every at in order[place..] { keys[at] <= own }
+    prove order.count(at => keys[at] > own) == place
+    prove range_list(0, keys.size).count(at => keys[at] > own) == place
+  }
+}
+
+proof fn ranks_agree(rows: [Row], weights: Weights, keys: [Int]) {
+  require are_keys(keys, rows, weights.vector())
+  claim every at, row in rows { rank_among(keys, at) == rank_of(row, rows, weights) } by {
     prove every k, other in rows {
-      totals[k].is_above(totals[at]) == is_ahead(other, row, weights.vector())
+      (keys[k] > keys[at]) == is_ahead(other, row, weights.vector())
     }
   }
 }
