@@ -4,6 +4,8 @@ import ./fraction { Fraction }
 import ./ratio { Ratio, is_decimal, parse_decimal, value_of }
 import ./rational { Rational, whole }
 
+part proofs/scale
+
 // How a criterion's measurements earn points. A scale's own numbers are decimal text.
 pub type Scale =
   // The points are the measurement.
@@ -94,6 +96,83 @@ spec fn highest_of(column: [Rational]) -> Rational {
   last = column.last() else return whole(0)
   earlier = highest_of(column[..column.size - 1])
   if column.size == 1 or earlier.is_below(last) { last } else { earlier }
+}
+
+// `own` is as good a measurement as `other`, or better.
+pub spec fn Scale.is_as_good(self, own: Rational, other: Rational) -> Bool {
+  is_lower_better = match self {
+    :anchored(zero, hundred) => value_of(hundred).is_below(value_of(zero))
+    :share_of_best(better) | :worst_to_best(better) => better is :lower
+    :as_given | :marks(_) => false
+  }
+
+  if is_lower_better { not other.is_below(own) } else { not own.is_below(other) }
+}
+
+// A better measurement never earns fewer points than a worse one, and equal ones earn the same.
+pub proof fn better_earns_no_less(
+  scale: Scale,
+  own: Rational,
+  other: Rational,
+  column: [Rational],
+) {
+  require scale.is_valid(), column.has(own), column.has(other)
+  require every measurement in column { scale.accepts(measurement) }
+
+  spec points = scale.earns(own, column)
+  spec other_points = scale.earns(other, column)
+
+  claim if scale.is_as_good(own, other) { not points.is_below(other_points) }
+  claim if own.is_same_as(other) { points.is_same_as(other_points) }
+
+  extremes_hold_all(column)
+  (low, high) = (lowest_of(column), highest_of(column))
+  if scale.is_as_good(own, other) { order_is_kept(scale, own, other, low, high) }
+  if scale.is_as_good(other, own) { order_is_kept(scale, other, own, low, high) }
+}
+
+// On every scale but `as_given`, points lie from 0 to 100.
+pub proof fn points_are_out_of_100(scale: Scale, own: Rational, column: [Rational]) {
+  require scale.is_valid(), scale is not :as_given, column.has(own)
+  require every measurement in column { scale.accepts(measurement) }
+  claim scale.earns(own, column).is_between(whole(0), whole(100))
+
+  extremes_hold_all(column)
+  points_are_bounded(scale, own, lowest_of(column), highest_of(column))
+}
+
+// This is the same kind of scale as `other`, but not `as_given`, with numbers `factor` times as
+// large.
+pub spec fn Scale.is_times(self, factor: Rational, other: Scale) -> Bool {
+  match (self, other) {
+    (:marks(top), :marks(other_top)) => value_of(top).is_times(factor, value_of(other_top))
+    (:anchored(zero, hundred), :anchored(other_zero, other_hundred)) => value_of(zero)
+        .is_times(factor, value_of(other_zero))
+      and value_of(hundred).is_times(factor, value_of(other_hundred))
+    (:share_of_best(better), :share_of_best(other_better)) => better == other_better
+    (:worst_to_best(better), :worst_to_best(other_better)) => better == other_better
+    else => false
+  }
+}
+
+// Points don't change if the measurements and the scale's numbers are all multiplied by `factor`.
+pub proof fn units_change_no_points(
+  new_scale: Scale,
+  scale: Scale,
+  new_column: [Rational],
+  column: [Rational],
+  factor: Rational,
+  at: Int,
+) {
+  require scale.is_valid(), new_scale.is_times(factor, scale), new_column.size == column.size
+  require every k, own in column { scale.accepts(own) and new_column[k].is_times(factor, own) }
+  require 0 <= at < column.size
+  claim new_scale.earns(new_column[at], new_column).is_same_as(scale.earns(column[at], column))
+
+  extremes_convert(new_column, column, factor)
+  (new_low, new_high) = (lowest_of(new_column), highest_of(new_column))
+  (low, high) = (lowest_of(column), highest_of(column))
+  points_convert(new_scale, scale, new_column[at], column[at], new_low, low, new_high, high, factor)
 }
 
 // A valid scale, whose numbers have been read.
