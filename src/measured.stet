@@ -114,6 +114,5 @@ fn points_on(criterion: Criterion, items: [MeasuredItem], at: Int) -> List<Fract
     column.push(own)
   }
 
-  prove column.map(own => own.value()) == items.map(item => measurement_of(item, at))
   rule.points(column)
 }

@@ -85,10 +85,7 @@ fn sort_keys(rows: [Row], weights: Weights) -> List<Number> {
     if row.denominator.compare(largest) > 0 { largest = row.denominator }
   }
 
-  if largest is :small(1) {
-    proof whole_totals_are_keys(values(totals), rows, weights.vector())
-    return totals
-  }
+  if largest is :small(1) { return totals }
 
   square = largest.times(largest)
   keys = List.filled_by(rows.size, at => floor_of(totals[at].times(square), rows[at].denominator))

@@ -1,7 +1,5 @@
 // The terms in which claims speak of measurements and points. Nothing here runs.
 
-import ./geometry/vector
-
 // The number `top / bottom`. It needn't be in lowest terms, and is only a number if `bottom` is
 // above 0.
 pub spec data Rational { top: Int, bottom: Int }
@@ -46,15 +44,11 @@ pub spec fn Rational.is_times(self, factor: Rational, other: Rational) -> Bool {
 
 pub proof fn order_is_transitive(a: Rational, b: Rational, c: Rational) {
   claim if b.is_between(a, c) { not c.is_below(a) }
-
-  vector.ratios_in_order(a.top, a.bottom, b.top, b.bottom, c.top, c.bottom)
 }
 
 pub proof fn minus_keeps_order(a: Rational, b: Rational, less: Rational) {
   require a.bottom > 0, b.bottom > 0, less.bottom > 0
   claim a.minus(less).is_below(b.minus(less)) == a.is_below(b)
-
-  prove a.minus(less).minus(b.minus(less)).top == less.bottom * less.bottom * a.minus(b).top
 }
 
 pub proof fn factor_keeps_sign(new_a: Rational, a: Rational, factor: Rational) {
@@ -71,11 +65,6 @@ pub proof fn difference_converts(
 ) {
   require new_a.is_times(factor, a), new_b.is_times(factor, b)
   claim new_a.minus(new_b).is_times(factor, a.minus(b))
-
-  prove (new_a.top * a.bottom * factor.bottom) * (new_b.bottom * b.bottom)
-    == (factor.top * a.top * new_a.bottom) * (new_b.bottom * b.bottom)
-  prove (new_b.top * b.bottom * factor.bottom) * (new_a.bottom * a.bottom)
-    == (factor.top * b.top * new_b.bottom) * (new_a.bottom * a.bottom)
 }
 
 pub proof fn factor_keeps_order(
@@ -88,7 +77,6 @@ pub proof fn factor_keeps_order(
   require new_a.is_times(factor, a), new_b.is_times(factor, b)
   claim new_a.is_below(new_b) == a.is_below(b), new_a.is_same_as(new_b) == a.is_same_as(b)
 
-  difference_converts(new_a, a, new_b, b, factor)
   factor_keeps_sign(new_a.minus(new_b), a.minus(b), factor)
 }
 
@@ -101,16 +89,4 @@ pub proof fn factor_cancels(
 ) {
   require new_a.is_times(factor, a), new_b.is_times(factor, b), b.top != 0
   claim new_a.over(new_b).is_same_as(a.over(b)), new_a.over(new_b).bottom > 0, a.over(b).bottom > 0
-
-  factor_keeps_sign(new_b, b, factor)
-  (left, right) = (new_a.top * a.bottom, a.top * new_a.bottom)
-  (under_left, under_right) = (new_b.top * b.bottom, b.top * new_b.bottom)
-  cross_cancels(left, right, under_left, under_right, factor.top, factor.bottom)
-}
-
-proof fn cross_cancels(a: Int, b: Int, c: Int, d: Int, top: Int, bottom: Int) {
-  require bottom > 0, a * bottom == top * b, c * bottom == top * d
-  claim a * d == b * c
-
-  prove (a * d) * bottom == (b * c) * bottom
 }

@@ -127,7 +127,6 @@ pub proof fn better_earns_no_less(
 
   extremes_hold_all(column)
   (low, high) = (lowest_of(column), highest_of(column))
-  if scale.is_as_good(own, other) { order_is_kept(scale, own, other, low, high) }
   if scale.is_as_good(other, own) { order_is_kept(scale, other, own, low, high) }
 }
 

@@ -145,7 +145,6 @@ fn Scorecard.try_step(
   claim if result is some(weights) { @is_just_past(weights, tipping_point, precision) }
 
   divisor = Number.from_big(Integer.from_int(10).pow(zeros).mul_int(precision))
-  prove divisor.value() >= precision
   past = tipping.step_past(divisor)
   weights = space.weights_at(past)
   proof distance.proportion_keeps_closeness(

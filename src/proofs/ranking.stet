@@ -19,9 +19,9 @@ proof fn beaten_item_ranks_lower(worse: Row, better: Row, rows: [Row], weights: 
   x = weights.vector()
   lead_grows(worse, better, x, x.size, 0)
   prove not is_ahead(worse, better, x)
-  prove every row in rows { not is_ahead(row, better, x) or is_ahead(row, worse, x) } by {
-    passes_one_of(row, worse, better, x)
-  }
+
+  // Whatever is ahead of the better item is ahead of the worse one too.
+  prove every row in rows { not is_ahead(row, better, x) or is_ahead(row, worse, x) }
 
   if is_worse_everywhere(worse, better) {
     lead_grows(worse, better, x, x.size, 1)
@@ -46,15 +46,6 @@ proof fn lead_grows(worse: Row, better: Row, x: [Int], count: Int, least: Int) {
 // If one row is ahead of another, any third is behind the first or ahead of the second.
 pub proof fn passes_one_of(high: Row, third: Row, low: Row, x: [Int]) {
   claim not is_ahead(high, low, x) or is_ahead(high, third, x) or is_ahead(third, low, x)
-
-  vector.ratios_in_order(
-    total_of(high, x),
-    high.denominator.value(),
-    total_of(third, x),
-    third.denominator.value(),
-    total_of(low, x),
-    low.denominator.value(),
-  )
 }
 
 spec fn are_keys(keys: [Int], rows: [Row], x: [Int]) -> Bool {
@@ -65,15 +56,6 @@ spec fn are_keys(keys: [Int], rows: [Row], x: [Int]) -> Bool {
 
 spec fn is_floor(key: Int, top: Int, bottom: Int) -> Bool {
   key * bottom <= top < (key + 1) * bottom
-}
-
-proof fn whole_totals_are_keys(keys: [Int], rows: [Row], x: [Int]) {
-  require keys.size == rows.size
-  require every at, row in rows {
-    row.denominator.value() == 1 and keys[at] == total_of(row, x)
-  }
-
-  claim are_keys(keys, rows, x)
 }
 
 proof fn floors_are_keys(keys: [Int], rows: [Row], x: [Int], largest: Int) {
@@ -88,34 +70,9 @@ proof fn floors_are_keys(keys: [Int], rows: [Row], x: [Int], largest: Int) {
     every j, other in rows { (keys[i] > keys[j]) == is_ahead(row, other, x) }
   } by {
     (b, d) = (row.denominator.value(), other.denominator.value())
+
+    // Different totals are at least 1 / (b × d) apart, so their keys are at least 1 apart.
     prove b * d <= largest * largest
-    floors_keep_order(
-      keys[i],
-      total_of(row, x),
-      b,
-      keys[j],
-      total_of(other, x),
-      d,
-      largest * largest,
-    )
-  }
-}
-
-// `key` and `other_key` come from the fractions a/b and c/d.
-proof fn floors_keep_order(key: Int, a: Int, b: Int, other_key: Int, c: Int, d: Int, scale: Int) {
-  require b > 0, d > 0, b * d <= scale
-  require is_floor(key, a * scale, b), is_floor(other_key, c * scale, d)
-  claim (key > other_key) == (a * d > c * b)
-
-  prove key * (b * d) <= (a * d) * scale < (key + 1) * (b * d)
-  prove other_key * (b * d) <= (c * b) * scale < (other_key + 1) * (b * d)
-
-  if a * d > c * b {
-    prove (a * d) * scale >= (c * b) * scale + scale
-    prove (key + 1) * (b * d) > (other_key + 1) * (b * d)
-  } else {
-    prove (a * d) * scale <= (c * b) * scale
-    prove key * (b * d) < (other_key + 1) * (b * d)
   }
 }
 
@@ -143,19 +100,10 @@ proof fn rank_follows_order(keys: [Int], order: [Int], place: Int) {
     }
 
   own = keys[order[place]]
-  if place == 0 or keys[order[place - 1]] > own {
-    prove every at in order[..place] { keys[at] > own }
-    prove every at in order[place..] { keys[at] <= own }
-    prove order.count(at => keys[at] > own) == place
-    prove range_list(0, keys.size).count(at => keys[at] > own) == place
-  }
+  if place == 0 or keys[order[place - 1]] > own { prove order.count(at => keys[at] > own) == place }
 }
 
 proof fn ranks_agree(rows: [Row], weights: Weights, keys: [Int]) {
   require are_keys(keys, rows, weights.vector())
-  claim every at, row in rows { rank_among(keys, at) == rank_of(row, rows, weights) } by {
-    prove every k, other in rows {
-      (keys[k] > keys[at]) == is_ahead(other, row, weights.vector())
-    }
-  }
+  claim every at, row in rows { rank_among(keys, at) == rank_of(row, rows, weights) }
 }

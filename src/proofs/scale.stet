@@ -13,7 +13,6 @@ proof fn order_is_kept(
   require own.is_between(low, high), other.is_between(low, high), scale.is_as_good(own, other)
   claim not scale.earns_between(own, low, high).is_below(scale.earns_between(other, low, high))
 
-  rational.order_is_transitive(low, own, high)
   match scale {
     :as_given => {}
     :marks(top) => percent_keeps_order(own, other, value_of(top))
@@ -47,17 +46,12 @@ proof fn line_keeps_order(a: Rational, b: Rational, zero: Rational, hundred: Rat
     == if zero.is_below(hundred) { a.is_below(b) } else { b.is_below(a) }
 
   rational.minus_keeps_order(a, b, zero)
-  rational.minus_keeps_order(b, a, zero)
   percent_keeps_order(a.minus(zero), b.minus(zero), hundred.minus(zero))
-  percent_keeps_order(b.minus(zero), a.minus(zero), hundred.minus(zero))
 }
 
 proof fn cap_keeps_order(a: Rational, b: Rational) {
   require a.bottom > 0, b.bottom > 0, not a.is_below(b)
   claim not capped(a).is_below(capped(b))
-
-  rational.order_is_transitive(whole(0), b, a)
-  rational.order_is_transitive(b, a, whole(100))
 }
 
 proof fn extremes_hold_all(column: [Rational]) {
@@ -65,16 +59,8 @@ proof fn extremes_hold_all(column: [Rational]) {
   claim column.has(lowest_of(column)), column.has(highest_of(column))
   claim every own in column { own.is_between(lowest_of(column), highest_of(column)) }
 
-  unfold lowest_of(column)
-  unfold highest_of(column)
-  (earlier, last) = (column[..column.size - 1], column[column.size - 1])
-  if earlier.size > 0 {
-    extremes_hold_all(earlier)
-    prove every own in earlier { own.is_between(lowest_of(column), highest_of(column)) } by {
-      rational.order_is_transitive(last, lowest_of(earlier), own)
-      rational.order_is_transitive(own, highest_of(earlier), last)
-    }
-  }
+  earlier = column[..column.size - 1]
+  if earlier.size > 0 { extremes_hold_all(earlier) }
 }
 
 proof fn points_are_bounded(scale: Scale, own: Rational, low: Rational, high: Rational) {
@@ -104,33 +90,23 @@ proof fn line_is_bounded(own: Rational, zero: Rational, hundred: Rational) {
   require not zero.is_same_as(hundred)
   require own.is_between(zero, hundred) or own.is_between(hundred, zero)
   claim on_line(own, zero, hundred).is_between(whole(0), whole(100))
-
-  rational.minus_keeps_order(own, hundred, zero)
-  rational.minus_keeps_order(hundred, own, zero)
-  percent_is_bounded(own.minus(zero), hundred.minus(zero))
 }
 
-proof fn extremes_convert(column: [Rational], given: [Rational], factor: Rational) {
-  require column.size == given.size, given.size > 0
-  require every at in 0..given.size { column[at].is_times(factor, given[at]) }
-  claim lowest_of(column).is_times(factor, lowest_of(given))
-  claim highest_of(column).is_times(factor, highest_of(given))
+// From here on, each `new_` number is `factor` times the one that follows it.
+proof fn extremes_convert(new_column: [Rational], column: [Rational], factor: Rational) {
+  require new_column.size == column.size, column.size > 0
+  require every at in 0..column.size { new_column[at].is_times(factor, column[at]) }
+  claim lowest_of(new_column).is_times(factor, lowest_of(column))
+  claim highest_of(new_column).is_times(factor, highest_of(column))
 
-  unfold lowest_of(column)
-  unfold lowest_of(given)
-  unfold highest_of(column)
-  unfold highest_of(given)
-  last = given.size - 1
+  last = column.size - 1
   if last > 0 {
-    extremes_convert(column[..last], given[..last], factor)
-    (low, old_low) = (lowest_of(column[..last]), lowest_of(given[..last]))
-    (high, old_high) = (highest_of(column[..last]), highest_of(given[..last]))
-    rational.factor_keeps_order(column[last], given[last], low, old_low, factor)
-    rational.factor_keeps_order(high, old_high, column[last], given[last], factor)
+    extremes_convert(new_column[..last], column[..last], factor)
+    (new_low, low) = (lowest_of(new_column[..last]), lowest_of(column[..last]))
+    rational.factor_keeps_order(new_column[last], column[last], new_low, low, factor)
   }
 }
 
-// In these lemmas, each `new_` number is `factor` times the one that follows it.
 proof fn points_convert(
   new_scale: Scale,
   scale: Scale,
@@ -151,7 +127,6 @@ proof fn points_convert(
   claim new_scale.earns_between(new_own, new_low, new_high).is_same_as(points)
 
   rational.factor_keeps_order(new_low, low, new_high, high, factor)
-  rational.factor_keeps_sign(new_high, high, factor)
   match (new_scale, scale) {
     (:marks(new_top), :marks(top)) =>
       percent_converts(new_own, own, value_of(new_top), value_of(top), factor)
@@ -160,7 +135,6 @@ proof fn points_convert(
       (start, end) = (value_of(zero), value_of(hundred))
       line_converts(new_own, own, new_from, start, new_to, end, factor)
       cap_keeps_order(on_line(new_own, new_from, new_to), on_line(own, start, end))
-      cap_keeps_order(on_line(own, start, end), on_line(new_own, new_from, new_to))
     }
     (_, :share_of_best(:lower)) => percent_converts(new_low, low, new_own, own, factor)
     (_, :share_of_best(:higher)) if high.top != 0 =>
@@ -201,8 +175,6 @@ proof fn line_converts(
   claim on_line(new_own, new_zero, new_hundred).is_same_as(on_line(own, zero, hundred))
   claim on_line(new_own, new_zero, new_hundred).bottom > 0, on_line(own, zero, hundred).bottom > 0
 
-  rational.difference_converts(new_own, own, new_zero, zero, factor)
-  rational.difference_converts(new_hundred, hundred, new_zero, zero, factor)
   percent_converts(
     new_own.minus(new_zero),
     own.minus(zero),

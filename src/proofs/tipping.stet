@@ -246,6 +246,7 @@ proof fn contests_suffice(planes: [Plane], items: [Row], ranks: [Int], first: In
       lead_is_above_tie(planes, items[first], item, x.entries)
     }
 
+    // A rival that's ahead of a leader is ahead of the first leader, unless that one is too.
     prove every at, leader in items {
       every rival in items {
         is_above_any(x.entries, planes)
