@@ -34,8 +34,64 @@ Birch wins just past 11/25, 9/25, 1/5
 ```
 demo/main.stet is a longer version.
 
+## Scoring measurements
+If you have prices, days and marks, don't turn them into whole points by hand, since rounding makes and breaks ties. Give them as they were written, with a scale for each criterion (demo/tender.stet):
+
+```stet
+import local/rankings { Criterion, Limit, MeasuredItem, Scorecard, Weights }
+
+fn main() {
+  card = Scorecard.from_measurements(
+    criteria: [
+      Criterion { name: "price", scale: :share_of_best(:lower) },
+      Criterion { name: "quality", scale: :marks(top: "10") },
+      Criterion { name: "days", scale: :anchored(zero: "60", hundred: "20") },
+    ],
+    items: [
+      MeasuredItem { name: "Alder", measurements: ["125000.00", "8.5", "30"] },
+      MeasuredItem { name: "Birch", measurements: ["100000", "7", "40"] },
+      MeasuredItem { name: "Cedar", measurements: ["150000", "9", "15"] },
+      MeasuredItem { name: "Dogwood", measurements: ["128000", "6", "70"] },
+    ],
+    current: Weights([40, 50, 10]),
+    limits: [Limit.at_least("price", 30, out_of: 100), Limit.at_least("quality", 30, out_of: 100)],
+  )
+
+  (points, totals) = (card.points(), card.totals_at(card.current))
+  for at, range in card.ranges() {
+    Console.print("{range}, with points {points[at]} and a total of {totals[at]}")
+  }
+
+  if card.nearest_upset() is some(upset) {
+    Console.print("{upset.winners.join(" and ")} wins just past {upset.tipping_point}")
+  }
+}
+```
+```
+Alder: 1 to 3, with points [80, 85, 75] and a total of 82
+Birch: 1 to 3, with points [100, 70, 50] and a total of 80
+Cedar: 1 to 3, with points [200/3, 90, 100] and a total of 245/3
+Dogwood: 4 to 4, with points [625/8, 60, 0] and a total of 245/4
+Cedar wins just past 9/23, 1/2, 5/46
+```
+
+A measurement is decimal text of any length: an optional minus sign, digits, and optionally a point and more digits. So "1,250", "1e3", ".5" and "+5" are refused. A scale's numbers are written the same way. Points are exact fractions, and are never rounded.
+
+| Scale | Points | What it refuses |
+|-|-|-|
+| `:as_given` | The measurement. | |
+| `:marks(top: "10")` | 100 × mark ÷ top. | A top that isn't above 0, and a mark below 0 or above the top. |
+| `:anchored(zero: "60", hundred: "20")` | A straight line between the measurements that earn 0 and 100, either of which may be the larger. Beyond an anchor, that anchor's points, so a worse item may tie with its better. | Equal anchors. |
+| `:share_of_best(:lower)` | 100 × lowest ÷ own. | A measurement of 0 or less. |
+| `:share_of_best(:higher)` | 100 × own ÷ highest. If all are 0, all earn 100. | A negative measurement. |
+| `:worst_to_best(:lower)` or `(:higher)` | 0 for the worst item, 100 for the best, and a straight line between. If all are equal, all earn 100. | |
+
+**Warning: on `:share_of_best` and `:worst_to_best`, adding or removing an item can change the other items' points, and their order.** A bid that can't win may still decide which one does. The other three scales score each item by itself.
+
+`from_measurements` fails with a `MeasurementError`, which is `:bad_scale(criterion, fault)` or `:bad_measurement(item, criterion, fault)`, or with a `ScorecardError` as below. It returns an ordinary `Scorecard`, except that its `items` have only their names, with empty `scores`. Read their points with `points()`, and to change the weights or limits, call `from_measurements` again.
+
 ## What you give it
-**Scores** are Ints, and higher is better, so negate a cost or turn it into points. They're used as given, so put the criteria on comparable scales. For decimals, multiply every score by the same power of ten. An item's total is the weighted sum of its scores, and tied items share the better rank (1, 2, 2, 4).
+**Whole scores** are Ints, and higher is better. They're used as the item's points, so put the criteria on comparable scales, or else give measurements. An item's total is the weighted sum of its points, and tied items share the better rank (1, 2, 2, 4).
 
 **Weights** are given as proportions, and become fractions that add up to 1. A weight may be 0 unless a limit says otherwise.
 
@@ -45,7 +101,7 @@ demo/main.stet is a longer version.
 | `Limit.at_least_as_much("quality", "price")` | Quality counts at least as much as price. Add `times: 2` for twice as much. |
 | `Limit { terms: [Term { criterion: "price", factor: 2 }, Term { criterion: "delivery", factor: 2 }], relation: :at_most, bound: 1 }` | Price and delivery have at most half between them. Any linear limit can be written this way. |
 
-`Scorecard(…)` fails with a `ScorecardError` if a name is repeated or unknown, a count doesn't match, or the current weights break a limit. It's a caller's mistake, and panics, to pass an `out_of`, `times` or `precision` below 1, or the wrong number of weights to `ranks_at` or `leaders_at`.
+`Scorecard(…)` fails with a `ScorecardError` if a name is repeated or unknown, a count doesn't match, or the current weights break a limit. It's a caller's mistake, and panics, to pass an `out_of`, `times` or `precision` below 1, or the wrong number of weights to `totals_at`, `ranks_at` or `leaders_at`.
 
 ## What you get
 | Call | What it returns |
@@ -53,9 +109,10 @@ demo/main.stet is a longer version.
 | `card.ranges(max_steps)` | A `Range` for each item. Its `best` and `worst` each have a `rank` and the `weights` that give it. Its `extent` is `:complete`, or `:partial(bounds)` if a search ran out of steps. The true range is then at least as wide as the one found, and no wider than `bounds`. |
 | `card.nearest_upset(precision)` | An `Upset`, or none if no permitted weights unseat a leader. `tipping_point` is where the rival draws level, and `moved` is how much weight has to move to get there. `winners` rank first at `weights`, which are at most 1/`precision` further (1/1000 by default). It's never partial. |
 | `card.ranks_at(weights)`, `card.leaders_at(weights)` | Every item's rank at those weights, or the names of those that rank first. |
+| `card.points()`, `card.totals_at(weights)` | Every item's points on each criterion, or its total at those weights, as exact fractions. |
 | `card.permits(weights)` | Whether they obey the limits. |
 
-`weights.fractions()` lists the weights, and `fraction.to_float()` is for display. A rank may depend on an exact tie, so rounded weights may not give it.
+`weights.fractions()` lists the weights, and `fraction.to_float()` is for display, and is an infinity if no float is large enough. A rank may depend on an exact tie, so rounded weights may not give it.
 
 ## How it works, and how long it takes
 The permitted weights form a convex region. For each end of an item's range, the search cuts it along the planes where that item ties with a rival, and discards each piece that can't beat the best result so far. Whole numbers of any size settle which side of a plane a point is on, and floats only choose among cuts and weights that would all do. With more than 14 criteria, or limits that give the region more than 1,000 corners, the search instead chooses which rivals to pass, and a linear program says whether any permitted weights do that. The nearest upset comes from exact linear programs, two for each rival.
@@ -74,19 +131,27 @@ With a floor and a ceiling on each of 20 criteria, 20 items take 0.3 s, and 100 
 
 `max_steps` doesn't limit comparing every item with every other, so 10,000 items take some 20 s even if it's 0.
 
+Measurements take longer, as their points have longer numbers, and a step doesn't count how long those are. With prices in pence as shares of the lowest on every criterion, 100 items take 0.14 s on 5 criteria, 3 s on 10 and 35 s on 20. Five items with 3 such measurements of 10,000 digits each take a second, and of 100,000 digits, over 10 s.
+
 ## What's proved
-These hold for every call that returns, with any number of criteria and limits. They rely on the claims of Stet's big integers.
+These hold for every call that returns, with any number of criteria and limits, and with whole scores or measurements. They rely on the claims of Stet's big integers.
 
 **What you give it**
 - `Weights(…)` accepts exactly those proportions that aren't negative and aren't all 0, and keeps them. `Fraction(…)` and `fractions()` keep their values.
 - `at_least`, `at_most`, `exactly` and `at_least_as_much` mean what the table above says. `permits` is true exactly when there's a weight for each criterion and they meet every limit.
 - `Scorecard(…)` refuses only the faults that are listed above, refuses all of those, and keeps what it's given.
 
+**Measurements and points**
+- `from_measurements` refuses only those faults and the bad measurements and scales that are listed above, and refuses all of them. It keeps the names, weights and limits, and gives each measurement exactly the points in the table of scales.
+- On any scale, a better measurement never earns fewer points than a worse one, and equal ones earn equal points.
+- On every scale but `:as_given`, points lie from 0 to 100, and don't change if a criterion's measurements and its scale's numbers are all multiplied by the same positive number.
+- `points()` returns exactly the points that the ranks and upsets go by, and `totals_at` their weighted sums.
+
 **Ranks and ranges**
 - Every rank that's reported is the item's true rank at the weights that come with it, partial or not. Those weights aren't negative, and add up to exactly 1.
 - No permitted weights take an item outside a complete range. So a search that stopped short of the true range is always marked as partial.
 - No permitted weights take it outside a partial range's bounds. Those lie between 1 and the number of items, hold the range that was found, and are wider than it at one end or both.
-- An item that's worse on every criterion ranks strictly below the item that beats it at any weights, and at both ends of their reported ranges.
+- An item with fewer points on every criterion ranks strictly below the item that beats it at any weights, and at both ends of their reported ranges. One with no more points on any criterion never ranks above it in those places.
 - Each range includes the item's current rank.
 
 **Upsets**
@@ -104,8 +169,8 @@ These hold for every call that returns, with any number of criteria and limits. 
 - The work doesn't double with each criterion. That's tested with up to 30 criteria under common kinds of limit, and 100 with none.
 - A search that has enough steps gives a complete range. The proofs would allow a range to be partial, or its bounds to be loose, without need.
 - Fractions and weights are in lowest terms, which `==` relies on, and a range's weights are round where the search finds some that will do.
-- Which error a refusal gives, `to_float()`, and how fractions, weights and ranges are printed.
+- Which error a refusal gives and what it names, `to_float()`, and how fractions, weights and ranges are printed.
 
-The searches are also compared with an independent exact model, with many ties and with scores near the ends of an Int. That covers up to four criteria with up to two limits, five to ten criteria with a floor and a ceiling on each as well, and fifteen criteria for ranges. The model tries every set of rivals, so those larger scorecards have five or six items for ranges, and twelve for upsets. The two kinds of search are compared with each other too. Longer tables are checked by sampling, and by rewriting them in ways that mustn't change their answers.
+The searches are also compared with an independent exact model, with many ties and with scores near the ends of an Int. That covers up to four criteria with up to two limits, five to ten criteria with a floor and a ceiling on each as well, and fifteen criteria for ranges. The model tries every set of rivals, so those larger scorecards have five or six items for ranges, and twelve for upsets. Scorecards of measurements are compared with it on up to three criteria, and fifteen for ranges, and their points with a plain model of the scales. The two kinds of search are compared with each other too. Longer tables are checked by sampling, and by rewriting them in ways that mustn't change their answers.
 
-The claims are at the top of the functions that they're about. Their lemmas are mostly in src/proofs and src/geometry/proofs, and src/geometry/shape.stet says why it's enough to look at a region's corners.
+The claims are at the top of the functions that they're about, and the scales' rules are in src/scale.stet. Their lemmas are mostly in src/proofs and src/geometry/proofs, and src/geometry/shape.stet says why it's enough to look at a region's corners.

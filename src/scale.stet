@@ -14,7 +14,8 @@ pub type Scale =
   | marks(top: Text)
   // The points follow a straight line between the measurements that earn 0 and 100, and stop there.
   | anchored(zero: Text, hundred: Text)
-  // The points are 100 × lowest ÷ own, or 100 × own ÷ highest.
+  // The points are 100 × lowest ÷ own, or 100 × own ÷ highest. On this scale and the next, adding
+  // or removing an item can change the others' points and order.
   | share_of_best(Better)
   // The worst item earns 0, the best earns 100, and the rest lie on the straight line between.
   | worst_to_best(Better)

@@ -176,3 +176,14 @@ test "no answer is rounded, however long and close the measurements are" {
   expect ranges(card) == "A: 1 to 3; B: 1 to 3; C: 1 to 2"
   expect card.nearest_upset()?.winners == some(["C"])
 }
+
+test "on a scale that goes by the items, other items can change two items' order" {
+  scales: List<Scale> = [each(Scale.share_of_best(:lower), :worst_to_best(:lower)), :marks("10")]
+  pair: List<MeasuredItem> = [item("A", ["100", "5"]), item("B", ["150", "8"])]
+  card = card_of(scales, pair)
+  joined = card_of(scales, pair + [item("C", ["1", "0"]), item("D", ["999", "0"])])
+  expect card.ranks_at(card.current) == [1, 2]
+
+  ranks = joined.ranks_at(joined.current)
+  expect ranks[1] < ranks[0]
+}
