@@ -33,6 +33,7 @@ pub type Scorecard {
   // The items' points, in the items' order. Every answer is worked out from these.
   rows: List<Row>,
 }
+  claim @rows.size == @items.size and every at, item in @items { @rows[at].name == item.name }
   claim every row in @rows { row.numerators.size == @criteria.size }
   claim is_permitted(@current, @criteria, @limits)
 
