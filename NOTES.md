@@ -1,7 +1,7 @@
 # Notes
 
 ## Open questions about the spec
-None.
+- How should a report write weights whose rounded percentages would break a limit, give another rank or crown other winners? The ticket asks for the percentages alone, but there rules 1 and 4 outrank it. For now such a list has the exact fractions, and then the percentages: `Upset: B and C at x 999/2500, y 1501/2500 (about x 40.0%, y 60.0%)`. More places wouldn't always do, since a tie or a limit may need exactly a third.
 
 ## Rules that must always hold
 1. Every rank that I'm shown comes with exact weights that obey my limits and give that rank.
@@ -14,6 +14,8 @@ None.
 8. On any scale, a better measurement never earns fewer points than a worse one, and equal measurements earn equal points.
 9. On every scale but "as given", points lie from 0 to 100, and don't change if I multiply a criterion's measurements and its scale's numbers by the same positive number.
 10. A bad measurement or scale is refused with an error, never a panic. A measurement's error names the item and the criterion. A scale's names the criterion, even when there are no items.
+11. The percentages in each of a report's lists add up to exactly 100, and none is negative.
+12. A report's ranks, partial marks and winners are the ones that the ranges and the nearest upset give.
 
 ## Other rules
 - An item's rank is 1 plus the number of items with a strictly higher total, so tied items share the better rank (1, 2, 2, 4). A best rank may be one that's only reached in a tie.
@@ -31,3 +33,4 @@ None.
 - A measurement may have leading zeros, and "-0" is 0.
 - If a scorecard of measurements has several faults, one is reported. Faults in names, counts, weights and limits come first. Then the criteria are taken in order, each one's scale before its measurements.
 - A scorecard of measurements lists its `items` by name alone, with no whole scores.
+- A report writes names as they were given, even if one holds a comma or a line break.
