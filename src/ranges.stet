@@ -13,12 +13,14 @@ pub type Extent = complete | partial(Bounds)
 pub data Bounds { best: Int, worst: Int }
 
 Range is Shown {
-  fn text(self) -> Text {
-    found = "{@item}: {@best.rank} to {@worst.rank}"
-    match @extent {
-      :complete => found
-      :partial(bounds) => "{found} (partial, at widest {bounds.best} to {bounds.worst})"
-    }
+  fn text(self) -> Text { "{@item}: {@best.rank} to {@worst.rank}{@extent.mark()}" }
+}
+
+// What follows a range, wherever it's written.
+fn Extent.mark(self) -> Text {
+  match self {
+    :complete => ""
+    :partial(bounds) => " (partial, at widest {bounds.best} to {bounds.worst})"
   }
 }
 

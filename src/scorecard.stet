@@ -7,6 +7,7 @@ import ./geometry/region { Region }
 import ./geometry/rounding { rounded }
 import ./geometry/vector { Vector, inner, is_weighting, mix, scaled }
 import ./limit { Limit, allows, obeys }
+import ./percentages { Percentages }
 import ./ranking { are_in_order, is_ahead, rank_of, ranks }
 import ./ratio { Ratio, is_decimal, value_of }
 import ./rational { Rational }
@@ -18,7 +19,7 @@ import ./tipping { Tipping, is_overtaken, nearest_tipping }
 import ./weights { Weights }
 import ./wide_search
 
-part measured, ranges, upset, proofs/ranges, proofs/upset
+part measured, ranges, report, upset, proofs/ranges, proofs/upset
 
 // An item has a score for each criterion, and a higher score is better.
 pub data Item { name: Text, scores: List<Int> }

@@ -187,3 +187,17 @@ test "on a scale that goes by the items, other items can change two items' order
   ranks = joined.ranks_at(joined.current)
   expect ranks[1] < ranks[0]
 }
+
+test "a tender's report gives its weights as percentages" {
+  card = tender(bids())
+  expect card.report().join("\n") == """
+    Alder: best 1 at price 40.0%, quality 50.0%, days 10.0%; worst 3 at price 49.0%, quality 30.0%, days 21.0%
+    Birch: best 1 at price 70.0%, quality 30.0%, days 0.0%; worst 3 at price 40.0%, quality 50.0%, days 10.0%
+    Cedar: best 1 at price 30.0%, quality 30.0%, days 40.0%; worst 3 at price 70.0%, quality 30.0%, days 0.0%
+    Dogwood: best 4 at price 40.0%, quality 50.0%, days 10.0%; worst 4 at price 40.0%, quality 50.0%, days 10.0%
+    Upset: Cedar at price 39.1%, quality 50.0%, days 10.9%
+    """
+
+  expect card.report(places: 0)[4] == "Upset: Cedar at price 39%, quality 50%, days 11%"
+  expect card.report(places: 3)[4] == "Upset: Cedar at price 39.121%, quality 49.980%, days 10.899%"
+}
