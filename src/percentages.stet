@@ -29,6 +29,11 @@ pub fn Percentages.new(weights: Weights, places: Size) -> Percentages {
   Percentages { places, units }
 }
 
+// Returns the weights that these percentages are, when they're taken as exact.
+pub fn Percentages.weights(self) -> Weights {
+  Weights.from_big(@units) catch _ { panic("percentages add up to 100, and none is negative") }
+}
+
 // Returns each percentage in decimal, with all its places and no percent sign.
 pub fn Percentages.decimals(self) -> List<Text> { @units.map(count => decimal_of(count, @places)) }
 

@@ -2,24 +2,49 @@ part of scorecard
 
 // Returns a line for each item's range, in the items' order, and then one for the nearest upset.
 // `max_steps` limits the searches as it does for `ranges`, and percentages have `places` decimal
-// places.
+// places. Where they would break a limit, or give another rank or other winners, the line has the
+// exact weights too.
 pub fn Scorecard.report(self, max_steps: Size = default_max_steps, places: Size = 1) -> List<Text> {
   var lines = List<Text>()
-  for range in @ranges(max_steps) {
-    best = "best {range.best.rank} at {@listed(range.best.weights, places)}"
-    worst = "worst {range.worst.rank} at {@listed(range.worst.weights, places)}"
-    lines.push("{range.item}: {best}; {worst}{range.extent.mark()}")
-  }
+  for at, range in @ranges(max_steps) { lines.push(@range_line(at, range, places)) }
 
-  lines.push(match @nearest_upset() {
-    some(upset) => "Upset: {upset.winners.join(" and ")} at {@listed(upset.weights, places)}"
-    none => "Upset: none"
-  })
-
+  lines.push(@upset_line(@nearest_upset(), places))
   lines
 }
 
+fn Scorecard.range_line(self, at: Int, range: Range, places: Size) -> Text {
+  best = @listed(@weights_for_rank(at, range.best, places), places)
+  worst = @listed(@weights_for_rank(at, range.worst, places), places)
+  "{range.item}: best {range.best.rank} at {best}; worst {range.worst.rank} at {worst}"
+    + range.extent.mark()
+}
+
+fn Scorecard.upset_line(self, nearest: Upset?, places: Size) -> Text {
+  upset = nearest else return "Upset: none"
+  "Upset: {upset.winners.join(" and ")} at {@listed(@weights_for_upset(upset, places), places)}"
+}
+
+// Rounds the placing's weights, if they still give that rank to the item at this position.
+fn Scorecard.weights_for_rank(self, at: Int, placing: Placing, places: Size) -> Weights {
+  near = Percentages(placing.weights, places).weights()
+  if @permits(near) and @ranks_at(near)[at] == placing.rank { near } else { placing.weights }
+}
+
+// Rounds the upset's weights, if they still crown the same winners.
+fn Scorecard.weights_for_upset(self, upset: Upset, places: Size) -> Weights {
+  near = Percentages(upset.weights, places).weights()
+  if @permits(near) and @leaders_at(near) == upset.winners { near } else { upset.weights }
+}
+
+// Writes exactly these weights: as percentages if they fit in the places, or else as fractions.
 fn Scorecard.listed(self, weights: Weights, places: Size) -> Text {
-  decimals = Percentages(weights, places).decimals()
-  List.filled_by(@criteria.size, at => "{@criteria[at]} {decimals[at]}%").join(", ")
+  percentages = Percentages(weights, places)
+  rounded_list = @labeled(percentages.decimals().map(number => "{number}%"))
+  if percentages.weights() == weights { return rounded_list }
+
+  "{@labeled(weights.fractions().map(weight => "{weight}"))} (about {rounded_list})"
+}
+
+fn Scorecard.labeled(self, amounts: [Text]) -> Text {
+  List.filled_by(@criteria.size, at => "{@criteria[at]} {amounts[at]}").join(", ")
 }

@@ -1,6 +1,9 @@
 // Reports on whole scores. The tender's report is in measured.tests.
 
 import rankings { Item, Limit, Scorecard, Weights }
+import ./cards { Scale, random_card }
+import ./model
+import ./surveys { Spread, measured_card }
 
 // Names the criteria x, y and z, and the items A, B and C.
 fn lettered(rows: [List<Int>], current: [Int], limits: [Limit] = []) -> Scorecard {
@@ -54,4 +57,130 @@ test "a partial range's line ends with its bounds" {
 
 test "a scorecard with no items has only the last line" {
   expect lettered([], [1, 1]).report() == ["Upset: none"]
+}
+
+test "an upset has exact weights if its percentages wouldn't change the winner" {
+  // All three items tie at 40% and 60%.
+  expect lettered([[9, 2], [3, 6], [3, 6]], [1, 1]).report()[3]
+    == "Upset: B and C at x 999/2500, y 1501/2500 (about x 40.0%, y 60.0%)"
+}
+
+test "an upset has exact weights if its percentages would crown another item" {
+  // B leads only while x has between 50.65% and 50.8%.
+  card = lettered([[0, 5_065], [4_935, 0], [9_855, -5_080]], [1, 1])
+  expect card.report()[3] == "Upset: B at x 50.7%, y 49.3%"
+  expect card.report(places: 0)[3]
+    == "Upset: B at x 1013987/2000000, y 986013/2000000 (about x 51%, y 49%)"
+}
+
+test "a rank has exact weights if its percentages wouldn't give it" {
+  // C only ranks first where all three tie, which no number of places can write.
+  card = lettered([[6, 0], [0, 3], [2, 2]], [1, 1])
+  expect card.report()[2]
+    == "C: best 1 at x 1/3, y 2/3 (about x 33.3%, y 66.7%); worst 2 at x 50.0%, y 50.0%"
+  expect card.report(places: 30)[2].starts_with("C: best 1 at x 1/3, y 2/3 (about x 33.333")
+}
+
+test "a rank has exact weights if its percentages would break a limit" {
+  card = lettered([[1, 2]], [1, 2], [Limit.at_least("x", 1, out_of: 3)])
+  list = "x 1/3, y 2/3 (about x 33.3%, y 66.7%)"
+  expect card.report() == ["A: best 1 at {list}; worst 1 at {list}", "Upset: none"]
+}
+
+// Reads the percentages as a person would, and checks that they add up to 100.
+fn read_percentages(card: Scorecard, list: Str, places: Size) -> Weights {
+  entries = list.split_text(", ").list()
+  expect entries.size == card.criteria.size
+  units = List.filled_by(entries.size, at => {
+    number = entries[at].strip_prefix("{card.criteria[at]} ")?.strip_suffix("%")
+    (before, after) = (number else panic("it's a name and a percentage")).cut('.')
+    expect (after else "").size == places and (after is none) == (places == 0)
+    "{before}{after else ""}".parse_digits(10) else panic("it has only digits")
+  })
+
+  expect units.sum() == 100 * Int(10).pow(places)
+  Weights(units)
+}
+
+// Checks one list of a report, which stands for `exact`. Its percentages have to stand alone just
+// when they're permitted and do the job.
+fn check_list(
+  card: Scorecard,
+  list: Str,
+  exact: Weights,
+  places: Size,
+  does_job: fn(Weights) -> Bool,
+) {
+  (before, about) = list.cut_text(" (about ")
+  read = read_percentages(card, about?.strip_suffix(")") else list, places)
+  expect (about is none) == (model.is_permitted(card, read) and does_job(read))
+
+  if about is not none {
+    expect model.is_permitted(card, exact) and does_job(exact)
+    fractions = exact.fractions()
+    expect before == List.filled_by(fractions.size, at => "c{at} {fractions[at]}").join(", ")
+  }
+
+  // Each percentage is less than a unit of its last place from the exact weight.
+  for at, part in exact.parts {
+    gap = part.mul(read.whole).sub(read.parts[at].mul(exact.whole)).abs()
+    expect gap.mul_int(100 * Int(10).pow(places)).compare(exact.whole.mul(read.whole)) < 0
+  }
+}
+
+fn between(text: Str, start: Str, end: Str) -> Str {
+  text.strip_prefix(start)?.strip_suffix(end) else panic("expected {start}…{end}, not {text}")
+}
+
+fn check_report(card: Scorecard, max_steps: Size, places: Size) {
+  lines = card.report(max_steps, places)
+  expect lines.size == card.items.size + 1
+
+  for at, range in card.ranges(max_steps) {
+    mark = match range.extent {
+      :complete => ""
+      :partial(bounds) => " (partial, at widest {bounds.best} to {bounds.worst})"
+    }
+
+    item = card.items[at]
+    lists = between(lines[at], "{item.name}: best {range.best.rank} at ", mark)
+    (best, worst) = lists.cut_text("; worst {range.worst.rank} at ")
+    for (list, placing) in [
+      (best, range.best),
+      (worst else panic("it has both ends"), range.worst),
+    ] {
+      check_list(card, list, placing.weights, places, weights => {
+        model.rank_at(card, item, weights) == placing.rank
+      })
+    }
+  }
+
+  last = lines[card.items.size]
+  upset = card.nearest_upset() else {
+    expect last == "Upset: none"
+    return
+  }
+
+  list = between(last, "Upset: {upset.winners.join(" and ")} at ", "")
+  check_list(card, list, upset.weights, places, weights => {
+    card.items.all(
+      item => (model.rank_at(card, item, weights) == 1) == upset.winners.has(item.name)
+    )
+  })
+}
+
+type Places = Int where 0 <= it <= 6
+
+test "a report says what the searches found, at weights that bear it out" (
+  seed: u32,
+  scale: Scale,
+  places: Places,
+) {
+  card = random_card(seed, seed % 6, 1 + seed / 6 % 4, scale)
+  check_report(card, if seed / 24 % 2 == 0 { 0 } else { rankings.default_max_steps }, places)
+}
+
+test "so does a report on measurements" (seed: u32, spread: Spread, places: Places) {
+  card = measured_card(seed, 1 + seed % 5, 1 + seed / 5 % 3, spread)
+  check_report(card, rankings.default_max_steps, places)
 }
