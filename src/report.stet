@@ -5,6 +5,8 @@ part of scorecard
 // places. Where they would break a limit, or give another rank or other winners, the line has the
 // exact weights too.
 pub fn Scorecard.report(self, max_steps: Size = default_max_steps, places: Size = 1) -> List<Text> {
+  claim result.size == @rows.size + 1
+
   var lines = List<Text>()
   for at, range in @ranges(max_steps) { lines.push(@range_line(at, range, places)) }
 
@@ -13,6 +15,8 @@ pub fn Scorecard.report(self, max_steps: Size = default_max_steps, places: Size 
 }
 
 fn Scorecard.range_line(self, at: Int, range: Range, places: Size) -> Text {
+  proved require 0 <= at < @rows.size, @gives(range.best, @rows[at]), @gives(range.worst, @rows[at])
+
   best = @listed(@weights_for_rank(at, range.best, places), places)
   worst = @listed(@weights_for_rank(at, range.worst, places), places)
   "{range.item}: best {range.best.rank} at {best}; worst {range.worst.rank} at {worst}"
@@ -20,20 +24,36 @@ fn Scorecard.range_line(self, at: Int, range: Range, places: Size) -> Text {
 }
 
 fn Scorecard.upset_line(self, nearest: Upset?, places: Size) -> Text {
+  proved require if nearest is some(found) { @crowns(found.weights, found.winners) }
+
   upset = nearest else return "Upset: none"
   "Upset: {upset.winners.join(" and ")} at {@listed(@weights_for_upset(upset, places), places)}"
 }
 
 // Rounds the placing's weights, if they still give that rank to the item at this position.
 fn Scorecard.weights_for_rank(self, at: Int, placing: Placing, places: Size) -> Weights {
+  proved require 0 <= at < @rows.size, @gives(placing, @rows[at])
+  claim @gives(Placing { rank: placing.rank, weights: result }, @rows[at])
+
   near = Percentages(placing.weights, places).weights()
   if @permits(near) and @ranks_at(near)[at] == placing.rank { near } else { placing.weights }
 }
 
 // Rounds the upset's weights, if they still crown the same winners.
 fn Scorecard.weights_for_upset(self, upset: Upset, places: Size) -> Weights {
+  proved require @crowns(upset.weights, upset.winners)
+  claim @crowns(result, upset.winners)
+
   near = Percentages(upset.weights, places).weights()
-  if @permits(near) and @leaders_at(near) == upset.winners { near } else { upset.weights }
+  holds = @permits(near) and @unseats_a_leader(near) and @leaders_at(near) == upset.winners
+  if holds { near } else { upset.weights }
+}
+
+// The weights are permitted, and just these items rank first there, in place of a current leader.
+spec fn Scorecard.crowns(self, weights: Weights, winners: [Text]) -> Bool {
+  is_permitted(weights, @criteria, @limits)
+    and winners == leaders_of(@rows, @rows, weights)
+    and @is_upset_by(weights)
 }
 
 // Writes exactly these weights: as percentages if they fit in the places, or else as fractions.
