@@ -90,6 +90,30 @@ A measurement is decimal text of any length: an optional minus sign, digits, and
 
 `from_measurements` fails with a `MeasurementError`, which is `:bad_scale(criterion, fault)` or `:bad_measurement(item, criterion, fault)`, or with a `ScorecardError` as below. It returns an ordinary `Scorecard`, except that its `items` have only their names, with empty `scores`. Read their points with `points()`, and to change the weights or limits, call `from_measurements` again.
 
+## A report in percentages
+Any scorecard can give a report as lines of text, with one for each item's range and a last one for the nearest upset. For the tender above:
+
+```stet
+for line in card.report() { Console.print(line) }
+```
+```
+Alder: best 1 at price 40.0%, quality 50.0%, days 10.0%; worst 3 at price 49.0%, quality 30.0%, days 21.0%
+Birch: best 1 at price 70.0%, quality 30.0%, days 0.0%; worst 3 at price 40.0%, quality 50.0%, days 10.0%
+Cedar: best 1 at price 30.0%, quality 30.0%, days 40.0%; worst 3 at price 70.0%, quality 30.0%, days 0.0%
+Dogwood: best 4 at price 40.0%, quality 50.0%, days 10.0%; worst 4 at price 40.0%, quality 50.0%, days 10.0%
+Upset: Cedar at price 39.1%, quality 50.0%, days 10.9%
+```
+
+`card.report(places: 3)` gives three decimal places, and any number from 0 up will do. `max_steps` limits the searches as it does for `ranges`, and a partial range's line ends with its bounds, as in `(partial, at widest 1 to 3)`. The upset's weights are those just past the tipping point, at the default precision. Several winners are joined by "and", and if there's no upset the line is `Upset: none`.
+
+Each percentage is rounded down. What's left of the 100 then goes, one unit of the last place each, to the criteria that lost the most, and to the earlier of two that lost the same. So thirds are 33.4%, 33.3% and 33.3%.
+
+**You can check any line by the weights that it gives.** If the rounded percentages would break a limit, give another rank or crown other winners, the list has the exact weights first:
+```
+Upset: B and C at x 999/2500, y 1501/2500 (about x 40.0%, y 60.0%)
+```
+Here nobody is unseated at exactly 40% and 60%. With two places the list is just `x 39.96%, y 60.04%`, but no number of places will do for a tie or a limit that needs exactly a third.
+
 ## What you give it
 **Whole scores** are Ints, and higher is better. They're used as the item's points, so put the criteria on comparable scales, or else give measurements. An item's total is the weighted sum of its points, and tied items share the better rank (1, 2, 2, 4).
 
@@ -101,13 +125,14 @@ A measurement is decimal text of any length: an optional minus sign, digits, and
 | `Limit.at_least_as_much("quality", "price")` | Quality counts at least as much as price. Add `times: 2` for twice as much. |
 | `Limit { terms: [Term { criterion: "price", factor: 2 }, Term { criterion: "delivery", factor: 2 }], relation: :at_most, bound: 1 }` | Price and delivery have at most half between them. Any linear limit can be written this way. |
 
-`Scorecard(…)` fails with a `ScorecardError` if a name is repeated or unknown, a count doesn't match, or the current weights break a limit. It's a caller's mistake, and panics, to pass an `out_of`, `times` or `precision` below 1, or the wrong number of weights to `totals_at`, `ranks_at` or `leaders_at`.
+`Scorecard(…)` fails with a `ScorecardError` if a name is repeated or unknown, a count doesn't match, or the current weights break a limit. It's a caller's mistake, and panics, to pass an `out_of`, `times` or `precision` below 1, a negative `max_steps` or `places`, or the wrong number of weights to `totals_at`, `ranks_at` or `leaders_at`.
 
 ## What you get
 | Call | What it returns |
 |-|-|
 | `card.ranges(max_steps)` | A `Range` for each item. Its `best` and `worst` each have a `rank` and the `weights` that give it. Its `extent` is `:complete`, or `:partial(bounds)` if a search ran out of steps. The true range is then at least as wide as the one found, and no wider than `bounds`. |
 | `card.nearest_upset(precision)` | An `Upset`, or none if no permitted weights unseat a leader. `tipping_point` is where the rival draws level, and `moved` is how much weight has to move to get there. `winners` rank first at `weights`, which are at most 1/`precision` further (1/1000 by default). It's never partial. |
+| `card.report(max_steps, places)` | The ranges and the nearest upset as lines of text, with weights as percentages. |
 | `card.ranks_at(weights)`, `card.leaders_at(weights)` | Every item's rank at those weights, or the names of those that rank first. |
 | `card.points()`, `card.totals_at(weights)` | Every item's points on each criterion, or its total at those weights, as exact fractions. |
 | `card.permits(weights)` | Whether they obey the limits. |
@@ -130,6 +155,8 @@ The permitted weights form a convex region. For each end of an item's range, the
 With a floor and a ceiling on each of 20 criteria, 20 items take 0.3 s, and 100 items take 16 s with about half of their ranges partial.
 
 `max_steps` doesn't limit comparing every item with every other, so 10,000 items take some 20 s even if it's 0.
+
+`report` runs `ranges` and `nearest_upset`, and then ranks the items again at each rounded list. That adds about a fifth for 1,000 items, and nearly doubles the time for a long table if `max_steps` is 0.
 
 Measurements take longer, as their points have longer numbers, and a step doesn't count how long those are. With prices in pence as shares of the lowest on every criterion, 100 items take 0.14 s on 5 criteria, 3 s on 10 and 35 s on 20. Five items with 3 such measurements of 10,000 digits each take a second, and of 100,000 digits, over 10 s.
 
@@ -160,6 +187,10 @@ These hold for every call that returns, with any number of criteria and limits, 
 - Every current leader and every one of the `winners` ranks first at `tipping_point`, and `weights` are at most 1/`precision` from there.
 - `leaders_at`, and an upset's `winners`, name exactly the items that rank first at those weights.
 
+**Reports**
+- Percentages are rounded by the rule above. They add up to exactly 100, none is negative, and each is less than a unit of the last place from the exact weight. Each number is written with exactly its value and the places that were asked for.
+- The weights that are chosen for a line, rounded or exact, obey the limits and give its rank, or unseat a leader and crown exactly its winners. Putting the names, ranks, marks and weights together into lines is only tested.
+
 **Checked on every call,** with a panic if it were ever wrong. It's proved that no answer skips these checks.
 - All reported weights obey the limits, and an upset's weights take first place from a current leader.
 - A common factor divides its numbers exactly. The proofs above rest on this check wherever numbers are reduced, since the `gcd` of big integers isn't proved.
@@ -169,6 +200,7 @@ These hold for every call that returns, with any number of criteria and limits, 
 - The work doesn't double with each criterion. That's tested with up to 30 criteria under common kinds of limit, and 100 with none.
 - A search that has enough steps gives a complete range. The proofs would allow a range to be partial, or its bounds to be loose, without need.
 - Fractions and weights are in lowest terms, which `==` relies on, and a range's weights are round where the search finds some that will do.
+- A report's lines have the ranks, partial marks and winners of `ranges` and `nearest_upset`, and have fractions only where the percentages won't do. Random reports are read back and checked against the model below.
 - Which error a refusal gives and what it names, `to_float()`, and how fractions, weights and ranges are printed.
 
 The searches are also compared with an independent exact model, with many ties and with scores near the ends of an Int. That covers up to four criteria with up to two limits, five to ten criteria with a floor and a ceiling on each as well, and fifteen criteria for ranges. The model tries every set of rivals, so those larger scorecards have five or six items for ranges, and twelve for upsets. Scorecards of measurements are compared with it on up to three criteria, and fifteen for ranges, and their points with a plain model of the scales. The two kinds of search are compared with each other too. Longer tables are checked by sampling, and by rewriting them in ways that mustn't change their answers.

@@ -27,4 +27,6 @@ fn main() {
   if card.nearest_upset() is some(upset) {
     Console.print("{upset.winners.join(" and ")} wins just past {upset.tipping_point}")
   }
+
+  for line in card.report() { Console.print(line) }
 }

@@ -26,6 +26,14 @@ fn main() {
   check("{upset.moved}", "1120249553072239/18902312409067373")
   check(upset.winners.join(" and "), "10")
   if Clock.monotonic() - start >= 10s { panic("it took 10 seconds or more") }
+
+  report = card.report(places: 1_000)
+  check("{report.size}", "201")
+  for at, range in ranges {
+    check(report[at].cut_text(" at ").0, "{range.item}: best {range.best.rank}")
+  }
+
+  check(report[200].cut_text(" at ").0, "Upset: 10")
 }
 
 fn item(k: Int) -> MeasuredItem {
