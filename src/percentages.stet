@@ -63,11 +63,12 @@ pub fn Percentages.new(weights: Weights, places: Size) -> Percentages {
   prove is_by_loss(order, lost)
 
   spare = left.to_int() else panic("each criterion lost less than a unit")
+
+  // The spare units are just what was lost in all.
   prove lost.sum() == spare * weights.whole.value()
   proof only_losers_gain(order, lost, spare, weights.whole.value())
   spec floors = units
   for done, at in order[..spare] {
-    invariant units.size == floors.size
     invariant units.sum(count => count.value()) == floors.sum(count => count.value()) + done
     invariant every k in 0..units.size {
       units[k].value() == floors[k].value() + Int(order[..done].has(k))

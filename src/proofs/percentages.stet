@@ -19,8 +19,6 @@ proof fn only_losers_gain(order: [Int], losses: [Int], spare: Int, unit: Int) {
   claim 0 <= spare <= order.size, every place in 0..spare { losses[order[place]] > 0 }
 
   enough_losers(losses, unit)
-  prove spare <= losses.count(loss => loss > 0)
-  prove order.count(at => losses[at] > 0) == losses.count(loss => loss > 0)
   prove every place in 0..spare { losses[order[place]] > 0 } by {
     losers_come_first(order, losses, place)
   }
@@ -30,11 +28,7 @@ proof fn losers_come_first(order: [Int], losses: [Int], place: Int) {
   require is_by_loss(order, losses), 0 <= place < order.size
   claim losses[order[place]] > 0 or order.count(at => losses[at] > 0) <= place
 
-  if losses[order[place]] <= 0 {
-    prove every at in order[place..] { losses[at] <= 0 }
-    prove order[place..].count(at => losses[at] > 0) == 0
-    prove order == order[..place] + order[place..]
-  }
+  if losses[order[place]] <= 0 { prove order[place..].count(at => losses[at] > 0) == 0 }
 }
 
 proof fn first_lost_most(order: [Int], losses: [Int], spare: Int) {
@@ -45,8 +39,6 @@ proof fn first_lost_most(order: [Int], losses: [Int], spare: Int) {
         losses[up] > losses[down] or (losses[up] == losses[down] and up < down)
       }
     }
-  } by {
-    prove order.has(down)
   }
 }
 
