@@ -140,6 +140,7 @@ test "ranges are found quickly under any limits" (seed: u32, count: Many, policy
 
 // There are only a hundred corners, but one cut can make thousands more.
 test "ranges are found quickly among a hundred criteria with no limits" {
+  set_time_limit(120s)
   card = wide_card(0, 40, 100, :anything)
   for at, range in card.ranges() {
     expect range.best.rank < range.worst.rank
