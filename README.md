@@ -175,21 +175,24 @@ These hold for every call that returns, with any number of criteria and limits, 
 - `points()` returns exactly the points that the ranks and upsets go by, and `totals_at` their weighted sums.
 
 **Ranks and ranges**
-- Every rank that's reported is the item's true rank at the weights that come with it, partial or not. Those weights aren't negative, and add up to exactly 1.
+- Each end of a range is the item's true rank at the weights that come with it, partial or not. Those weights aren't negative, and add up to exactly 1.
 - No permitted weights take an item outside a complete range. So a search that stopped short of the true range is always marked as partial.
 - No permitted weights take it outside a partial range's bounds. Those lie between 1 and the number of items, hold the range that was found, and are wider than it at one end or both.
-- An item with fewer points on every criterion ranks strictly below the item that beats it at any weights, and at both ends of their reported ranges. One with no more points on any criterion never ranks above it in those places.
+- An item with fewer points on every criterion ranks strictly below the item that beats it at any weights, and at both ends of their ranges. If it's level on some criteria and behind on the rest, it may tie, but never ranks above.
 - Each range includes the item's current rank.
 
 **Upsets**
-- `nearest_upset` returns none only if no permitted weights unseat a leader.
+- `nearest_upset` returns none only if no permitted weights unseat a leader. A rival has to pass a leader to unseat it, so one may still be able to tie for first.
 - `moved` is the weight that moves from the current weights to `tipping_point`, and no permitted weights unseat a leader by moving less.
 - Every current leader and every one of the `winners` ranks first at `tipping_point`, and `weights` are at most 1/`precision` from there.
 - `leaders_at`, and an upset's `winners`, name exactly the items that rank first at those weights.
 
 **Reports**
-- Percentages are rounded by the rule above. They add up to exactly 100, none is negative, and each is less than a unit of the last place from the exact weight. Each number is written with exactly its value and the places that were asked for.
-- The weights that are chosen for a line, rounded or exact, obey the limits and give its rank, or unseat a leader and crown exactly its winners. Putting the names, ranks, marks and weights together into lines is only tested.
+
+These are proved of a report's pieces. Putting the pieces together into lines is only tested.
+- Weights are rounded to percentages by the rule above. The percentages add up to exactly 100, none is negative, and each is less than a unit of the last place from the exact weight.
+- Each percentage is written with exactly its rounded value, to the places that were asked for.
+- The weights for a rank obey the limits and give that rank. The weights for the upset obey the limits, unseat a leader and crown exactly its winners. Where a list has fractions, this is true of the fractions, and not of the percentages after "about".
 
 **Checked on every call,** with a panic if it were ever wrong. It's proved that no answer skips these checks.
 - All reported weights obey the limits, and an upset's weights take first place from a current leader.
@@ -197,10 +200,10 @@ These hold for every call that returns, with any number of criteria and limits, 
 
 **Only tested:**
 - Calls end, and without a panic. The linear programs end by Bland's rule, which is tested on programs that cycle without it.
-- The work doesn't double with each criterion. That's tested with up to 30 criteria under common kinds of limit, and 100 with none.
+- The work doesn't double with each criterion. That's tested on whole scores, with up to 30 criteria under common kinds of limit, and 100 with none.
 - A search that has enough steps gives a complete range. The proofs would allow a range to be partial, or its bounds to be loose, without need.
 - Fractions and weights are in lowest terms, which `==` relies on, and a range's weights are round where the search finds some that will do.
-- A report's lines have the ranks, partial marks and winners of `ranges` and `nearest_upset`, and have fractions only where the percentages won't do. Random reports are read back and checked against the model below.
+- A report's lines have the ranks, partial marks, winners and weights of `ranges` and `nearest_upset`. The proofs alone would let its upset be at weights far from the nearest. A list has fractions only where the percentages won't do. Random reports are read back and checked against the model below.
 - Which error a refusal gives and what it names, `to_float()`, and how fractions, weights and ranges are printed.
 
 The searches are also compared with an independent exact model, with many ties and with scores near the ends of an Int. That covers up to four criteria with up to two limits, five to ten criteria with a floor and a ceiling on each as well, and fifteen criteria for ranges. The model tries every set of rivals, so those larger scorecards have five or six items for ranges, and twelve for upsets. Scorecards of measurements are compared with it on up to three criteria, and fifteen for ranges, and their points with a plain model of the scales. The two kinds of search are compared with each other too. Longer tables are checked by sampling, and by rewriting them in ways that mustn't change their answers.
