@@ -1,0 +1,39 @@
+// Long tables with many ties or zeros. These have no `set_time_limit`, so that the usual limit on a
+// test's steps bounds the work.
+
+import rankings { Range, Scorecard }
+import ./cards { card_of }
+
+// About 70% of the scores are 0, as counts of prizes might be.
+fn prizes(item_count: Size, criterion_count: Size) -> Scorecard {
+  var x = 1
+  rows = List.filled_by(item_count, _ => List.filled_by(criterion_count, _ => {
+    x = x * 48_271 % 2_147_483_647
+    max(x % 67 - 46, 0)
+  }))
+
+  card_of(rows, List.filled(criterion_count, 1))
+}
+
+fn expect_ranges(ranges: [Range], first: Str, best_total: Int, worst_total: Int) {
+  expect ranges.count(range => range.extent is :partial(_)) == 0
+  expect ranges[..3].map(range => "{range}").join("; ") == first
+  expect ranges.sum(range => range.best.rank) == best_total
+  expect ranges.sum(range => range.worst.rank) == worst_total
+}
+
+test "a thousand items that mostly score 0 have complete ranges" {
+  first = "i0: 276 to 635; i1: 31 to 501; i2: 208 to 587"
+  expect_ranges(prizes(1_000, 3).ranges(), first, 172_108, 556_181)
+}
+
+test "so do two hundred such items on five criteria" {
+  first = "i0: 10 to 151; i1: 40 to 160; i2: 43 to 160"
+  expect_ranges(prizes(200, 5).ranges(), first, 4_686, 29_779)
+}
+
+test "ten thousand items that pass or fail have complete ranges" {
+  card = card_of(List.filled_by(10_000, at => List.filled_by(2, k => (at >> k) & 1)), [1, 1])
+  ends = ["5001 to 7501", "1 to 5001", "1 to 5001", "1 to 1"]
+  for at, range in card.ranges() { expect "{range}" == "i{at}: {ends[at % 4]}" }
+}
