@@ -10,8 +10,9 @@ pub fn card_of(rows: [List<Int>], current: [Int], limits: [Limit] = []) -> Score
   Scorecard(criteria, items, Weights(current), limits)
 }
 
-// A coarse scale makes many ties, and the widest one outgrows an i128 at the first cut.
-pub type Scale = coarse | percent | widest
+// A coarse scale makes many ties, and the widest one outgrows an i128 at the first cut. On a sparse
+// one, most scores are 0.
+pub type Scale = coarse | percent | widest | sparse
 
 pub fn random_card(seed: Int, item_count: Size, criterion_count: Size, scale: Scale) -> Scorecard {
   var rng = random.new(seed)
@@ -77,6 +78,7 @@ fn score(edit rng: random.Rng, scale: Scale) -> Int {
     :percent => rng.below(101)
     // These are near a coarse scale's scores, so floats see ties where there are none.
     :widest => (rng.below(4) - 2) * ((1 << 62) - 2) + rng.below(5) - 2
+    :sparse => max(rng.below(100) - 79, 0)
   }
 }
 

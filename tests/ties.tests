@@ -1,8 +1,8 @@
 // Long tables with many ties or zeros. These have no `set_time_limit`, so that the usual limit on a
 // test's steps bounds the work.
 
-import rankings { Range, Scorecard }
-import ./cards { card_of }
+import rankings { Item, Range, Scorecard }
+import ./cards { Scale, card_of, random_card }
 
 // About 70% of the scores are 0, as counts of prizes might be.
 fn prizes(item_count: Size, criterion_count: Size) -> Scorecard {
@@ -36,4 +36,46 @@ test "ten thousand items that pass or fail have complete ranges" {
   card = card_of(List.filled_by(10_000, at => List.filled_by(2, k => (at >> k) & 1)), [1, 1])
   ends = ["5001 to 7501", "1 to 5001", "1 to 5001", "1 to 1"]
   for at, range in card.ranges() { expect "{range}" == "i{at}: {ends[at % 4]}" }
+}
+
+// Returns the least power of two steps with which every range is complete.
+fn steps_needed(card: Scorecard) -> Size {
+  var steps: Size = 1 << 10
+  while card.ranges(steps).any(range => range.extent is :partial(_)) { steps *= 2 }
+
+  steps
+}
+
+fn unlimited(seed: Int, item_count: Size, criterion_count: Size, scale: Scale) -> Scorecard {
+  card = random_card(seed, item_count, criterion_count, scale)
+  Scorecard(card.criteria, card.items, card.current)
+}
+
+test "ties and zeros take no more steps than scores that seldom tie" {
+  (seed, criterion_count) = (each(0..4), each(2..=4))
+  steps = steps_needed(unlimited(seed, 150, criterion_count, :percent))
+  for scale in [Scale.coarse, :sparse] {
+    for range in unlimited(seed, 150, criterion_count, scale).ranges(steps) {
+      expect range.extent is :complete
+    }
+  }
+}
+
+test "they leave no range partial where there are too many criteria to list corners" {
+  for range in unlimited(each(0..8), 40, 15, each(Scale.coarse, :sparse)).ranges() {
+    expect range.extent is :complete
+  }
+}
+
+// Each rival that was ahead of an item stands for all of its copies.
+test "listing every item many times only spreads out the ranks" (seed: u32, scale: Scale) {
+  (card, copies) = (random_card(seed, 5, each(2, 3, 5, 15), scale), 20)
+  items = List.filled_by(5 * copies, at => Item { ..card.items[at % 5], name: "i{at}" })
+  once = card.ranges()
+  repeated = Scorecard(card.criteria, items, card.current, card.limits)
+  for at, range in repeated.ranges(copies * steps_needed(card)) {
+    expect range.extent is :complete
+    expect range.best.rank == 1 + copies * (once[at % 5].best.rank - 1)
+    expect range.worst.rank == 1 + copies * (once[at % 5].worst.rank - 1)
+  }
 }
