@@ -3,7 +3,7 @@
 
 import ./geometry/plane { Plane, Point }
 import ./geometry/region { Region }
-import ./geometry/shape { corner_reaches_down, cut_keeps_walls }
+import ./geometry/shape { corner_reaches_down, cut_keeps_walls, rises_with_floor }
 import ./geometry/vector { Vector, flip_negates, inner, scaled }
 
 part proofs/search
@@ -29,8 +29,9 @@ pub data Outcome {
 }
 
 // A piece of the region that's still to be searched. It has `misses` planes that count against all
-// of it, and `open` lists those that only some of it misses.
-type Piece { region: Region, misses: Int, open: List<Int> }
+// of it, and `open` lists those that only some of it misses. `touching` has the positions in `open`
+// of those that it only passes on its boundary.
+type Piece { region: Region, misses: Int, open: List<Int>, touching: List<Int> }
 
 type Search {
   planes: [Plane],
@@ -60,7 +61,7 @@ pub fn fewest_misses(
 
   var search = Search { planes, on_plane, fewest: to_beat }
   all = List.filled_by(planes.size, at => at)
-  search.examine(region, 0, all)
+  search.examine(region, 0, all, floor: none)
 
   while search.pieces.peek()?.misses is some(least) and least < search.fewest {
     invariant every x: Vector {
@@ -107,8 +108,8 @@ fn Search.divide(edit self, take piece: Piece) {
   chosen = piece.open.swap_remove(cut)
   halves = piece.region.split(@planes[chosen])
   proof halves_cover(whole, cut, halves.below, halves.above, @planes, @on_plane)
-  @examine(halves.below, piece.misses, piece.open)
-  @examine(halves.above, piece.misses + 1, piece.open)
+  @examine(halves.below, piece.misses, piece.open, floor: none)
+  @examine(halves.above, piece.misses + 1, piece.open, floor: chosen)
 }
 
 // Returns the position in `piece.open` of the plane to cut along. Any would give the right answer.
@@ -116,6 +117,8 @@ fn Search.divide(edit self, take piece: Piece) {
 // better to take a plane that most of the piece misses, since that side is soon discarded. The
 // blend of the two was tuned on the benchmark.
 fn Search.choose_cut(self, piece: Piece) -> Int {
+  if @widest_touch(piece) is some(cut) { return cut }
+
   criterion_count = F64(piece.region.corners[0].point.parts.size)
   ideal = criterion_count / (F64(@fewest - piece.misses) + 2.0 * criterion_count)
   chosen = piece.open.find_min_by(at => {
@@ -124,6 +127,17 @@ fn Search.choose_cut(self, piece: Piece) -> Int {
   })
 
   chosen else panic("a piece with no open planes was kept")
+}
+
+// Where scores tie, many planes touch a piece on the same face, and keep its count of misses far
+// too low. A cut along one of them parts that face from the rest, which then misses them all. If
+// they're few beside the misses that the piece has to spare, that isn't yet worth a cut.
+fn Search.widest_touch(self, piece: Piece) -> Int? {
+  if 4 * piece.touching.size < @fewest - piece.misses { return none }
+
+  piece.touching.max_by(at => {
+    piece.region.corners.count(corner => @planes[piece.open[at]].side(corner.point) == 0)
+  })
 }
 
 // Returns roughly how far the region's middle is above the plane, as a share of the region's
@@ -140,23 +154,31 @@ fn offset_from(plane: Plane, region: Region) -> F64? {
 }
 
 // Settles what it can of the planes that were open, tries one point, and keeps the piece if it
-// might hold a better one.
-fn Search.examine(edit self, take region: Region, earlier_misses: Int, unsettled: [Int]) {
+// might hold a better one. If there's a `floor`, the piece only stands for points that miss that
+// plane, since the other half of the cut has the rest.
+fn Search.examine(
+  edit self,
+  take region: Region,
+  earlier_misses: Int,
+  unsettled: [Int],
+  floor: Int?,
+) {
   proved require earlier_misses >= 0
   claim identical(@planes, old @planes), @on_plane == old @on_plane
   claim every x: Vector {
     if (old self).covers(x.entries)
-        or is_counted_fairly(x.entries, region, earlier_misses, unsettled, @planes, @on_plane) {
+        or (is_counted_fairly(x.entries, region, earlier_misses, unsettled, @planes, @on_plane)
+          and misses_floor(x.entries, floor, @planes, @on_plane)) {
       @covers(x.entries)
     }
   }
 
   @steps += region.corners.size * unsettled.size
-  var misses = earlier_misses, open = List<Int>()
+  var misses = earlier_misses, open = List<Int>(), touching = List<Int>()
   open.reserve(unsettled.size)
   for done, at in unsettled {
     invariant every x: Vector {
-      if region.shape.holds(x.entries) {
+      if region.shape.holds(x.entries) and misses_floor(x.entries, floor, @planes, @on_plane) {
         misses
             + count_among(x.entries, open, @planes, @on_plane)
             + count_among(x.entries, unsettled[done..], @planes, @on_plane)
@@ -166,10 +188,14 @@ fn Search.examine(edit self, take region: Region, earlier_misses: Int, unsettled
 
     if misses >= @fewest { return }
 
-    match verdict(region, @planes[at], @on_plane) {
+    match @verdict(region, @planes[at], floor) {
       :passes => {}
       :misses => misses += 1
       :open => open.push(at)
+      :touches => {
+        touching.push(open.size)
+        open.push(at)
+      }
     }
   }
 
@@ -182,30 +208,52 @@ fn Search.examine(edit self, take region: Region, earlier_misses: Int, unsettled
 
   if count < @fewest { (@fewest, @best) = (count, point) }
   if misses < @fewest {
-    @pieces.push(Piece { region, misses, open }, is_more_promising)
+    @pieces.push(Piece { region, misses, open, touching }, is_more_promising)
   }
 }
 
 pub fn is_miss(side: Int, on_plane: OnPlane) -> Bool { side + Int(on_plane is :misses) > 0 }
 
-type Verdict = passes | misses | open
+type Verdict = passes | misses | open | touches
 
 // If being on a plane is a miss, the best points fill an open set, so a piece's boundary can be
-// ignored. Otherwise the best point may be a lone corner, and a plane that only touches stays open.
-fn verdict(region: Region, plane: Plane, on_plane: OnPlane) -> Verdict {
+// ignored. Otherwise the best point may be a lone corner, so a plane that only touches isn't
+// settled.
+fn Search.verdict(self, region: Region, plane: Plane, floor: Int?) -> Verdict {
   claim if result is :misses {
     every x: Vector {
-      if region.shape.holds(x.entries) { misses_plane(x.entries, plane, on_plane) }
+      if region.shape.holds(x.entries) and misses_floor(x.entries, floor, @planes, @on_plane) {
+        misses_plane(x.entries, plane, @on_plane)
+      }
     }
   }
 
   var lowest = 1, highest = -1
   for corner in region.corners {
+    invariant lowest >= 0 or highest <= 0
+
     side = plane.side(corner.point)
     (lowest, highest) = (min(lowest, side), max(highest, side))
     if lowest < 0 < highest { return :open }
   }
 
   proof no_point_is_lower(region, plane.vector(), lowest)
-  if is_miss(lowest, on_plane) { :misses } else if highest <= 0 { :passes } else { :open }
+  if is_miss(lowest, @on_plane) { return :misses }
+  if highest <= 0 { return :passes }
+
+  is_missed = floor is some(cut) and only_touches_on(@planes[cut], region, plane)
+  if is_missed { :misses } else { :touches }
+}
+
+// Returns true if the region is nowhere below the plane, and only touches it on or below `floor`.
+fn only_touches_on(floor: Plane, region: Region, plane: Plane) -> Bool {
+  claim every x: Vector {
+    if result and region.shape.holds(x.entries) and inner(floor.vector(), x.entries) > 0 {
+      inner(plane.vector(), x.entries) > 0
+    }
+  } by {
+    rises_with_floor(region.shape, region.points(), x.entries, floor.vector(), plane.vector())
+  }
+
+  region.corners.all(corner => plane.side(corner.point) >= max(floor.side(corner.point), 0))
 }

@@ -23,6 +23,11 @@ spec fn is_counted_fairly(
     and misses + count_among(x, open, planes, on_plane) <= miss_count(x, planes, on_plane)
 }
 
+spec fn misses_floor(x: [Int], floor: Int?, planes: [Plane], on_plane: OnPlane) -> Bool {
+  at = floor else return true
+  0 <= at < planes.size and misses_plane(x, planes[at], on_plane)
+}
+
 pub spec fn count_among(x: [Int], open: [Int], planes: [Plane], on_plane: OnPlane) -> Int {
   claim result >= 0
 
@@ -49,7 +54,8 @@ proof fn halves_cover(
   claim every x: Vector {
     if whole.covers(x.entries, planes, on_plane) {
       is_counted_fairly(x.entries, below, whole.misses, open, planes, on_plane)
-        or is_counted_fairly(x.entries, above, whole.misses + 1, open, planes, on_plane)
+        or (is_counted_fairly(x.entries, above, whole.misses + 1, open, planes, on_plane)
+          and misses_plane(x.entries, planes[whole.open[cut]], on_plane))
     }
   } by {
     flip_negates(wall, x.entries)
