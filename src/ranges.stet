@@ -59,7 +59,8 @@ pub fn Scorecard.ranges(self, max_steps: Size = default_max_steps) -> List<Range
     for corner in listed.corners { @try_weights(space.weights_at(corner.point), edit seen) }
   }
 
-  for at in 0..@rows.size {
+  // Items with the same points have the same rank at any weights, so one search does for them all.
+  for at, first in first_twins(@rows) {
     invariant @is_sound(seen), bounds.size == at
     invariant every done in 0..at {
       @confines(bounds[done], @rows[done])
@@ -67,7 +68,12 @@ pub fn Scorecard.ranges(self, max_steps: Size = default_max_steps) -> List<Range
         and bounds[done].worst <= @rows.size
     }
 
-    bounds.push(@search_both_ends(at, region, limits, max_steps, edit seen))
+    if first < at {
+      proof twins_are_confined(self, bounds[first], @rows[first], @rows[at])
+      bounds.push(bounds[first])
+    } else {
+      bounds.push(@search_both_ends(at, region, limits, max_steps, edit seen))
+    }
   }
 
   List.filled_by(@rows.size, at => {

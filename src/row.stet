@@ -55,3 +55,24 @@ pub fn Row.points(self) -> List<Fraction> {
   denominator = @denominator.to_big()
   @numerators.map(numerator => Fraction(numerator.to_big(), denominator))
 }
+
+pub spec fn Row.is_twin_of(self, other: Row) -> Bool {
+  @numerators == other.numerators and @denominator == other.denominator
+}
+
+// Returns, for each row, the position of the first row with the same points, which may be its own.
+pub fn first_twins(rows: [Row]) -> List<Int> {
+  claim result.size == rows.size
+  claim every at, first in result { 0 <= first <= at and rows[at].is_twin_of(rows[first]) }
+
+  var firsts = List<Int>(), seen = Map<(List<Number>, Number), Int>()
+  for at, row in rows {
+    invariant every points, first in seen {
+      0 <= first < at and points == (rows[first].numerators, rows[first].denominator)
+    }
+
+    firsts.push(seen.get_or_insert((row.numerators, row.denominator), at))
+  }
+
+  firsts
+}

@@ -11,7 +11,7 @@ import ./percentages { Percentages }
 import ./ranking { are_in_order, is_ahead, rank_of, ranks }
 import ./ratio { Ratio, is_decimal, value_of }
 import ./rational { Rational }
-import ./row { Row }
+import ./row { Row, first_twins }
 import ./scale { Fault, Rule, Scale }
 import ./search { OnPlane, Outcome, miss_count }
 import ./space { is_within }
