@@ -3,7 +3,9 @@
 
 import ./geometry/number { Number }
 import ./geometry/plane { Plane, Point }
-import ./geometry/vector { Vector, flip_negates, inner, inner_of_ones, scaled }
+import ./geometry/vector {
+  Vector, flip_negates, inner, inner_of_ones, inner_rises, is_weighting, scaled,
+}
 import ./search { OnPlane, Outcome, count_among, is_miss, miss_count, misses_plane }
 import ./space { is_within }
 import ./witness { find_witness, is_witness }
@@ -71,7 +73,7 @@ pub fn fewest_misses(
 }
 
 fn is_more_promising(a: Branch, b: Branch) -> Bool {
-  (a.misses, a.open.size) < (b.misses, b.open.size)
+  (a.misses, -a.passed.size) < (b.misses, -b.passed.size)
 }
 
 fn Search.divide_first(edit self) {
@@ -86,7 +88,8 @@ fn Search.divide_first(edit self) {
   @divide(branch)
 }
 
-// Takes a plane that the branch's point misses. One half has to pass it, and the other gives it up.
+// One half has to pass the cut. The other misses it, so it gives up on every plane that's at least
+// as high, such as those of rivals with the same scores.
 fn Search.divide(edit self, take branch: Branch) {
   proved require branch.misses >= 0
   claim @has_same_task(old self)
@@ -97,28 +100,73 @@ fn Search.divide(edit self, take branch: Branch) {
     }
   }
 
-  spec whole = branch
   cut = @choose_cut(branch)
-  passed = branch.passed + [@planes[branch.open.swap_remove(cut)]]
+  passed = branch.passed + [cut]
+  open = @open_after_missing(cut, branch)
+  misses = branch.misses + branch.open.size - open.size
   @steps += @steps_to_divide(passed.size)
-  proof halves_cover(whole, cut, passed, @planes, @on_plane)
 
   if find_passing(@limits, passed, @on_plane, @criterion_count) is some(point) {
     @examine(Branch { passed, point, misses: branch.misses, open: branch.open })
   }
 
-  branch.misses += 1
-  @branches.push(branch, is_more_promising)
+  @branches.push(Branch { ..branch, misses, open }, is_more_promising)
 }
 
-// Returns the position in `branch.open` of the plane that its point misses by the most. That one is
-// the likeliest to be out of reach, which ends a half at once.
-fn Search.choose_cut(self, branch: Branch) -> Int {
-  chosen = branch.open.find_max_by(at => {
+// Leaves out the open planes that are missed wherever the cut is.
+fn Search.open_after_missing(self, cut: Plane, branch: Branch) -> List<Int> {
+  claim result.size <= branch.open.size
+  claim every x: Vector {
+    if is_weighting(x.entries) and misses_plane(x.entries, cut, @on_plane) {
+      x.entries.size != cut.factors.size
+        or count_among(x.entries, result, @planes, @on_plane) + branch.open.size - result.size
+          == count_among(x.entries, branch.open, @planes, @on_plane)
+    }
+  }
+
+  var open = List<Int>()
+  for done, at in branch.open {
+    invariant open.size <= done
+    invariant every x: Vector {
+      if is_weighting(x.entries) and misses_plane(x.entries, cut, @on_plane) {
+        x.entries.size != cut.factors.size
+          or count_among(x.entries, open, @planes, @on_plane) + done - open.size
+            == count_among(x.entries, branch.open[..done], @planes, @on_plane)
+      }
+    }
+
+    if not is_as_high(@planes[at], cut) { open.push(at) }
+  }
+
+  open
+}
+
+// Returns true if no factor of the plane is below the other's.
+fn is_as_high(plane: Plane, other: Plane) -> Bool {
+  require plane.factors.size == other.factors.size
+  claim every x: Vector {
+    if result and is_weighting(x.entries) and x.entries.size == other.factors.size {
+      inner(other.vector(), x.entries) <= inner(plane.vector(), x.entries)
+    }
+  } by {
+    inner_rises(other.vector(), plane.vector(), x.entries)
+  }
+
+  for at, factor in plane.factors {
+    if factor.compare(other.factors[at]) < 0 { return false }
+  }
+
+  true
+}
+
+// Returns the open plane that the branch's point misses by the most. That one is the likeliest to
+// be out of reach, which ends a half at once.
+fn Search.choose_cut(self, branch: Branch) -> Plane {
+  chosen = branch.open.max_by(at => {
     (is_miss(@planes[at].side(branch.point), @on_plane), @planes[at].rough_height(branch.point))
   })
 
-  chosen else panic("a branch with no open planes can't beat its own point")
+  @planes[chosen else panic("a branch with no open planes can't beat its own point")]
 }
 
 // An estimate, which makes a step take about as long as one of search.stet's. A linear program

@@ -100,6 +100,15 @@ pub proof fn inner_of_nonnegatives(f: [Int], u: [Int]) {
   if f.size > 0 { inner_of_nonnegatives(f[..f.size - 1], u[..f.size - 1]) }
 }
 
+pub proof fn inner_rises(f: [Int], g: [Int], u: [Int]) {
+  require f.size == g.size == u.size
+  require every at in 0..u.size { u[at] == 0 or (u[at] > 0 and f[at] <= g[at]) }
+  claim inner(f, u) <= inner(g, u)
+
+  last = u.size - 1
+  if last >= 0 { inner_rises(f[..last], g[..last], u[..last]) }
+}
+
 pub proof fn flip_negates(f: [Int], u: [Int]) {
   require f.size == u.size
   claim inner(scaled(-1, f), u) == -inner(f, u)

@@ -34,26 +34,6 @@ spec fn passes_all(x: [Int], planes: [Plane], on_plane: OnPlane) -> Bool {
   every plane in planes { not misses_plane(x, plane, on_plane) }
 }
 
-proof fn halves_cover(
-  whole: Branch,
-  cut: Int,
-  passed: [Plane],
-  planes: [Plane],
-  on_plane: OnPlane,
-) {
-  require 0 <= cut < whole.open.size, 0 <= whole.open[cut] < planes.size
-  require identical(passed, whole.passed + [planes[whole.open[cut]]])
-
-  spec open = whole.open.swap_removed(cut)
-
-  claim every x: Vector {
-    if whole.covers(x.entries, planes, on_plane) {
-      is_counted_fairly(x.entries, passed, whole.misses, open, planes, on_plane)
-        or is_counted_fairly(x.entries, whole.passed, whole.misses + 1, open, planes, on_plane)
-    }
-  }
-}
-
 proof fn passing_is_witness(
   limits: [Plane],
   planes: [Plane],
