@@ -1,7 +1,7 @@
 // Does the job of search.stet where there are too many corners to list. It branches on whether a
 // plane is passed, and a linear program says whether any permitted weights pass all those chosen.
 
-import ./geometry/number { Number }
+import ./geometry/number { Number, unit }
 import ./geometry/plane { Plane, Point }
 import ./geometry/vector {
   Vector, flip_negates, inner, inner_of_ones, inner_rises, is_weighting, scaled,
@@ -12,9 +12,10 @@ import ./witness { find_witness, is_witness }
 
 part proofs/wide_search
 
-// The weights that pass each plane in `passed`, of which `point` is one. The branch has given up on
-// `misses` planes, and `open` lists the rest.
-type Branch { passed: List<Plane>, point: Point, misses: Int, open: List<Int> }
+// The weights that pass each plane in `passed`, of which `point` is one. That leaves no weight for
+// a criterion that isn't `in_play`. The branch has given up on `misses` planes, and `open` lists
+// the rest.
+type Branch { passed: List<Plane>, in_play: List<Int>, point: Point, misses: Int, open: List<Int> }
 
 type Search {
   limits: [Plane],
@@ -55,7 +56,8 @@ pub fn fewest_misses(
   }
 
   all = List.filled_by(planes.size, at => at)
-  search.examine(Branch { passed: [], point: start, misses: 0, open: all })
+  in_play = List.filled_by(start.parts.size, at => at)
+  search.examine(Branch { passed: [], in_play, point: start, misses: 0, open: all })
 
   while search.branches.peek()?.misses is some(least) and least < search.fewest {
     invariant every x: Vector {
@@ -107,7 +109,8 @@ fn Search.divide(edit self, take branch: Branch) {
   @steps += @steps_to_divide(passed.size)
 
   if find_passing(@limits, passed, @on_plane, @criterion_count) is some(point) {
-    @examine(Branch { passed, point, misses: branch.misses, open: branch.open })
+    in_play = in_play_after_passing(cut, branch.in_play)
+    @examine(Branch { passed, in_play, point, misses: branch.misses, open: branch.open })
   }
 
   @branches.push(Branch { ..branch, misses, open }, is_more_promising)
@@ -117,7 +120,7 @@ fn Search.divide(edit self, take branch: Branch) {
 fn Search.open_after_missing(self, cut: Plane, branch: Branch) -> List<Int> {
   claim result.size <= branch.open.size
   claim every x: Vector {
-    if is_weighting(x.entries) and misses_plane(x.entries, cut, @on_plane) {
+    if is_among(x.entries, branch.in_play) and misses_plane(x.entries, cut, @on_plane) {
       x.entries.size != cut.factors.size
         or count_among(x.entries, result, @planes, @on_plane) + branch.open.size - result.size
           == count_among(x.entries, branch.open, @planes, @on_plane)
@@ -128,45 +131,84 @@ fn Search.open_after_missing(self, cut: Plane, branch: Branch) -> List<Int> {
   for done, at in branch.open {
     invariant open.size <= done
     invariant every x: Vector {
-      if is_weighting(x.entries) and misses_plane(x.entries, cut, @on_plane) {
+      if is_among(x.entries, branch.in_play) and misses_plane(x.entries, cut, @on_plane) {
         x.entries.size != cut.factors.size
           or count_among(x.entries, open, @planes, @on_plane) + done - open.size
             == count_among(x.entries, branch.open[..done], @planes, @on_plane)
       }
     }
 
-    if not is_as_high(@planes[at], cut) { open.push(at) }
+    if not is_as_high(@planes[at], cut, branch.in_play) { open.push(at) }
   }
 
   open
 }
 
-// Returns true if no factor of the plane is below the other's.
-fn is_as_high(plane: Plane, other: Plane) -> Bool {
+// Returns true if the plane's factor is at least the other's for each criterion in play.
+fn is_as_high(plane: Plane, other: Plane, in_play: [Int]) -> Bool {
   require plane.factors.size == other.factors.size
   claim every x: Vector {
-    if result and is_weighting(x.entries) and x.entries.size == other.factors.size {
+    if result and is_among(x.entries, in_play) and x.entries.size == other.factors.size {
       inner(other.vector(), x.entries) <= inner(plane.vector(), x.entries)
     }
   } by {
     inner_rises(other.vector(), plane.vector(), x.entries)
   }
 
-  for at, factor in plane.factors {
-    if factor.compare(other.factors[at]) < 0 { return false }
-  }
-
-  true
+  in_play.all(at => plane.factors[at].compare(other.factors[at]) >= 0)
 }
 
-// Returns the open plane that the branch's point misses by the most. That one is the likeliest to
-// be out of reach, which ends a half at once.
+// Returns true if no weights on the criteria in play are below the plane.
+fn is_underneath(plane: Plane, in_play: [Int]) -> Bool {
+  in_play.all(at => plane.factors[at].sign() >= 0)
+}
+
+// If no weights are below the cut, they can only pass it by giving nothing to its criteria.
+fn in_play_after_passing(cut: Plane, in_play: [Int]) -> List<Int> {
+  claim every x: Vector {
+    if is_among(x.entries, in_play)
+        and x.entries.size == cut.factors.size
+        and inner(cut.vector(), x.entries) <= 0 {
+      is_among(x.entries, result)
+    }
+  } by {
+    criteria_drop_out(x.entries, cut, in_play)
+  }
+
+  if not is_underneath(cut, in_play) { return in_play }
+
+  in_play.filter(at => cut.factors[at].sign() == 0)
+}
+
+// Returns a plane to cut along. Any would give the right answer. Unless ties suggest one, it's the
+// open plane that the branch's point misses by the most. That one is the likeliest to be out of
+// reach, which ends a half at once.
 fn Search.choose_cut(self, branch: Branch) -> Plane {
+  if @cut_for_ties(branch) is some(cut) { return cut }
+
   chosen = branch.open.max_by(at => {
     (is_miss(@planes[at].side(branch.point), @on_plane), @planes[at].rough_height(branch.point))
   })
 
   @planes[chosen else panic("a branch with no open planes can't beat its own point")]
+}
+
+// Where many scores tie or are 0, many planes have no weights below them, and at best some on them.
+// This returns a cut that settles several of those at once.
+fn Search.cut_for_ties(self, branch: Branch) -> Plane? {
+  touching = branch.open.filter(at => is_underneath(@planes[at], branch.in_play))
+  if touching.size < 2 { return none }
+
+  // They're all out of reach, as is the plane that every point is on.
+  if @on_plane is :misses { return Plane(List.filled(@criterion_count, Number(0))) }
+
+  // Any weight on this criterion misses the most of them.
+  counts = branch.in_play.map(criterion => {
+    touching.count(at => @planes[at].factors[criterion].sign() > 0)
+  })
+
+  most = try counts.find_max_by(count => count)
+  if counts[most] == 0 { none } else { Plane(unit(branch.in_play[most], @criterion_count)) }
 }
 
 // An estimate, which makes a step take about as long as one of search.stet's. A linear program

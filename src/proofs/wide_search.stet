@@ -14,7 +14,7 @@ spec fn Search.covers(self, x: [Int]) -> Bool {
 }
 
 spec fn Branch.covers(self, x: [Int], planes: [Plane], on_plane: OnPlane) -> Bool {
-  is_counted_fairly(x, @passed, @misses, @open, planes, on_plane)
+  is_among(x, @in_play) and is_counted_fairly(x, @passed, @misses, @open, planes, on_plane)
 }
 
 // The point is in the branch, and isn't charged with more misses than it has.
@@ -32,6 +32,23 @@ spec fn is_counted_fairly(
 
 spec fn passes_all(x: [Int], planes: [Plane], on_plane: OnPlane) -> Bool {
   every plane in planes { not misses_plane(x, plane, on_plane) }
+}
+
+// `x` is a set of weights that gives nothing to any other criterion.
+spec fn is_among(x: [Int], criteria: [Int]) -> Bool {
+  is_weighting(x) and every at in 0..x.size { x[at] == 0 or criteria.has(at) }
+}
+
+proof fn criteria_drop_out(x: [Int], cut: Plane, in_play: [Int]) {
+  require is_among(x, in_play), x.size == cut.factors.size, inner(cut.vector(), x) <= 0
+  claim every at in 0..x.size {
+    if every other in 0..x.size { x[other] == 0 or cut.vector()[other] >= 0 } {
+      x[at] == 0 or cut.vector()[at] == 0
+    }
+  } by {
+    inner_rises(vector.axis(at, x.size), cut.vector(), x)
+    vector.inner_of_axis(at, x)
+  }
 }
 
 proof fn passing_is_witness(
