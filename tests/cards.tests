@@ -48,16 +48,19 @@ pub type Many = Int where 12 <= it <= 30
 // Returns a scorecard with equal weights, which every policy permits.
 pub fn wide_card(seed: Int, item_count: Size, criterion_count: Size, policy: Policy) -> Scorecard {
   card = random_card(seed, item_count, criterion_count, :percent)
-  names = card.criteria
-  limits: List<Limit> = match policy {
+  limits = limits_of(policy, criterion_count)
+  Scorecard(card.criteria, card.items, Weights(card.criteria.map(_ => 1)), limits)
+}
+
+pub fn limits_of(policy: Policy, criterion_count: Size) -> List<Limit> {
+  names = List.filled_by(criterion_count, at => "c{at}")
+  match policy {
     :anything => []
     :fenced => fences(criterion_count)
     :capped => names.map(name => Limit.at_most(name, 2, out_of: criterion_count))
     :first_counts_most => names[1..].map(name => Limit.at_least_as_much(names[0], name))
     :none_counts_double => names.flat_map(name => names.map(other => at_most_double(name, other)))
   }
-
-  Scorecard(names, card.items, Weights(names.map(_ => 1)), limits)
 }
 
 fn at_most_double(criterion: Str, other: Str) -> Limit {

@@ -1,7 +1,7 @@
-import rankings { Fraction, Item, Limit, Scorecard, Upset }
+import rankings { Fraction, Item, Limit, Scorecard, Upset, Weights }
 import ./cards { Many, Policy, Scale, card_of, fenced_card, fences, random_card, wide_card }
 import ./model
-import ./surveys { Spread, measured_card }
+import ./surveys { Spread, measured_card, random_survey }
 
 fn summary(card: Scorecard) -> Text {
   upset = card.nearest_upset() else return "safe"
@@ -120,6 +120,13 @@ test "upsets agree with the model for five to ten criteria, each with a floor an
 
 test "upsets of measured items agree with the model" (seed: u32, spread: Spread, precision: u8) {
   check_upset(measured_card(seed, 1 + seed % 6, 1 + seed / 6 % 3, spread), Int(precision) + 1)
+}
+
+test "so do those on six criteria, each with a floor and a ceiling" {
+  set_time_limit(120s)
+  survey = random_survey(each(0..6), 4, 6, each(Spread.prices, :close))
+  current = Weights(List.filled(6, 1))
+  check_upset(Scorecard.from_measurements(survey.criteria, survey.items, current, fences(6)), 1_000)
 }
 
 test "an upset is found among twenty criteria, each with a floor and a ceiling" {
