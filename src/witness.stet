@@ -3,6 +3,7 @@
 
 import ./geometry/number { Number, values }
 import ./geometry/plane { Plane, Point }
+import ./geometry/shortening { eased, is_easier, is_long, tightened }
 import ./geometry/vector { Vector, inner, is_multiple, ones }
 import ./simplex { cheapest, meets }
 import ./space { is_within }
@@ -14,8 +15,39 @@ pub spec fn is_witness(x: [Int], limits: [Plane], goals: [Plane], criterion_coun
   is_within(x, limits, criterion_count) and every goal in goals { inner(goal.vector(), x) > 0 }
 }
 
-// Returns the witness that clears its nearest goal by the most, or none if there's no witness.
+// Returns a witness that clears its nearest goal by the most, or none if there's no witness. If the
+// planes are long, it's nearly always the one that does that for short planes that are close to
+// them.
 pub fn find_witness(limits: [Plane], goals: [Plane], criterion_count: Size) -> Point? {
+  require limits.all(limit => limit.factors.size == criterion_count)
+  require goals.size > 0, goals.all(goal => goal.factors.size == criterion_count)
+  claim if result is some(point) { is_witness(point.vector(), limits, goals, criterion_count) }
+  claim every x: Vector {
+    if is_witness(x.entries, limits, goals, criterion_count) { result is not none }
+  }
+
+  if not (limits.any(is_long) or goals.any(is_long)) {
+    return clearest(limits, goals, criterion_count)
+  }
+
+  (easy_limits, easy_goals) = (limits.map(eased), goals.map(eased))
+  proof witnesses_clear_easier(limits, goals, easy_limits, easy_goals, criterion_count)
+  point = try clearest(easy_limits, easy_goals, criterion_count)
+  if clears_all(point, limits, goals) { return point }
+
+  // That point is on the wrong side of a plane that it only had to reach, or there's little room.
+  safe = clearest(limits.map(tightened), goals.map(tightened), criterion_count)
+  if safe is some(other) and clears_all(other, limits, goals) { return other }
+
+  // It's too close to call. The solver takes the short planes first, and they do most of the work.
+  clearest(easy_limits + limits, easy_goals + goals, criterion_count)
+}
+
+fn clears_all(point: Point, limits: [Plane], goals: [Plane]) -> Bool {
+  limits.all(limit => limit.side(point) >= 0) and goals.all(goal => goal.side(point) > 0)
+}
+
+fn clearest(limits: [Plane], goals: [Plane], criterion_count: Size) -> Point? {
   require limits.all(limit => limit.factors.size == criterion_count)
   require goals.size > 0, goals.all(goal => goal.factors.size == criterion_count)
   claim if result is some(point) { is_witness(point.vector(), limits, goals, criterion_count) }

@@ -128,6 +128,15 @@ pub fn Number.divided_by(self, divisor: Number) -> Number {
   Number.from_big(division.quotient)
 }
 
+// Divides, and rounds up.
+pub fn Number.divided_up(self, divisor: Number) -> Number {
+  proved require divisor.value() > 0
+  claim 0 <= divisor.value() * result.value() - @value() < divisor.value()
+
+  near = @divided_by(divisor)
+  if near.times(divisor).compare(self) < 0 { near.plus(Number(1)) } else { near }
+}
+
 // Returns this number divided by `divisor`, with a relative error of at most 2 * F64.epsilon(),
 // unless it's too close to 0 for a float to hold.
 pub fn Number.float_ratio(self, divisor: Number) -> F64 {
@@ -194,6 +203,19 @@ pub fn sum(numbers: [Number]) -> Number {
   for number in numbers { total = total.plus(number) }
 
   total
+}
+
+// Returns the largest of the numbers, whatever their signs, or 1 if they're all 0.
+pub fn largest_size(numbers: [Number]) -> Number {
+  claim result.value() > 0
+
+  var largest = Number(1)
+  for number in numbers {
+    size = if number.sign() < 0 { number.negated() } else { number }
+    if size.compare(largest) > 0 { largest = size }
+  }
+
+  largest
 }
 
 pub fn dot(left: [Number], right: [Number]) -> Number {

@@ -2,7 +2,7 @@
 // most questions sooner, and floats for choices that can't make an answer wrong.
 
 import ./estimate { Estimate, dot_sign }
-import ./number { Number, dot, reduce, sum, values }
+import ./number { Number, dot, largest_size, reduce, sum, values }
 import ./vector { inner, is_multiple, is_weighting, scaled }
 
 // Weights in the proportions of `parts`, which aren't negative and aren't all 0.
@@ -61,15 +61,7 @@ pub fn Plane.new(take factors: List<Number>) -> Plane {
 
 // Large factors may not fit in a float, so their rough heights are measured against the largest.
 fn rough_unit(factors: [Number]) -> Number {
-  if factors.all(factor => factor is :small(_)) { return Number(1) }
-
-  var largest = Number(1)
-  for factor in factors {
-    size = if factor.sign() < 0 { factor.negated() } else { factor }
-    if size.compare(largest) > 0 { largest = size }
-  }
-
-  largest
+  if factors.all(factor => factor is :small(_)) { Number(1) } else { largest_size(factors) }
 }
 
 pub fn Plane.flipped(self) -> Plane {

@@ -67,3 +67,24 @@ proof fn answer_is_witness(
   vector.multiple_keeps_signs(answer[1..], x)
   vector.weighting_or_nothing(x, goals[0].vector())
 }
+
+spec fn are_easier(easier: [Plane], planes: [Plane]) -> Bool {
+  easier.size == planes.size and every at, plane in planes { is_easier(easier[at], plane) }
+}
+
+proof fn witnesses_clear_easier(
+  limits: [Plane],
+  goals: [Plane],
+  easy_limits: [Plane],
+  easy_goals: [Plane],
+  size: Int,
+) {
+  require have_size(limits, size), have_size(goals, size)
+  require are_easier(easy_limits, limits), are_easier(easy_goals, goals)
+  claim every x: Vector {
+    if is_witness(x.entries, limits, goals, size) {
+      is_witness(x.entries, easy_limits, easy_goals, size)
+        and is_witness(x.entries, easy_limits + limits, easy_goals + goals, size)
+    }
+  }
+}
