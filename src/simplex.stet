@@ -73,12 +73,14 @@ pub fn cheapest(costs: [Number], conditions: [List<Number>]) -> List<Number>? {
 
 // Slides the apex and the other rays along the chosen one, onto the condition's boundary.
 fn pivot(edit apex: List<Number>, edit rays: [Ray], chosen: Int, condition: [Number]) {
+  proved require 0 <= chosen < rays.size, rays[chosen].gain(condition) > 0
   claim is_pivoted(old apex, old rays, apex, rays, chosen, condition)
 
   direction = copy rays[chosen].direction
-  slide(edit apex, direction, condition)
+  gain = dot(condition, direction)
+  slide(edit apex, direction, condition, gain)
   for at, edit ray in rays {
-    if at != chosen { slide(edit ray.direction, direction, condition) }
+    if at != chosen { slide(edit ray.direction, direction, condition, gain) }
   }
 }
 
@@ -115,10 +117,24 @@ fn cheapest_ray(rays: [Ray], condition: [Number], costs: [Number]) -> Int? {
   chosen
 }
 
-// Moves a vector along a direction until it's on the condition's boundary.
-fn slide(edit moving: List<Number>, direction: [Number], condition: [Number]) {
+// Moves a vector along a direction until it's on the condition's boundary. `gain` is how fast the
+// direction mends the condition.
+fn slide(edit moving: List<Number>, direction: [Number], condition: [Number], gain: Number) {
+  proved require gain.value() == inner(values(condition), values(direction)) > 0
+  proved require direction.size == condition.size
   claim is_slid(old moving, moving, direction, condition)
 
-  moving = combine(dot(condition, direction), moving, dot(condition, moving).negated(), direction)
+  // With many unknowns, most rays are there already.
+  height = dot(condition, moving)
+  if height.sign() == 0 {
+    proof vector.multiple_by(
+      mix(gain.value(), values(moving), 0, values(direction)),
+      gain.value(),
+      values(moving),
+    )
+    return
+  }
+
+  moving = combine(gain, moving, height.negated(), direction)
   reduce(edit moving)
 }

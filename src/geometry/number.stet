@@ -179,12 +179,16 @@ pub fn reduce(edit numbers: [Number]) {
 
   var common = Number(0)
   for number in numbers {
+    if number is :small(0) { continue }
+
     common = number.gcd(common)
     if common is :small(1) { return }
   }
 
   if common.sign() == 0 { return }
-  for edit number in numbers { number = number.quotient(common) }
+  for edit number in numbers {
+    if number is not :small(0) { number = number.quotient(common) }
+  }
 
   proof vector.multiple_by(values(given), common.value(), values(numbers))
 }
