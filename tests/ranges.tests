@@ -138,9 +138,9 @@ test "ranges are found quickly under any limits" (seed: u32, count: Many, policy
   }
 }
 
-// There are only a hundred corners, but one cut can make thousands more.
+// There are only a hundred corners, but one cut can make thousands more. This has no
+// `set_time_limit` either, so that the usual limit on steps bounds the work.
 test "ranges are found quickly among a hundred criteria with no limits" {
-  set_time_limit(120s)
   card = wide_card(0, 40, 100, :anything)
   for at, range in card.ranges() {
     expect range.best.rank < range.worst.rank
