@@ -3,6 +3,7 @@
 
 import ./geometry/number { Number, unit }
 import ./geometry/plane { Plane, Point }
+import ./geometry/shortening { is_long }
 import ./geometry/vector {
   Vector, flip_negates, inner, inner_of_ones, inner_rises, is_weighting, scaled,
 }
@@ -260,6 +261,13 @@ fn find_passing(
   flipped = planes.map(plane => plane.flipped())
   all_above = Plane(List.filled(criterion_count, Number(1)))
   proof passing_is_witness(limits, planes, flipped, all_above, on_plane)
+
+  // Weights that only had to reach a long plane would stop barely past it. That's no tie for
+  // `best_clear_of_ties` to notice, yet no round weights would do.
+  if on_plane is :passes and planes.any(is_long) {
+    if find_witness(limits, flipped, criterion_count) is some(point) { return point }
+  }
+
   match on_plane {
     :misses => find_witness(limits, flipped, criterion_count)
     // A witness needs some goal, so this gives it one that all weights clear.

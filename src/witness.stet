@@ -3,7 +3,7 @@
 
 import ./geometry/number { Number, values }
 import ./geometry/plane { Plane, Point }
-import ./geometry/shortening { eased, is_easier, is_long, tightened }
+import ./geometry/shortening { eased, is_easier, is_long }
 import ./geometry/vector { Vector, inner, is_multiple, ones }
 import ./simplex { cheapest, meets }
 import ./space { is_within }
@@ -15,9 +15,8 @@ pub spec fn is_witness(x: [Int], limits: [Plane], goals: [Plane], criterion_coun
   is_within(x, limits, criterion_count) and every goal in goals { inner(goal.vector(), x) > 0 }
 }
 
-// Returns a witness that clears its nearest goal by the most, or none if there's no witness. If the
-// planes are long, it's nearly always the one that does that for short planes that are close to
-// them.
+// Returns the witness that clears its nearest goal by the most, or none if there's no witness. A
+// long goal's height is measured on a short plane that's nearly the same.
 pub fn find_witness(limits: [Plane], goals: [Plane], criterion_count: Size) -> Point? {
   require limits.all(limit => limit.factors.size == criterion_count)
   require goals.size > 0, goals.all(goal => goal.factors.size == criterion_count)
@@ -30,21 +29,10 @@ pub fn find_witness(limits: [Plane], goals: [Plane], criterion_count: Size) -> P
     return clearest(limits, goals, criterion_count)
   }
 
+  // The solver takes the short planes first, so it seldom has to pivot on the long ones.
   (easy_limits, easy_goals) = (limits.map(eased), goals.map(eased))
   proof witnesses_clear_easier(limits, goals, easy_limits, easy_goals, criterion_count)
-  point = try clearest(easy_limits, easy_goals, criterion_count)
-  if clears_all(point, limits, goals) { return point }
-
-  // That point is on the wrong side of a plane that it only had to reach, or there's little room.
-  safe = clearest(limits.map(tightened), goals.map(tightened), criterion_count)
-  if safe is some(other) and clears_all(other, limits, goals) { return other }
-
-  // It's too close to call. The solver takes the short planes first, and they do most of the work.
   clearest(easy_limits + limits, easy_goals + goals, criterion_count)
-}
-
-fn clears_all(point: Point, limits: [Plane], goals: [Plane]) -> Bool {
-  limits.all(limit => limit.side(point) >= 0) and goals.all(goal => goal.side(point) > 0)
 }
 
 fn clearest(limits: [Plane], goals: [Plane], criterion_count: Size) -> Point? {

@@ -83,3 +83,11 @@ test "the last digit of a long list decides whether there's an upset" {
     expect "{rival}" == if lead >= 0 { "rival: 1 to 2" } else { "rival: 2 to 2" }
   }
 }
+
+test "a best rank among many long points has round weights, clear of every tie" {
+  var rng = random.new(each(0..4))
+  bids = List.filled_by(8, _ => List.filled_by(16, _ => 10_000 + rng.below(90_000)))
+  for range in tender(bids, []).ranges() {
+    expect range.best.weights.whole.to_int() is some(whole) and whole <= 1_000_000
+  }
+}

@@ -32,11 +32,6 @@ pub fn eased(plane: Plane) -> Plane {
   short
 }
 
-// Returns a short plane that's nearly the same, with each factor rounded down.
-pub fn tightened(plane: Plane) -> Plane {
-  if is_long(plane) { eased(plane.flipped()).flipped() } else { plane }
-}
-
 proof fn rounding_up_eases(short: Plane, plane: Plane, unit: Int) {
   require unit > 0, short.factors.size == plane.factors.size
   require every at, factor in plane.vector() { factor <= unit * short.vector()[at] }

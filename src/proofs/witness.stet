@@ -83,8 +83,7 @@ proof fn witnesses_clear_easier(
   require are_easier(easy_limits, limits), are_easier(easy_goals, goals)
   claim every x: Vector {
     if is_witness(x.entries, limits, goals, size) {
-      is_witness(x.entries, easy_limits, easy_goals, size)
-        and is_witness(x.entries, easy_limits + limits, easy_goals + goals, size)
+      is_witness(x.entries, easy_limits + limits, easy_goals + goals, size)
     }
   }
 }
