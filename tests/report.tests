@@ -59,18 +59,57 @@ test "a scorecard with no items has only the last line" {
   expect lettered([], [1, 1]).report() == ["Upset: none"]
 }
 
-test "an upset has exact weights if its percentages wouldn't change the winner" {
+test "an upset has more places if its percentages wouldn't change the winner" {
   // All three items tie at 40% and 60%.
-  expect lettered([[9, 2], [3, 6], [3, 6]], [1, 1]).report()[3]
-    == "Upset: B and C at x 999/2500, y 1501/2500 (about x 40.0%, y 60.0%)"
+  expect lettered([[9, 2], [3, 6], [3, 6]], [1, 1]).report(places: each(0, 1))[3]
+    == "Upset: B and C at x 39.96%, y 60.04%"
+
+  expect lettered([[20_000, 0], [0, 10_000], [6_667, 6_667]], [1, 1]).report(places: each(0, 1))[3]
+    == "Upset: C at x 33.332%, y 66.668%"
 }
 
-test "an upset has exact weights if its percentages would crown another item" {
+test "an upset has more places if its percentages would crown another item" {
   // B leads only while x has between 50.65% and 50.8%.
   card = lettered([[0, 5_065], [4_935, 0], [9_855, -5_080]], [1, 1])
-  expect card.report()[3] == "Upset: B at x 50.7%, y 49.3%"
-  expect card.report(places: 0)[3]
-    == "Upset: B at x 1013987/2000000, y 986013/2000000 (about x 51%, y 49%)"
+  expect card.report(places: each(0, 1))[3] == "Upset: B at x 50.7%, y 49.3%"
+}
+
+test "each list has only the places that it needs" {
+  card = Scorecard(
+    ["quality", "price", "delivery"],
+    [
+      Item { name: "Alder", scores: [90, 55, 70] },
+      Item { name: "Birch", scores: [70, 85, 60] },
+      Item { name: "Cedar", scores: [65, 60, 95] },
+      Item { name: "Dogwood", scores: [60, 80, 55] },
+    ],
+    Weights([50, 30, 20]),
+    [Limit.at_least_as_much("quality", "price"), Limit.at_least("price", 20, out_of: 100)],
+  )
+
+  expect card.report().join("\n") == """
+    Alder: best 1 at quality 50.0%, price 30.0%, delivery 20.0%; worst 3 at quality 35.0%, price 35.0%, delivery 30.0%
+    Birch: best 1 at quality 50.0%, price 50.0%, delivery 0.0%; worst 3 at quality 20.0%, price 20.0%, delivery 60.0%
+    Cedar: best 1 at quality 20.0%, price 20.0%, delivery 60.0%; worst 4 at quality 50.0%, price 50.0%, delivery 0.0%
+    Dogwood: best 3 at quality 50.0%, price 50.0%, delivery 0.0%; worst 4 at quality 50.0%, price 30.0%, delivery 20.0%
+    Upset: Birch at quality 44.01%, price 36.01%, delivery 19.98%
+    """
+}
+
+fn expect_only_list(card: Scorecard, places: Size, list: Str) {
+  expect card.report(places: places) == ["A: best 1 at {list}; worst 1 at {list}", "Upset: none"]
+}
+
+test "a list has fractions if no places will do" {
+  card = lettered([[3, 3, 3]], [1, 1, 1], [Limit.exactly("x", 1, out_of: 3)])
+  expect_only_list(card, 1, "x 1/3, y 1/3, z 1/3 (about x 33.4%, y 33.3%, z 33.3%)")
+}
+
+test "a list may have six further places, but not seven" {
+  limit = Limit.exactly("x", 123_456_789, out_of: 1_000_000_000)
+  card = lettered([[3, 3]], [123_456_789, 876_543_211], [limit])
+  expect_only_list(card, 1, "x 12.3456789%, y 87.6543211%")
+  expect_only_list(card, 0, "x 123456789/1000000000, y 876543211/1000000000 (about x 12%, y 88%)")
 }
 
 test "a rank has exact weights if its percentages wouldn't give it" {
