@@ -1,7 +1,8 @@
 // Reports on whole scores. The tender's report is in measured.tests.
 
+import big { Integer }
 import rankings { Item, Limit, Scorecard, Weights }
-import ./cards { Scale, random_card }
+import ./cards { Scale, fences, random_card }
 import ./model
 import ./surveys { Spread, measured_card }
 
@@ -141,17 +142,44 @@ fn read_percentages(card: Scorecard, list: Str, places: Size) -> Weights {
   Weights(units)
 }
 
-// Checks one list of a report, which stands for `exact`. Its percentages have to stand alone just
-// when they're permitted and do the job.
+// Rounds down, and then hands out what's left a unit at a time.
+fn rounded(exact: Weights, places: Size) -> Weights {
+  hundred = 100 * Int(10).pow(places)
+  divisions = exact.parts.map(part => {
+    part.mul_int(hundred).div_rem_floor(exact.whole) else panic("the whole isn't 0")
+  })
+
+  var units = divisions.map(each => each.quotient.to_int() else panic("it's at most 100%"))
+  var losses = divisions.map(each => each.remainder)
+  while units.sum() < hundred {
+    most = losses.find_where(loss => losses.all(other => loss.compare(other) >= 0))
+      else panic("there are criteria")
+    units[most] += 1
+    losses[most] = Integer.from_int(-1)
+  }
+
+  Weights(units)
+}
+
+// Checks one list of a report, which stands for `exact`. Its percentages have to stand alone, at
+// the fewest places that are permitted and do the job, if there are any up to six more than
+// `asked`.
 fn check_list(
   card: Scorecard,
   list: Str,
   exact: Weights,
-  places: Size,
+  asked: Size,
   does_job: fn(Weights) -> Bool,
 ) {
+  enough = List.filled_by(7, more => Size(asked + more)).first_where(places => {
+    model.is_permitted(card, rounded(exact, places)) and does_job(rounded(exact, places))
+  })
+
+  places = enough else asked
   (before, about) = list.cut_text(" (about ")
   read = read_percentages(card, about?.strip_suffix(")") else list, places)
+  expect read == rounded(exact, places)
+  expect (about is none) == (enough is not none)
   expect (about is none) == (model.is_permitted(card, read) and does_job(read))
 
   if about is not none {
@@ -222,4 +250,10 @@ test "a report says what the searches found, at weights that bear it out" (
 test "so does a report on measurements" (seed: u32, spread: Spread, places: Places) {
   card = measured_card(seed, 1 + seed % 5, 1 + seed / 5 % 3, spread)
   check_report(card, rankings.default_max_steps, places)
+}
+
+test "so does a report on five criteria, each held between 10% and 30%" (seed: u32, scale: Scale) {
+  drawn = random_card(seed, 8, 5, scale)
+  card = Scorecard(drawn.criteria, drawn.items, Weights([1, 1, 1, 1, 1]), fences(5))
+  check_report(card, rankings.default_max_steps, 1)
 }
