@@ -72,6 +72,23 @@ pub fn ranks(rows: [Row], weights: Weights) -> List<Int> {
   found
 }
 
+// Returns the rank of the row at this position, which needs no sort.
+pub fn rank_at(at: Int, rows: [Row], weights: Weights) -> Int {
+  require 0 <= at < rows.size
+  claim result == rank_of(rows[at], rows, weights)
+
+  totals = totals_of(rows, weights)
+  var rank = 1
+  for other, row in rows {
+    invariant rank == rank_of(rows[at], rows[..other], weights)
+
+    lead = totals[other].times(rows[at].denominator).compare(totals[at].times(row.denominator))
+    rank += Int(lead > 0)
+  }
+
+  rank
+}
+
 // Returns whole numbers that are in exactly the same order as the rows' totals, ties and all. Two
 // different fractions are at least 1 over the product of their denominators apart. So once they're
 // multiplied by the square of the largest denominator, dropping the remainders can't bring them

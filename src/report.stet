@@ -2,8 +2,8 @@ part of scorecard
 
 // Returns a line for each item's range, in the items' order, and then one for the nearest upset.
 // `max_steps` limits the searches as it does for `ranges`, and percentages have `places` decimal
-// places. Where they would break a limit, or give another rank or other winners, the line has the
-// exact weights too.
+// places. Where they would break a limit, or give another rank or other winners, that list has up
+// to six more, or failing that the exact weights too.
 pub fn Scorecard.report(self, max_steps: Size = default_max_steps, places: Size = 1) -> List<Text> {
   claim result.size == @rows.size + 1
 
@@ -17,8 +17,8 @@ pub fn Scorecard.report(self, max_steps: Size = default_max_steps, places: Size 
 fn Scorecard.range_line(self, at: Int, range: Range, places: Size) -> Text {
   proved require 0 <= at < @rows.size, @gives(range.best, @rows[at]), @gives(range.worst, @rows[at])
 
-  best = @listed(@weights_for_rank(at, range.best, places), places)
-  worst = @listed(@weights_for_rank(at, range.worst, places), places)
+  best = @listed(@listing_for_rank(at, range.best, places))
+  worst = @listed(@listing_for_rank(at, range.worst, places))
   "{range.item}: best {range.best.rank} at {best}; worst {range.worst.rank} at {worst}"
     + range.extent.mark()
 }
@@ -27,26 +27,43 @@ fn Scorecard.upset_line(self, nearest: Upset?, places: Size) -> Text {
   proved require if nearest is some(found) { @crowns(found.weights, found.winners) }
 
   upset = nearest else return "Upset: none"
-  "Upset: {upset.winners.join(" and ")} at {@listed(@weights_for_upset(upset, places), places)}"
+  "Upset: {upset.winners.join(" and ")} at {@listed(@listing_for_upset(upset, places))}"
 }
 
-// Rounds the placing's weights, if they still give that rank to the item at this position.
-fn Scorecard.weights_for_rank(self, at: Int, placing: Placing, places: Size) -> Weights {
+// The weights that a list gives, and the places in its percentages.
+type Listing { weights: Weights, places: Size }
+
+const most_extra_places = 6
+
+// Rounds the weights to the fewest places at which they still hold, from `places` up. If none will
+// do, it keeps them exact.
+fn shortest_listing(exact: Weights, places: Size, holds: fn(Weights) -> Bool) -> Listing {
+  for tried in places..=places + most_extra_places {
+    near = Percentages(exact, tried).weights()
+    if holds(near) { return Listing { weights: near, places: tried } }
+  }
+
+  Listing { weights: exact, places }
+}
+
+// Lists weights that give the placing's rank to the item at this position.
+fn Scorecard.listing_for_rank(self, at: Int, placing: Placing, places: Size) -> Listing {
   proved require 0 <= at < @rows.size, @gives(placing, @rows[at])
-  claim @gives(Placing { rank: placing.rank, weights: result }, @rows[at])
+  claim @gives(Placing { rank: placing.rank, weights: result.weights }, @rows[at])
 
-  near = Percentages(placing.weights, places).weights()
-  if @permits(near) and @ranks_at(near)[at] == placing.rank { near } else { placing.weights }
+  shortest_listing(placing.weights, places, near => {
+    @permits(near) and ranking.rank_at(at, @rows, near) == placing.rank
+  })
 }
 
-// Rounds the upset's weights, if they still crown the same winners.
-fn Scorecard.weights_for_upset(self, upset: Upset, places: Size) -> Weights {
+// Lists weights that crown the upset's winners.
+fn Scorecard.listing_for_upset(self, upset: Upset, places: Size) -> Listing {
   proved require @crowns(upset.weights, upset.winners)
-  claim @crowns(result, upset.winners)
+  claim @crowns(result.weights, upset.winners)
 
-  near = Percentages(upset.weights, places).weights()
-  holds = @permits(near) and @unseats_a_leader(near) and @leaders_at(near) == upset.winners
-  if holds { near } else { upset.weights }
+  shortest_listing(upset.weights, places, near => {
+    @permits(near) and @unseats_a_leader(near) and @leaders_at(near) == upset.winners
+  })
 }
 
 // The weights are permitted, and just these items rank first there, in place of a current leader.
@@ -57,7 +74,8 @@ spec fn Scorecard.crowns(self, weights: Weights, winners: [Text]) -> Bool {
 }
 
 // Writes exactly these weights: as percentages if they fit in the places, or else as fractions.
-fn Scorecard.listed(self, weights: Weights, places: Size) -> Text {
+fn Scorecard.listed(self, listing: Listing) -> Text {
+  Listing { weights, places } = listing
   percentages = Percentages(weights, places)
   rounded_list = @labeled(percentages.decimals().map(number => "{number}%"))
   if percentages.weights() == weights { return rounded_list }
