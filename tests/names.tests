@@ -46,3 +46,80 @@ test "a criterion's name is quoted too" {
     == `A: best 1 at "health and safety" 50.00%, y 50.00%; `
       + `worst 2 at "health and safety" 0.00%, y 100.00%`
 }
+
+// Names are made of the report's own words and marks.
+table Piece | text: Str {
+  letter    | "é"
+  space     | " "
+  word      | "and"
+  joint     | " and "
+  upset     | "Upset"
+  colon     | ":"
+  comma     | ", "
+  quote     | "\""
+  backslash | "\\"
+  n         | "n"
+  feed      | "\n"
+  carriage  | "\r"
+}
+
+fn name_of(pieces: [Piece]) -> Text { pieces.map(piece => piece.text).join("") }
+
+// Reads a name as a person would, up to its closing quote or else up to `end`. Returns what
+// follows.
+fn read_name(text: Str, end: Str) -> (Text, Text) {
+  quoted = text.strip_prefix("\"") else {
+    (name, rest) = text.cut_text(end)
+    return (name, rest else "")
+  }
+
+  var name = "", is_escaped = false, size = 0
+  for c in quoted.chars {
+    size += c.utf8_size()
+    if is_escaped {
+      name.push_char(match c {
+        'n' => '\n'
+        'r' => '\r'
+        else => c
+      })
+    } else if c == '"' {
+      return (name, quoted[size..].strip_prefix(end) else panic("it's followed by {end}"))
+    } else if c != '\\' {
+      name.push_char(c)
+    }
+
+    is_escaped = not is_escaped and c == '\\'
+  }
+
+  panic("the quote is closed")
+}
+
+test "a report keeps its lines and reads back, whatever the names" (
+  first: List<Piece>,
+  second: List<Piece>,
+  third: List<Piece>,
+) {
+  // The two rivals win together. If they draw the same name, there's only one.
+  rivals = Set.of([name_of(first), name_of(second)]).keys()
+  criterion = name_of(third)
+  items = [Item { name: "A", scores: [9, 2] }] + rivals.map(name => Item { name, scores: [3, 6] })
+  lines = Scorecard([criterion, "y"], items, Weights([1, 1])).report(places: 2)
+  expect lines.size == items.size + 1
+  expect lines.all(line => not line.contains("\n") and not line.contains("\r"))
+
+  for at, item in items {
+    (name, rest) = read_name(lines[at], ": best 1 at ")
+    expect name == item.name
+      and lines[at].count(":") == 1 + name.count(":") + 2 * criterion.count(":")
+    expect read_name(rest, if at == 0 { " 50.00%" } else { " 0.00%" }).0 == criterion
+  }
+
+  var rest = "{lines[items.size].strip_prefix("Upset: ") else panic("it's the upset")}"
+  for at, rival in rivals {
+    (winner, after) = read_name(rest, if at + 1 < rivals.size { " and " } else { " at " })
+    expect winner == rival
+    rest = after
+  }
+
+  expect read_name(rest, " 39.96%, y 60.04%") == (criterion, "")
+}
