@@ -3,7 +3,8 @@ part of scorecard
 // Returns a line for each item's range, in the items' order, and then one for the nearest upset.
 // `max_steps` limits the searches as it does for `ranges`, and percentages have `places` decimal
 // places. Where they would break a limit, or give another rank or other winners, that list has up
-// to six more, or failing that the exact weights too.
+// to six more, or failing that the exact weights too. A name is quoted if it could pass for the
+// report's own words.
 pub fn Scorecard.report(self, max_steps: Size = default_max_steps, places: Size = 1) -> List<Text> {
   claim result.size == @rows.size + 1
 
@@ -19,7 +20,7 @@ fn Scorecard.range_line(self, at: Int, range: Range, places: Size) -> Text {
 
   best = @listed(@listing_for_rank(at, range.best, places))
   worst = @listed(@listing_for_rank(at, range.worst, places))
-  "{range.item}: best {range.best.rank} at {best}; worst {range.worst.rank} at {worst}"
+  "{written(range.item)}: best {range.best.rank} at {best}; worst {range.worst.rank} at {worst}"
     + range.extent.mark()
 }
 
@@ -27,7 +28,8 @@ fn Scorecard.upset_line(self, nearest: Upset?, places: Size) -> Text {
   proved require if nearest is some(found) { @crowns(found.weights, found.winners) }
 
   upset = nearest else return "Upset: none"
-  "Upset: {upset.winners.join(" and ")} at {@listed(@listing_for_upset(upset, places))}"
+  winners = upset.winners.map(name => written(name)).join(" and ")
+  "Upset: {winners} at {@listed(@listing_for_upset(upset, places))}"
 }
 
 // The weights that a list gives, and the places in its percentages.
@@ -84,5 +86,5 @@ fn Scorecard.listed(self, listing: Listing) -> Text {
 }
 
 fn Scorecard.labeled(self, amounts: [Text]) -> Text {
-  List.filled_by(@criteria.size, at => "{@criteria[at]} {amounts[at]}").join(", ")
+  List.filled_by(@criteria.size, at => "{written(@criteria[at])} {amounts[at]}").join(", ")
 }

@@ -8,6 +8,7 @@ import ./geometry/rounding { rounded }
 import ./geometry/vector { Vector, inner, is_weighting, mix, scaled }
 import ./limit { Limit, allows, obeys }
 import ./percentages { Percentages }
+import ./quoting { written }
 import ./ranking { are_in_order, is_ahead, rank_of, ranks }
 import ./ratio { Ratio, is_decimal, value_of }
 import ./rational { Rational }
