@@ -1,7 +1,7 @@
 # Notes
 
 ## Open questions about the spec
-- How should a report write weights whose rounded percentages would break a limit, give another rank or crown other winners? The ticket asks for the percentages alone, but there rules 1 and 4 outrank it. For now such a list has the exact fractions, and then the percentages: `Upset: B and C at x 999/2500, y 1501/2500 (about x 40.0%, y 60.0%)`. More places wouldn't always do, since a tie or a limit may need exactly a third.
+- Should a report quote more names than it does? An item named `Upset` has a line that starts `Upset: best`, and a name may hold a character that some viewers show as a line break, such as U+2028. The owner's rule doesn't quote those, so for now they're written as given.
 
 ## Rules that must always hold
 1. Every rank that I'm shown comes with exact weights that obey my limits and give that rank.
@@ -16,13 +16,16 @@
 10. A bad measurement or scale is refused with an error, never a panic. A measurement's error names the item and the criterion. A scale's names the criterion, even when there are no items.
 11. The percentages in each of a report's lists add up to exactly 100, and none is negative.
 12. A report's ranks, partial marks and winners are the ones that the ranges and the nearest upset give.
+13. Many ties or zeros don't turn a table that takes seconds into one that takes minutes.
+14. The weights that a report lists, read exactly as written before any "about", obey my limits and give that rank or those winners.
+15. A report has one line for each item and one for the upset, whatever the names.
 
 ## Other rules
 - An item's rank is 1 plus the number of items with a strictly higher total, so tied items share the better rank (1, 2, 2, 4). A best rank may be one that's only reached in a tie.
 - The smallest change is the least weight moved from some criteria to others. Going from 50/30/20 to 40/35/25 moves 10 points.
 - At the nearest weights a rival only draws level, and any step past them wins. So an upset has both that tipping point and weights just past it.
 - If several items lead now, the winner has changed as soon as any of them loses first place. So usually no weight has to move.
-- A table may be of any length, but the time for the ranges grows with the square of the number of items. There's no call for chosen items' ranges.
+- A table may be of any length, but the time for the ranges grows with the number of items times the number of different rows of points. There's no call for chosen items' ranges.
 - A rival that can draw level with a leader, but never pass it, has a best rank of 1, and is no upset.
 - An upset's winners are the first to take the lead, however soon a third item would take it from them.
 - If several upsets are equally near, one is returned, and it's the same one each time.
@@ -33,4 +36,3 @@
 - A measurement may have leading zeros, and "-0" is 0.
 - If a scorecard of measurements has several faults, one is reported. Faults in names, counts, weights and limits come first. Then the criteria are taken in order, each one's scale before its measurements.
 - A scorecard of measurements lists its `items` by name alone, with no whole scores.
-- A report writes names as they were given, even if one holds a comma or a line break.

@@ -108,11 +108,18 @@ Upset: Cedar at price 39.1%, quality 50.0%, days 10.9%
 
 Each percentage is rounded down. What's left of the 100 then goes, one unit of the last place each, to the criteria that lost the most, and to the earlier of two that lost the same. So thirds are 33.4%, 33.3% and 33.3%.
 
-**You can check any line by the weights that it gives.** If the rounded percentages would break a limit, give another rank or crown other winners, the list has the exact weights first:
+**You can check any line by the weights that it gives.** If a list's percentages would break a limit, give another rank or crown other winners, its exact weights are rounded to one more place, and so on, up to six more than you asked for. Each list is settled by itself. So the first scorecard's other lines have one place, but its last is:
 ```
-Upset: B and C at x 999/2500, y 1501/2500 (about x 40.0%, y 60.0%)
+Upset: Birch at quality 44.01%, price 36.01%, delivery 19.98%
 ```
-Here nobody is unseated at exactly 40% and 60%. With two places the list is just `x 39.96%, y 60.04%`, but no number of places will do for a tie or a limit that needs exactly a third.
+If none of those will do, as for a tie or a limit that needs exactly a third, the list has the exact weights first, and then the places that you asked for:
+```
+C: best 1 at x 1/3, y 2/3 (about x 33.3%, y 66.7%); worst 2 at x 50.0%, y 50.0%
+```
+
+**A name is put in double quotes** if it holds a line feed, a carriage return, a double quote, a colon or the word `and`, in lower case and with a space or the name's end on each side. Inside the quotes, `\n`, `\r`, `\"` and `\\` stand for a line feed, a carriage return, a double quote and a backslash. So `Upset: "B and C"` has one winner, and `Upset: B and C` has two. This goes for items and criteria, and only in reports.
+
+The rule's limit is that every other name is written as given, even if it holds a comma, a semicolon, a percentage, a word such as `at`, `Upset` or `And`, or another control character or Unicode line separator. Such a name may still mislead, as `B at x 50.0%` would. A report is for people to read, so a program should take its names and weights from `ranges` and `nearest_upset`.
 
 ## What you give it
 **Whole scores** are Ints, and higher is better. They're used as the item's points, so put the criteria on comparable scales, or else give measurements. An item's total is the weighted sum of its points, and tied items share the better rank (1, 2, 2, 4).
@@ -140,7 +147,7 @@ Here nobody is unseated at exactly 40% and 60%. With two places the list is just
 `weights.fractions()` lists the weights, and `fraction.to_float()` is for display, and is an infinity if no float is large enough. A rank may depend on an exact tie, so rounded weights may not give it.
 
 ## How it works, and how long it takes
-The permitted weights form a convex region. For each end of an item's range, the search cuts it along the planes where that item ties with a rival, and discards each piece that can't beat the best result so far. Whole numbers of any size settle which side of a plane a point is on, and floats only choose among cuts and weights that would all do. With more than 14 criteria, or limits that give the region more than 1,000 corners, the search instead chooses which rivals to pass, and a linear program says whether any permitted weights do that. The nearest upset comes from exact linear programs, two for each rival.
+The permitted weights form a convex region. For each end of an item's range, the search cuts it along the planes where that item ties with a rival, and discards each piece that can't beat the best result so far. Whole numbers of any size settle which side of a plane a point is on, and floats only choose among cuts and weights that would all do. With more than 14 criteria, or limits that give the region more than 1,000 corners, the search instead chooses which rivals to pass, and a linear program says whether any permitted weights do that. The nearest upset comes from exact linear programs, two for each rival. Where a plane has very long numbers, a linear program first works on a short one that's nearly the same, and the exact one has the last word.
 
 `max_steps` limits each of those searches, two for each item, and is 20 million by default. Time and memory grow with the steps taken. These are times for `ranges` on one core, with one limit, on random scores up to 100 for 100 items and up to 1,000 for more (bench/main.stet). `nearest_upset` took under 50 ms on each.
 
@@ -154,11 +161,15 @@ The permitted weights form a convex region. For each end of an item's range, the
 
 With a floor and a ceiling on each of 20 criteria, 20 items take 0.3 s, and 100 items take 16 s with about half of their ranges partial.
 
-`max_steps` doesn't limit comparing every item with every other, so 10,000 items take some 20 s even if it's 0.
+Ties and zeros usually make a table quicker, and items with the same points share one search. With 70% of their scores at 0, 1,000 items on three criteria take 0.1 s, and 3,000 take 0.6 s. With more than 14 criteria, zeros can still take a few times as long, and leave more ranges partial.
 
-`report` runs `ranges` and `nearest_upset`, and then ranks the items again at each rounded list. That adds about a fifth for 1,000 items, and nearly doubles the time for a long table if `max_steps` is 0.
+`max_steps` doesn't limit comparing every item with every other, so 10,000 different items take over 10 s even if it's 0.
 
-Measurements take longer, as their points have longer numbers, and a step doesn't count how long those are. With prices in pence as shares of the lowest on every criterion, 100 items take 0.14 s on 5 criteria, 3 s on 10 and 35 s on 20. Five items with 3 such measurements of 10,000 digits each take a second, and of 100,000 digits, over 10 s.
+`report` runs `ranges` and `nearest_upset`, and then works out the rank again at each rounded list. That adds about a tenth for 1,000 items, and a quarter or more for a long table if `max_steps` is 0.
+
+Measurements take longer, as their points have longer numbers, and a step doesn't count how long those are. With prices in pence as shares of the lowest on every criterion, 100 items take 0.2 s on 5 criteria, and 3 to 4 s on 10 or 20. Five items with 3 such measurements of 10,000 digits each take a second, and of 100,000 digits, over 10 s.
+
+`max_steps` doesn't limit `nearest_upset`, whose time grows with the number of items and about the cube of the number of criteria. For ten bids with a floor and a ceiling on each line, it takes 0.6 s on 100 lines, 4 s on 200 and 30 s on 400. Their report on 200 lines takes 8 s (bench/price_list.stet).
 
 ## What's proved
 These hold for every call that returns, with any number of criteria and limits, and with whole scores or measurements. They rely on the claims of Stet's big integers.
@@ -191,8 +202,9 @@ These hold for every call that returns, with any number of criteria and limits, 
 
 These are proved of a report's pieces. Putting the pieces together into lines is only tested.
 - Weights are rounded to percentages by the rule above. The percentages add up to exactly 100, none is negative, and each is less than a unit of the last place from the exact weight.
-- Each percentage is written with exactly its rounded value, to the places that were asked for.
+- Each percentage is written with exactly its rounded value, to the places that it was rounded to.
 - The weights for a rank obey the limits and give that rank. The weights for the upset obey the limits, unseat a leader and crown exactly its winners. Where a list has fractions, this is true of the fractions, and not of the percentages after "about".
+- No name is written with a line feed or a carriage return in it.
 
 **Checked on every call,** with a panic if it were ever wrong. It's proved that no answer skips these checks.
 - All reported weights obey the limits, and an upset's weights take first place from a current leader.
@@ -201,11 +213,13 @@ These are proved of a report's pieces. Putting the pieces together into lines is
 **Only tested:**
 - Calls end, and without a panic. The linear programs end by Bland's rule, which is tested on programs that cycle without it.
 - The work doesn't double with each criterion. That's tested on whole scores, with up to 30 criteria under common kinds of limit, and 100 with none.
+- On up to four criteria, tables with many ties or zeros take no more steps than those without. On 15, tables of 40 such items are complete by default. A price list of 200 lines takes seconds.
 - A search that has enough steps gives a complete range. The proofs would allow a range to be partial, or its bounds to be loose, without need.
 - Fractions and weights are in lowest terms, which `==` relies on, and a range's weights are round where the search finds some that will do.
-- A report's lines have the ranks, partial marks, winners and weights of `ranges` and `nearest_upset`. The proofs alone would let its upset be at weights far from the nearest. A list has fractions only where the percentages won't do. Random reports are read back and checked against the model below.
+- A report's lines have the ranks, partial marks, winners and weights of `ranges` and `nearest_upset`. The proofs alone would let its upset be at weights far from the nearest. A list has the fewest places that will do, and fractions only where six more won't. Random reports are read back and checked against the model below.
+- Which names are quoted, and that random names can be read back from a report.
 - Which error a refusal gives and what it names, `to_float()`, and how fractions, weights and ranges are printed.
 
-The searches are also compared with an independent exact model, with many ties and with scores near the ends of an Int. That covers up to four criteria with up to two limits, five to ten criteria with a floor and a ceiling on each as well, and fifteen criteria for ranges. The model tries every set of rivals, so those larger scorecards have five or six items for ranges, and twelve for upsets. Scorecards of measurements are compared with it on up to three criteria, and fifteen for ranges, and their points with a plain model of the scales. The two kinds of search are compared with each other too. Longer tables are checked by sampling, and by rewriting them in ways that mustn't change their answers.
+The searches are also compared with an independent exact model, with many ties, with mostly zeros and with scores near the ends of an Int. That covers up to four criteria with up to two limits, five to ten criteria with a floor and a ceiling on each as well, and fifteen criteria for ranges. The model tries every set of rivals, so those larger scorecards have five or six items for ranges, and twelve for upsets. Scorecards of measurements are compared with it on up to three criteria, fifteen for ranges and six for upsets, and their points with a plain model of the scales. The two kinds of search are compared with each other too. Longer tables are checked by sampling, and by rewriting them in ways that mustn't change their answers.
 
 The claims are at the top of the functions that they're about, and the scales' rules are in src/scale.stet. Their lemmas are mostly in src/proofs and src/geometry/proofs, and src/geometry/shape.stet says why it's enough to look at a region's corners.
