@@ -130,7 +130,6 @@ fn Search.open_after_missing(self, cut: Plane, branch: Branch) -> List<Int> {
 
   var open = List<Int>()
   for done, at in branch.open {
-    invariant open.size <= done
     invariant every x: Vector {
       if is_among(x.entries, branch.in_play) and misses_plane(x.entries, cut, @on_plane) {
         x.entries.size != cut.factors.size

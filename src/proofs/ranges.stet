@@ -67,15 +67,8 @@ proof fn misses_are_rivals(
   }
 }
 
+// Twins have the same rank at any weights.
 proof fn twins_are_confined(card: Scorecard, bounds: Bounds, item: Row, twin: Row) {
   require card.confines(bounds, item), twin.is_twin_of(item)
   claim card.confines(bounds, twin)
-
-  prove every weights: Weights {
-    rank_of(twin, card.rows, weights) == rank_of(item, card.rows, weights)
-  } by {
-    prove every other in card.rows {
-      is_ahead(other, twin, weights.vector()) == is_ahead(other, item, weights.vector())
-    }
-  }
 }

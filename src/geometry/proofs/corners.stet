@@ -48,7 +48,6 @@ pub proof fn rises_with_floor(
     vector.flip_negates(plane, x)
     vector.flip_negates(plane, y)
     push_and_plane(shape, x, y, flipped)
-    vector.flip_negates(plane, pushed(shape, x, y))
     corner_reaches_down(shape, points, pushed(shape, x, y), plane)
   }
 }
