@@ -122,7 +122,7 @@ C: best 1 at x 1/3, y 2/3 (about x 33.3%, y 66.7%); worst 2 at x 50.0%, y 50.0%
 The rule's limit is that every other name is written as given, even if it holds a comma, a semicolon, a percentage, a word such as `at`, `Upset` or `And`, or another control character or Unicode line separator. Such a name may still mislead, as `B at x 50.0%` would. A report is for people to read, so a program should take its names and weights from `ranges` and `nearest_upset`.
 
 ## What you give it
-**Whole scores** are Ints, and higher is better. They're used as the item's points, so put the criteria on comparable scales, or else give measurements. An item's total is the weighted sum of its points, and tied items share the better rank (1, 2, 2, 4).
+**Whole scores** are Ints, and higher is better. They're used as the item's points, so put the criteria on comparable scales, or else give measurements. An item's total is the weighted sum of its points. Its rank is 1 plus the number of items with a strictly higher total, so tied items share the better rank (1, 2, 2, 4).
 
 **Weights** are given as proportions, and become fractions that add up to 1. A weight may be 0 unless a limit says otherwise.
 
@@ -144,6 +144,10 @@ The rule's limit is that every other name is written as given, even if it holds 
 | `card.points()`, `card.totals_at(weights)` | Every item's points on each criterion, or its total at those weights, as exact fractions. |
 | `card.permits(weights)` | Whether they obey the limits. |
 
+A best rank may be one that's only reached in a tie. So a rival that can draw level with a leader, but never pass it, has a best rank of 1, and is no upset. A range's weights are round ones, such as tenths or hundredths, where the search finds some that do the same job.
+
+The nearest upset is the one that moves the least weight from some criteria to others. Going from 50%, 30% and 20% to 40%, 35% and 25% moves 1/10. At the nearest weights a rival only draws level, and any step past them wins. So an upset has both that tipping point and weights just past it.
+
 `weights.fractions()` lists the weights, and `fraction.to_float()` is for display, and is an infinity if no float is large enough. A rank may depend on an exact tie, so rounded weights may not give it.
 
 ## How it works, and how long it takes
@@ -163,7 +167,7 @@ With a floor and a ceiling on each of 20 criteria, 20 items take 0.3 s, and 100 
 
 Ties and zeros usually make a table quicker, and items with the same points share one search. With 70% of their scores at 0, 1,000 items on three criteria take 0.1 s, and 3,000 take 0.6 s. With more than 14 criteria, zeros can still take a few times as long, and leave more ranges partial.
 
-`max_steps` doesn't limit comparing every item with every other, so 10,000 different items take over 10 s even if it's 0.
+A table may be of any length, but the time for the ranges grows with the number of items times the number of different rows of points. `max_steps` doesn't limit comparing every item with every other, so 10,000 different items take over 10 s even if it's 0.
 
 `report` runs `ranges` and `nearest_upset`, and then works out the rank again at each rounded list. That adds about a tenth for 1,000 items, and a quarter or more for a long table if `max_steps` is 0.
 
