@@ -10,6 +10,13 @@ pub fn card_of(rows: [List<Int>], current: [Int], limits: [Limit] = []) -> Score
   Scorecard(criteria, items, Weights(current), limits)
 }
 
+// Names the criteria x, y and z, and the items A, B and C.
+pub fn lettered(rows: [List<Int>], current: [Int], limits: [Limit] = []) -> Scorecard {
+  criteria = List.filled_by(current.size, at => "xyz"[at..at + 1])
+  items = List.filled_by(rows.size, at => Item { name: "ABC"[at..at + 1], scores: rows[at] })
+  Scorecard(criteria.map(name => "{name}"), items, Weights(current), limits)
+}
+
 // A coarse scale makes many ties, and the widest one outgrows an i128 at the first cut. On a sparse
 // one, most scores are 0.
 pub type Scale = coarse | percent | widest | sparse

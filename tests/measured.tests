@@ -159,6 +159,35 @@ test "a scorecard of measurements has to fit together like any other" {
   )
 }
 
+test "several faults are reported one at a time, in order" {
+  var criteria: List<Criterion> = [
+    Criterion { name: "price", scale: :share_of_best(:lower) },
+    Criterion { name: "quality", scale: :marks("0") },
+  ]
+  var items: List<MeasuredItem> = [item("A", ["100", "11"]), item("B", ["0", "-1"])]
+  expect first_fault(criteria, items, [1, 1, 1]) == "there isn't one weight for each criterion"
+  expect first_fault(criteria, items, [1, 1]) == "B's measurement for price isn't above 0"
+
+  items[1].measurements[0] = "80"
+  expect first_fault(criteria, items, [1, 1]) == "a number in the scale for quality isn't above 0"
+
+  criteria[1].scale = :marks("10")
+  expect first_fault(criteria, items, [1, 1]) == "A's measurement for quality is above the top mark"
+
+  items[0].measurements[1] = "9"
+  expect first_fault(criteria, items, [1, 1]) == "B's measurement for quality is below 0"
+
+  items[1].measurements[1] = "7"
+  card = Scorecard.from_measurements(criteria, items, Weights([1, 1]))
+  expect points(card) == "[80, 90] [100, 70]"
+  expect card.items.map(bid => bid.scores.size) == [0, 0]
+}
+
+fn first_fault(criteria: [Criterion], items: [MeasuredItem], proportions: [Int]) -> Text {
+  _ = Scorecard.from_measurements(criteria, items, Weights(proportions)) catch e { return "{e}" }
+  panic("the scorecard is refused")
+}
+
 test "a tender may have no items" {
   card = tender([])
   expect ranges(card) == "" and moved(card) == "safe"

@@ -41,6 +41,15 @@ test "only the names that could mislead are quoted" {
   }
 }
 
+test "an item named Upset, or with a Unicode line separator in its name, isn't quoted" {
+  name = each("Upset", "B\u{2028}C")
+  expect card_with(name).report(places: 2).join("\n") == """
+    A: best 1 at x 50.00%, y 50.00%; worst 2 at x 0.00%, y 100.00%
+    {name}: best 1 at x 0.00%, y 100.00%; worst 2 at x 50.00%, y 50.00%
+    Upset: {name} at x 39.96%, y 60.04%
+    """
+}
+
 test "a criterion's name is quoted too" {
   expect card_with("B", "health and safety").report(places: 2)[0]
     == `A: best 1 at "health and safety" 50.00%, y 50.00%; `

@@ -2,16 +2,9 @@
 
 import big { Integer }
 import rankings { Item, Limit, Scorecard, Weights }
-import ./cards { Scale, fences, random_card }
+import ./cards { Scale, fences, lettered, random_card }
 import ./model
 import ./surveys { Spread, measured_card }
-
-// Names the criteria x, y and z, and the items A, B and C.
-fn lettered(rows: [List<Int>], current: [Int], limits: [Limit] = []) -> Scorecard {
-  criteria = List.filled_by(current.size, at => "xyz"[at..at + 1])
-  items = List.filled_by(rows.size, at => Item { name: "ABC"[at..at + 1], scores: rows[at] })
-  Scorecard(criteria.map(name => "{name}"), items, Weights(current), limits)
-}
 
 // A beats B at any weights, so every list in the report is of the current ones.
 fn expect_every_list(current: [Int], places: Size, list: Str) {
@@ -58,6 +51,32 @@ test "a partial range's line ends with its bounds" {
 
 test "a scorecard with no items has only the last line" {
   expect lettered([], [1, 1]).report() == ["Upset: none"]
+}
+
+test "with one criterion, every list gives it all the weight" {
+  expect lettered([[1], [5], [1]], [1]).report().join("\n") == """
+    A: best 2 at x 100.0%; worst 2 at x 100.0%
+    B: best 1 at x 100.0%; worst 1 at x 100.0%
+    C: best 2 at x 100.0%; worst 2 at x 100.0%
+    Upset: none
+    """
+}
+
+test "a criterion that counts twice as much allows an upset, and three times as much doesn't" {
+  rows: List<List<Int>> = [[10, 0], [0, 10], [8, 5]]
+  twice = lettered(rows, [9, 1], [Limit.at_least_as_much("x", "y", times: 2)])
+  upset = twice.nearest_upset() else panic("there is one")
+  expect "{upset.moved}" == "13/70" and "{upset.tipping_point}" == "5/7, 2/7"
+  expect twice.report().join("\n") == """
+    A: best 1 at x 90.0%, y 10.0%; worst 2 at x 66.7%, y 33.3%
+    B: best 3 at x 90.0%, y 10.0%; worst 3 at x 90.0%, y 10.0%
+    C: best 1 at x 66.7%, y 33.3%; worst 2 at x 90.0%, y 10.0%
+    Upset: C at x 71.4%, y 28.6%
+    """
+
+  thrice = lettered(rows, [9, 1], [Limit.at_least_as_much("x", "y", times: 3)])
+  expect thrice.ranges().map(range => "{range}").join("; ") == "A: 1 to 1; B: 3 to 3; C: 2 to 2"
+  expect thrice.nearest_upset() is none
 }
 
 test "an upset has more places if its percentages wouldn't change the winner" {

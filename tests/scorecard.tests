@@ -36,6 +36,25 @@ test "a limit has to name a criterion, and hold at the current weights" {
   expect card_of([], [1, 1], [half, Limit.at_least("c1", 2, 3)]) fails :limit_broken(1)
 }
 
+fn refusal(criteria: [Text], items: [Item], proportions: [Int], limits: [Limit] = []) -> Text {
+  _ = Scorecard(criteria, items, Weights(proportions), limits) catch e { return "{e}" }
+  panic("the scorecard is refused")
+}
+
+test "a refused scorecard's message says what's wrong" {
+  item = Item { name: "A", scores: [1] }
+  expect refusal(["x", "x"], [], [1, 1]) == "two criteria are named x"
+  expect refusal(["x"], [item, item], [1]) == "two items are named A"
+  expect refusal(["x", "y"], [item], [1, 1]) == "A doesn't have one score for each criterion"
+  expect refusal(["x"], [item], [1, 1]) == "there isn't one weight for each criterion"
+  expect refusal(["x"], [item], [1], [Limit.at_most("cost", 1, 2)])
+    == "a limit names cost, which isn't a criterion"
+  expect refusal(["x", "y"], [], [1, 1], [Limit.at_least("x", 1, 2), Limit.at_least("y", 2, 3)])
+    == "the current weights break the limit at position 1"
+  expect refusal(["x", "y"], [], [2, -1]) == "a weight is negative"
+  expect refusal(["x", "y"], [], [0, 0]) == "at least one weight has to be above 0"
+}
+
 test "names that differ only by case are different criteria" {
   card = Scorecard(["Price", "price"], [], Weights([3, 1]), [Limit.at_most("price", 1, 4)])
   expect card.permits(Weights([1, 0])) and not card.permits(Weights([0, 1]))

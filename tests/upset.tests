@@ -1,5 +1,7 @@
 import rankings { Fraction, Item, Limit, Scorecard, Upset, Weights }
-import ./cards { Many, Policy, Scale, card_of, fenced_card, fences, random_card, wide_card }
+import ./cards {
+  Many, Policy, Scale, card_of, fenced_card, fences, lettered, random_card, wide_card,
+}
 import ./model
 import ./surveys { Spread, measured_card, random_survey }
 
@@ -15,6 +17,14 @@ test "the nearest rival is the one that needs the least weight moved" {
 
   upset = card.nearest_upset(precision: 100) else panic("there is one")
   expect "{upset.weights}" == "503/800, 297/800"
+}
+
+test "of two rivals that are equally near, the one that's listed first wins" {
+  card = lettered([[5, 5, 5], [8, 3, 3], [3, 8, 3]], [1, 1, 1])
+  expect summary(card) == "B past 2/5, 4/15, 1/3, moving 1/15"
+
+  swapped = Scorecard(card.criteria, [card.items[0], card.items[2], card.items[1]], card.current)
+  expect summary(swapped) == "C past 4/15, 2/5, 1/3, moving 1/15"
 }
 
 test "a limit can rule out the nearest rival, or all of them" {
