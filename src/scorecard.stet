@@ -7,6 +7,7 @@ import ./geometry/region { Region }
 import ./geometry/rounding { rounded }
 import ./geometry/vector { Vector, inner, is_weighting, mix, scaled }
 import ./limit { Limit, allows, obeys }
+import ./misses { OnPlane, Outcome, miss_count }
 import ./percentages { Percentages }
 import ./quoting { written }
 import ./ranking { are_in_order, is_ahead, rank_of, ranks }
@@ -14,7 +15,7 @@ import ./ratio { Ratio, is_decimal, value_of }
 import ./rational { Rational }
 import ./row { Row, first_twins }
 import ./scale { Fault, Rule, Scale }
-import ./search { OnPlane, Outcome, miss_count }
+import ./search
 import ./space { is_within }
 import ./tipping { Tipping, is_overtaken, nearest_tipping }
 import ./weights { Weights }

@@ -1,32 +1,13 @@
-// Finds the point in a region that *misses* the fewest planes, by branch and bound. A point misses
-// a plane if it's above it. Both ends of an item's range come down to this.
+// Finds the point in a region that misses the fewest planes, by branch and bound. It cuts the
+// region into pieces, and settles each plane by looking at a piece's corners.
 
 import ./geometry/plane { Plane, Point }
 import ./geometry/region { Region }
 import ./geometry/shape { corner_reaches_down, cut_keeps_walls, rises_with_floor }
 import ./geometry/vector { Vector, flip_negates, inner, scaled }
+import ./misses { OnPlane, Outcome, count_among, is_miss, miss_count, misses_plane }
 
 part proofs/search
-
-// Says whether a point that's on a plane misses it.
-pub type OnPlane = passes | misses
-
-pub spec fn miss_count(x: [Int], planes: [Plane], on_plane: OnPlane) -> Int {
-  planes.count(plane => misses_plane(x, plane, on_plane))
-}
-
-pub spec fn misses_plane(x: [Int], plane: Plane, on_plane: OnPlane) -> Bool {
-  height = inner(plane.vector(), x)
-  if on_plane is :misses { height >= 0 } else { height > 0 }
-}
-
-pub data Outcome {
-  // The best point that was found, if any had fewer misses than the number to beat.
-  point: Point?,
-  // No point has fewer misses than this. If the search finished, it's the number that `point` has,
-  // or else the number to beat.
-  bound: Int,
-}
 
 // A piece of the region that's still to be searched. It has `misses` planes that count against all
 // of it, and `open` lists those that only some of it misses. `touching` has the positions in `open`
@@ -211,8 +192,6 @@ fn Search.examine(
     @pieces.push(Piece { region, misses, open, touching }, is_more_promising)
   }
 }
-
-pub fn is_miss(side: Int, on_plane: OnPlane) -> Bool { side + Int(on_plane is :misses) > 0 }
 
 type Verdict = passes | misses | open | touches
 

@@ -7,7 +7,7 @@ import ./geometry/shortening { is_long }
 import ./geometry/vector {
   Vector, flip_negates, inner, inner_of_ones, inner_rises, is_weighting, scaled,
 }
-import ./search { OnPlane, Outcome, count_among, is_miss, miss_count, misses_plane }
+import ./misses { OnPlane, Outcome, count_among, is_miss, miss_count, misses_plane }
 import ./space { is_within }
 import ./witness { find_witness, is_witness }
 

@@ -1,4 +1,5 @@
 import ./geometry/region { Region }
+import ./search
 
 fn planes_of(rows: [List<Int>]) -> List<Plane> {
   rows.map(row => Plane(row.map(factor => Number(factor))))

@@ -28,12 +28,6 @@ spec fn misses_floor(x: [Int], floor: Int?, planes: [Plane], on_plane: OnPlane) 
   0 <= at < planes.size and misses_plane(x, planes[at], on_plane)
 }
 
-pub spec fn count_among(x: [Int], open: [Int], planes: [Plane], on_plane: OnPlane) -> Int {
-  claim result >= 0
-
-  open.count(at => 0 <= at < planes.size and misses_plane(x, planes[at], on_plane))
-}
-
 proof fn halves_cover(
   whole: Piece,
   cut: Int,
