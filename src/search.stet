@@ -3,15 +3,15 @@
 
 import ./geometry/plane { Plane, Point }
 import ./geometry/region { Region }
-import ./geometry/shape { corner_reaches_down, cut_keeps_walls, rises_with_floor }
+import ./geometry/shape { corner_reaches_down, cut_keeps_walls, rises_with_cut }
 import ./geometry/vector { Vector, flip_negates, inner, scaled }
 import ./misses { OnPlane, Outcome, count_among, is_miss, miss_count, misses_plane }
 
 part proofs/search
 
 // A piece of the region that's still to be searched. It has `misses` planes that count against all
-// of it, and `open` lists those that only some of it misses. `touching` has the positions in `open`
-// of those that it only passes on its boundary.
+// of it. `open` lists those that only some of it misses, and `touching` those of them that it only
+// passes on its boundary. Both hold positions in the search's `planes`.
 type Piece { region: Region, misses: Int, open: List<Int>, touching: List<Int> }
 
 type Search {
@@ -42,7 +42,7 @@ pub fn fewest_misses(
 
   var search = Search { planes, on_plane, fewest: to_beat }
   all = List.filled_by(planes.size, at => at)
-  search.examine(region, 0, all, floor: none)
+  search.examine(region, 0, all, missed_cut: none)
 
   while search.pieces.peek()?.misses is some(least) and least < search.fewest {
     invariant every x: Vector {
@@ -56,6 +56,8 @@ pub fn fewest_misses(
   Outcome { point: search.best, bound: search.fewest }
 }
 
+// The fewest misses come first, since that count bounds the whole search. Of two that are level,
+// the one with fewer open planes is nearer to being settled.
 fn is_more_promising(a: Piece, b: Piece) -> Bool {
   (a.misses, a.open.size) < (b.misses, b.open.size)
 }
@@ -86,23 +88,30 @@ fn Search.divide(edit self, take piece: Piece) {
   @steps += corner_count * (piece.open.size + corner_count)
 
   cut = @choose_cut(piece)
-  chosen = piece.open.swap_remove(cut)
-  halves = piece.region.split(@planes[chosen])
-  proof halves_cover(whole, cut, halves.below, halves.above, @planes, @on_plane)
-  @examine(halves.below, piece.misses, piece.open, floor: none)
-  @examine(halves.above, piece.misses + 1, piece.open, floor: chosen)
+  place = piece.open.find(cut) else panic("a cut is along an open plane")
+  _ = piece.open.swap_remove(place)
+  halves = piece.region.split(@planes[cut])
+  proof halves_cover(whole, place, halves.below, halves.above, @planes, @on_plane)
+  @examine(halves.below, piece.misses, piece.open, missed_cut: none)
+  @examine(halves.above, piece.misses + 1, piece.open, missed_cut: cut)
 }
 
-// Returns the position in `piece.open` of the plane to cut along. Any would give the right answer.
-// With many misses to spare, a cut through the middle settles the most planes. With few, it's
-// better to take a plane that most of the piece misses, since that side is soon discarded. The
-// blend of the two was tuned on the benchmark.
+// Touching planes are worth a cut once a piece has at most this many misses to spare for each.
+const spare_misses_per_touch = 4
+
+// Returns the position of the open plane to cut along. Any would give the right answer. With many
+// misses to spare, a cut through the middle settles the most planes. With few, it's better to take
+// a plane that most of the piece misses, since that side is soon discarded. The blend of the two
+// was tuned on the benchmark.
 fn Search.choose_cut(self, piece: Piece) -> Int {
-  if @widest_touch(piece) is some(cut) { return cut }
+  spare_misses = @fewest - piece.misses
+  if piece.touching.size * spare_misses_per_touch >= spare_misses {
+    if @widest_touch(piece) is some(cut) { return cut }
+  }
 
   criterion_count = F64(piece.region.corners[0].point.parts.size)
-  ideal = criterion_count / (F64(@fewest - piece.misses) + 2.0 * criterion_count)
-  chosen = piece.open.find_min_by(at => {
+  ideal = criterion_count / (F64(spare_misses) + 2.0 * criterion_count)
+  chosen = piece.open.min_by(at => {
     offset = offset_from(@planes[at], piece.region) else return F64.infinity()
     (offset - ideal).abs()
   })
@@ -111,13 +120,11 @@ fn Search.choose_cut(self, piece: Piece) -> Int {
 }
 
 // Where scores tie, many planes touch a piece on the same face, and keep its count of misses far
-// too low. A cut along one of them parts that face from the rest, which then misses them all. If
-// they're few beside the misses that the piece has to spare, that isn't yet worth a cut.
+// too low. A cut along one of them parts that face from the rest, which then misses them all. This
+// returns the position of the touching plane that has the most corners on it.
 fn Search.widest_touch(self, piece: Piece) -> Int? {
-  if 4 * piece.touching.size < @fewest - piece.misses { return none }
-
   piece.touching.max_by(at => {
-    piece.region.corners.count(corner => @planes[piece.open[at]].side(corner.point) == 0)
+    piece.region.corners.count(corner => @planes[at].side(corner.point) == 0)
   })
 }
 
@@ -135,21 +142,21 @@ fn offset_from(plane: Plane, region: Region) -> F64? {
 }
 
 // Settles what it can of the planes that were open, tries one point, and keeps the piece if it
-// might hold a better one. If there's a `floor`, the piece only stands for points that miss that
-// plane, since the other half of the cut has the rest.
+// might hold a better one. If the piece is the upper half of a cut, `missed_cut` is that plane's
+// position. The piece then only stands for points that miss it, since the other half has the rest.
 fn Search.examine(
   edit self,
   take region: Region,
   earlier_misses: Int,
   unsettled: [Int],
-  floor: Int?,
+  missed_cut: Int?,
 ) {
   proved require earlier_misses >= 0
   claim identical(@planes, old @planes), @on_plane == old @on_plane
   claim every x: Vector {
     if (old self).covers(x.entries)
         or (is_counted_fairly(x.entries, region, earlier_misses, unsettled, @planes, @on_plane)
-          and misses_floor(x.entries, floor, @planes, @on_plane)) {
+          and misses_cut(x.entries, missed_cut, @planes, @on_plane)) {
       @covers(x.entries)
     }
   }
@@ -159,7 +166,7 @@ fn Search.examine(
   open.reserve(unsettled.size)
   for done, at in unsettled {
     invariant every x: Vector {
-      if region.shape.holds(x.entries) and misses_floor(x.entries, floor, @planes, @on_plane) {
+      if region.shape.holds(x.entries) and misses_cut(x.entries, missed_cut, @planes, @on_plane) {
         misses
             + count_among(x.entries, open, @planes, @on_plane)
             + count_among(x.entries, unsettled[done..], @planes, @on_plane)
@@ -169,12 +176,12 @@ fn Search.examine(
 
     if misses >= @fewest { return }
 
-    match @verdict(region, @planes[at], floor) {
+    match @verdict(region, @planes[at], missed_cut) {
       :passes => {}
       :misses => misses += 1
       :open => open.push(at)
       :touches => {
-        touching.push(open.size)
+        touching.push(at)
         open.push(at)
       }
     }
@@ -198,10 +205,10 @@ type Verdict = passes | misses | open | touches
 // If being on a plane is a miss, the best points fill an open set, so a piece's boundary can be
 // ignored. Otherwise the best point may be a lone corner, so a plane that only touches isn't
 // settled.
-fn Search.verdict(self, region: Region, plane: Plane, floor: Int?) -> Verdict {
+fn Search.verdict(self, region: Region, plane: Plane, missed_cut: Int?) -> Verdict {
   claim if result is :misses {
     every x: Vector {
-      if region.shape.holds(x.entries) and misses_floor(x.entries, floor, @planes, @on_plane) {
+      if region.shape.holds(x.entries) and misses_cut(x.entries, missed_cut, @planes, @on_plane) {
         misses_plane(x.entries, plane, @on_plane)
       }
     }
@@ -220,19 +227,19 @@ fn Search.verdict(self, region: Region, plane: Plane, floor: Int?) -> Verdict {
   if is_miss(lowest, @on_plane) { return :misses }
   if highest <= 0 { return :passes }
 
-  is_missed = floor is some(cut) and only_touches_on(@planes[cut], region, plane)
+  is_missed = missed_cut is some(cut) and only_touches_on(@planes[cut], region, plane)
   if is_missed { :misses } else { :touches }
 }
 
-// Returns true if the region is nowhere below the plane, and only touches it on or below `floor`.
-fn only_touches_on(floor: Plane, region: Region, plane: Plane) -> Bool {
+// Returns true if the region is nowhere below the plane, and only touches it on or below `cut`.
+fn only_touches_on(cut: Plane, region: Region, plane: Plane) -> Bool {
   claim every x: Vector {
-    if result and region.shape.holds(x.entries) and inner(floor.vector(), x.entries) > 0 {
+    if result and region.shape.holds(x.entries) and inner(cut.vector(), x.entries) > 0 {
       inner(plane.vector(), x.entries) > 0
     }
   } by {
-    rises_with_floor(region.shape, region.points(), x.entries, floor.vector(), plane.vector())
+    rises_with_cut(region.shape, region.points(), x.entries, cut.vector(), plane.vector())
   }
 
-  region.corners.all(corner => plane.side(corner.point) >= max(floor.side(corner.point), 0))
+  region.corners.all(corner => plane.side(corner.point) >= max(cut.side(corner.point), 0))
 }

@@ -23,23 +23,23 @@ spec fn is_counted_fairly(
     and misses + count_among(x, open, planes, on_plane) <= miss_count(x, planes, on_plane)
 }
 
-spec fn misses_floor(x: [Int], floor: Int?, planes: [Plane], on_plane: OnPlane) -> Bool {
-  at = floor else return true
+spec fn misses_cut(x: [Int], cut: Int?, planes: [Plane], on_plane: OnPlane) -> Bool {
+  at = cut else return true
   0 <= at < planes.size and misses_plane(x, planes[at], on_plane)
 }
 
 proof fn halves_cover(
   whole: Piece,
-  cut: Int,
+  place: Int,
   below: Region,
   above: Region,
   planes: [Plane],
   on_plane: OnPlane,
 ) {
-  require 0 <= cut < whole.open.size, 0 <= whole.open[cut] < planes.size
+  require 0 <= place < whole.open.size, 0 <= whole.open[place] < planes.size
 
-  spec wall = planes[whole.open[cut]].vector()
-  spec open = whole.open.swap_removed(cut)
+  spec wall = planes[whole.open[place]].vector()
+  spec open = whole.open.swap_removed(place)
 
   require wall.size == whole.region.shape.size
   require above.shape == whole.region.shape.cut(wall),
@@ -49,7 +49,7 @@ proof fn halves_cover(
     if whole.covers(x.entries, planes, on_plane) {
       is_counted_fairly(x.entries, below, whole.misses, open, planes, on_plane)
         or (is_counted_fairly(x.entries, above, whole.misses + 1, open, planes, on_plane)
-          and misses_plane(x.entries, planes[whole.open[cut]], on_plane))
+          and misses_plane(x.entries, planes[whole.open[place]], on_plane))
     }
   } by {
     flip_negates(wall, x.entries)

@@ -20,26 +20,20 @@ pub proof fn corner_reaches(shape: Shape, points: [List<Int>], x: [Int], plane: 
   }
 }
 
-// If no corner is below a plane, and each one that's above `floor` is above the plane, then so is
-// every point that's above `floor`.
-pub proof fn rises_with_floor(
-  shape: Shape,
-  points: [List<Int>],
-  x: [Int],
-  floor: [Int],
-  plane: [Int],
-) {
-  require shape.has_corners(points), shape.holds(x), floor.size == plane.size == shape.size
-  require inner(floor, x) > 0
+// If no corner is below a plane, and each one that's above `cut` is above the plane, then so is
+// every point that's above `cut`.
+pub proof fn rises_with_cut(shape: Shape, points: [List<Int>], x: [Int], cut: [Int], plane: [Int]) {
+  require shape.has_corners(points), shape.holds(x), cut.size == plane.size == shape.size
+  require inner(cut, x) > 0
   require every at in 0..points.size {
-    inner(plane, points[at]).sign() >= max(inner(floor, points[at]).sign(), 0)
+    inner(plane, points[at]).sign() >= max(inner(cut, points[at]).sign(), 0)
   }
 
   claim inner(plane, x) > 0
 
   // Some corner in the face of `x` is above both. If `x` weren't, then moving away from that corner
   // would lead below the plane, where no corner is.
-  corner_reaches(shape, points, x, floor)
+  corner_reaches(shape, points, x, cut)
   prove every at in 0..points.size {
     if shape.follows(points[at], x) and inner(plane, points[at]) > 0 { inner(plane, x) > 0 }
   } by {
