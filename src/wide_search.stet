@@ -75,6 +75,9 @@ pub fn fewest_misses(
   Outcome { point: search.best_clear_of_ties(), bound: search.fewest }
 }
 
+// As in search.stet, the fewest misses come first, and then the branch that's nearer to being
+// settled. But a plane stays open here once it's passed, so branches with the same misses have as
+// many open planes. It's the passed ones that show how far a branch has come.
 fn is_more_promising(a: Branch, b: Branch) -> Bool {
   (a.misses, -a.passed.size) < (b.misses, -b.passed.size)
 }
@@ -88,12 +91,48 @@ fn Search.divide_first(edit self) {
   }
 
   branch = @branches.pop(is_more_promising) else panic("the caller saw a branch")
-  @divide(branch)
+  @steps += @steps_to_divide(branch)
+
+  // Where many scores tie or are 0, many planes have no weights below them, and at best some on
+  // them. It pays to settle those together.
+  underneath = branch.open.filter(at => is_underneath(@planes[at], branch.in_play))
+  if underneath.size > 1 and @on_plane is :misses {
+    @give_up_underneath(branch)
+  } else {
+    cut = @cut_on_criterion(underneath, branch.in_play) else @cut_on_furthest(branch)
+    @divide(branch, cut)
+  }
+}
+
+// If being on a plane misses it, no weights pass the planes that are underneath them all.
+fn Search.give_up_underneath(edit self, take branch: Branch) {
+  proved require branch.misses >= 0, @on_plane is :misses
+  claim @has_same_task(old self)
+  claim every x: Vector {
+    if (old self).covers(x.entries) or branch.covers(x.entries, @planes, @on_plane) {
+      @covers(x.entries)
+    }
+  }
+
+  var open = List<Int>()
+  for done, at in branch.open {
+    invariant every x: Vector {
+      if is_among(x.entries, branch.in_play) {
+        count_among(x.entries, open, @planes, @on_plane) + done - open.size
+          == count_among(x.entries, branch.open[..done], @planes, @on_plane)
+      }
+    }
+
+    if not is_underneath(@planes[at], branch.in_play) { open.push(at) }
+  }
+
+  misses = branch.misses + branch.open.size - open.size
+  @branches.push(Branch { ..branch, misses, open }, is_more_promising)
 }
 
 // One half has to pass the cut. The other misses it, so it gives up on every plane that's at least
-// as high, such as those of rivals with the same scores.
-fn Search.divide(edit self, take branch: Branch) {
+// as high, such as those of rivals with the same scores. Any cut would give the right answer.
+fn Search.divide(edit self, take branch: Branch, cut: Plane) {
   proved require branch.misses >= 0
   claim @has_same_task(old self)
   claim every x: Vector {
@@ -103,11 +142,9 @@ fn Search.divide(edit self, take branch: Branch) {
     }
   }
 
-  cut = @choose_cut(branch)
   passed = branch.passed + [cut]
   open = @open_after_missing(cut, branch)
   misses = branch.misses + branch.open.size - open.size
-  @steps += @steps_to_divide(passed.size)
 
   if find_passing(@limits, passed, @on_plane, @criterion_count) is some(point) {
     in_play = in_play_after_passing(cut, branch.in_play)
@@ -160,6 +197,12 @@ fn is_as_high(plane: Plane, other: Plane, in_play: [Int]) -> Bool {
 
 // Returns true if no weights on the criteria in play are below the plane.
 fn is_underneath(plane: Plane, in_play: [Int]) -> Bool {
+  claim every x: Vector {
+    if result and is_among(x.entries, in_play) { inner(plane.vector(), x.entries) >= 0 }
+  } by {
+    none_is_below(x.entries, plane, in_play)
+  }
+
   in_play.all(at => plane.factors[at].sign() >= 0)
 }
 
@@ -180,12 +223,9 @@ fn in_play_after_passing(cut: Plane, in_play: [Int]) -> List<Int> {
   in_play.filter(at => cut.factors[at].sign() == 0)
 }
 
-// Returns a plane to cut along. Any would give the right answer. Unless ties suggest one, it's the
-// open plane that the branch's point misses by the most. That one is the likeliest to be out of
-// reach, which ends a half at once.
-fn Search.choose_cut(self, branch: Branch) -> Plane {
-  if @cut_for_ties(branch) is some(cut) { return cut }
-
+// Returns the open plane that the branch's point misses by the most. That one is the likeliest to
+// be out of reach, so a cut along it may end a half at once.
+fn Search.cut_on_furthest(self, branch: Branch) -> Plane {
   chosen = branch.open.max_by(at => {
     (is_miss(@planes[at].side(branch.point), @on_plane), @planes[at].rough_height(branch.point))
   })
@@ -193,28 +233,24 @@ fn Search.choose_cut(self, branch: Branch) -> Plane {
   @planes[chosen else panic("a branch with no open planes can't beat its own point")]
 }
 
-// Where many scores tie or are 0, many planes have no weights below them, and at best some on them.
-// This returns a cut that settles several of those at once.
-fn Search.cut_for_ties(self, branch: Branch) -> Plane? {
-  touching = branch.open.filter(at => is_underneath(@planes[at], branch.in_play))
-  if touching.size < 2 { return none }
+// If several planes are underneath, this finds the criterion on which any weight misses the most of
+// them. It returns the plane where that criterion has no weight, so that one cut settles them.
+fn Search.cut_on_criterion(self, underneath: [Int], in_play: [Int]) -> Plane? {
+  if underneath.size <= 1 { return none }
 
-  // They're all out of reach, as is the plane that every point is on.
-  if @on_plane is :misses { return Plane(List.filled(@criterion_count, Number(0))) }
-
-  // Any weight on this criterion misses the most of them.
-  counts = branch.in_play.map(criterion => {
-    touching.count(at => @planes[at].factors[criterion].sign() > 0)
+  counts = in_play.map(criterion => {
+    underneath.count(at => @planes[at].factors[criterion].sign() > 0)
   })
 
   most = try counts.find_max_by(count => count)
-  if counts[most] == 0 { none } else { Plane(unit(branch.in_play[most], @criterion_count)) }
+  if counts[most] == 0 { none } else { Plane(unit(in_play[most], @criterion_count)) }
 }
 
 // An estimate, which makes a step take about as long as one of search.stet's. A linear program
 // takes a few pivots for each criterion, and each pivot goes through every condition and every ray.
-fn Search.steps_to_divide(self, passed_count: Int) -> Int {
-  rows = @limits.size + passed_count + @criterion_count
+// The cut is one more condition than the branch has passed.
+fn Search.steps_to_divide(self, branch: Branch) -> Int {
+  rows = @limits.size + branch.passed.size + 1 + @criterion_count
   4 * @criterion_count * @criterion_count * rows + 2 * @planes.size
 }
 

@@ -40,3 +40,11 @@ test "it agrees with the search of corners" (walls: [[Factor; 4]; 4], rows: [[Fa
   expect limits.all(limit => limit.side(point) >= 0)
   expect planes.count(plane => is_miss(plane.side(point), on_plane)) == outcome.bound
 }
+
+test "planes that no weights are below are given up together, or passed on their edge" {
+  planes = planes_of([[1, 0, 0], [2, 0, 0], [0, 1, 0], [1, 1, 1]])
+  expect fewest_misses([], even(3), planes, :passes, 9, 10_000).bound == 1
+
+  // One step is enough, since the search only checks its limit before it takes up a branch.
+  expect fewest_misses([], even(3), planes, :misses, 9, 1).bound == 4
+}
