@@ -33,6 +33,10 @@ pub spec fn is_cheapest(answer: [Int], costs: [Number], conditions: [List<Number
 
 // Returns the cheapest unknowns that are at least 0 and meet the conditions, or none if none do.
 // There's a cost for each unknown, and no cost is negative.
+//
+// It only works on a condition while all the earlier ones are met, so the order of the conditions
+// sets the time that it takes, and which of several cheapest answers it gives. Short stand-ins
+// (geometry/shortening.stet) rely on that.
 pub fn cheapest(costs: [Number], conditions: [List<Number>]) -> List<Number>? {
   require costs.all(cost => cost.sign() >= 0)
   claim if result is some(answer) { meets(values(answer), costs.size, conditions) }

@@ -35,6 +35,19 @@ test "Bland's rule ends the loop where other rules go round in a circle" {
 
 type Factor = Int where -3 <= it <= 3
 
+test "later conditions change nothing if the answer to the earlier ones meets them" (
+  costs: [u8; 3],
+  rows: [[Factor; 4]; 6],
+) {
+  prices = numbers(costs.map(cost => Int(cost % 2)))
+  conditions = rows.map(row => numbers(row.map(factor => Int(factor))))
+  for count in 0..conditions.size {
+    answer = cheapest(prices, conditions[..count]) else return
+    met = conditions[count..].filter(condition => dot(condition, answer).sign() >= 0)
+    expect cheapest(prices, conditions[..count] + met) == answer
+  }
+}
+
 test "no point on a grid is cheaper" (costs: [u8; 2], rows: [[Factor; 3]; 3]) {
   prices = numbers(costs.map(cost => Int(cost % 3)))
   conditions = rows.map(row => numbers(row.map(factor => Int(factor))))

@@ -3,7 +3,7 @@
 import ./geometry/distance { changes, gains, is_as_near, is_close, is_in_proportion, weight_moved }
 import ./geometry/number { Number, combine, dot, sum, unit, values }
 import ./geometry/plane { Plane, Point, clears }
-import ./geometry/shortening { eased }
+import ./geometry/shortening { with_stand_ins }
 import ./geometry/vector { Vector, axis, inner, is_multiple, is_weighting, mix, ones, scaled }
 import ./ranking { is_ahead }
 import ./row { Row }
@@ -56,9 +56,7 @@ pub fn nearest_tipping(items: [Row], ranks: [Int], current: Point, limits: [Plan
 
     // A rival that can only ever draw level doesn't take the lead.
     clearest_win = find_witness(limits, [contest], current.parts.size) else continue
-
-    // The solver takes the short plane first, so only its last pivots work on long numbers.
-    move = shortest_move(current, limits + [eased(contest), contest])
+    move = shortest_move(current, limits + with_stand_ins([contest], plane => plane))
     if nearest is some((shortest, _)) {
       proof shorter_is_as_short(shortest, move, current.vector())
       proof shorter_is_as_short(move, shortest, current.vector())

@@ -3,7 +3,7 @@
 
 import ./geometry/number { Number, values }
 import ./geometry/plane { Plane, Point }
-import ./geometry/shortening { eased, is_easier, is_long }
+import ./geometry/shortening { is_easier, with_stand_ins }
 import ./geometry/vector { Vector, inner, is_multiple, ones }
 import ./simplex { cheapest, meets }
 import ./space { is_within }
@@ -16,26 +16,8 @@ pub spec fn is_witness(x: [Int], limits: [Plane], goals: [Plane], criterion_coun
 }
 
 // Returns the witness that clears its nearest goal by the most, or none if there's no witness. A
-// long goal's height is measured on a short plane that's nearly the same.
+// long goal's height is measured on its short stand-in.
 pub fn find_witness(limits: [Plane], goals: [Plane], criterion_count: Size) -> Point? {
-  require limits.all(limit => limit.factors.size == criterion_count)
-  require goals.size > 0, goals.all(goal => goal.factors.size == criterion_count)
-  claim if result is some(point) { is_witness(point.vector(), limits, goals, criterion_count) }
-  claim every x: Vector {
-    if is_witness(x.entries, limits, goals, criterion_count) { result is not none }
-  }
-
-  if not (limits.any(is_long) or goals.any(is_long)) {
-    return clearest(limits, goals, criterion_count)
-  }
-
-  // The solver takes the short planes first, so it seldom has to pivot on the long ones.
-  (easy_limits, easy_goals) = (limits.map(eased), goals.map(eased))
-  proof witnesses_clear_easier(limits, goals, easy_limits, easy_goals, criterion_count)
-  clearest(easy_limits + limits, easy_goals + goals, criterion_count)
-}
-
-fn clearest(limits: [Plane], goals: [Plane], criterion_count: Size) -> Point? {
   require limits.all(limit => limit.factors.size == criterion_count)
   require goals.size > 0, goals.all(goal => goal.factors.size == criterion_count)
   claim if result is some(point) { is_witness(point.vector(), limits, goals, criterion_count) }
@@ -45,12 +27,20 @@ fn clearest(limits: [Plane], goals: [Plane], criterion_count: Size) -> Point? {
 
   // The unknowns are proportions, so any witness can be scaled up until it clears each goal by 1.
   // The clearest is the one with the smallest sum.
-  conditions = goals.map(goal => at_least(1, goal)) + limits.map(limit => at_least(0, limit))
+  conditions = above_each(1, goals) + above_each(0, limits)
   proof witnesses_meet(conditions, limits, goals, criterion_count)
   answer = try cheapest(List.filled(criterion_count, Number(1)), conditions)
   point = Point(answer[1..])
   proof answer_is_witness(conditions, limits, goals, values(answer), point.vector())
   point
+}
+
+// Says that the unknowns are at least this far above each plane and each stand-in.
+fn above_each(height: Size, planes: [Plane]) -> List<List<Number>> {
+  claim has_each(result, height, planes)
+  claim every condition in result { stands_for_any(condition, height, planes) }
+
+  with_stand_ins(planes, plane => at_least(height, plane))
 }
 
 // Says that the unknowns are at least this far above the plane.

@@ -11,20 +11,30 @@ const most = 1 << 31
 // Factors that fit an Int, as a limit's do, aren't worth shortening.
 pub fn is_long(plane: Plane) -> Bool { plane.factors.any(factor => factor.to_int() is none) }
 
+// Converts the planes for a linear program, in the order that suits the solver. Each long plane has
+// a stand-in in its place, and moves to the end. The solver takes its conditions in order, so only
+// its last pivots work on long numbers. A stand-in rules out no weights that its plane permits.
+//
+// This takes `convert` so that short planes needn't be copied, which would slow a small program.
+pub fn with_stand_ins<T: Owned>(planes: [Plane], convert: fn(Plane) -> T) -> List<T> {
+  var converted =
+    planes.map(plane => if is_long(plane) { convert(stand_in(plane)) } else { convert(plane) })
+  converted.append(planes.filter(is_long).map(convert))
+  converted
+}
+
 // Any weights that are on or above `plane` are on or above `easier`, and likewise if they're above.
-pub spec fn is_easier(easier: Plane, plane: Plane) -> Bool {
-  easier.factors.size == plane.factors.size and every x: Vector {
-    if is_weighting(x.entries) and x.entries.size == plane.factors.size {
-      inner(plane.vector(), x.entries).sign() <= inner(easier.vector(), x.entries).sign()
+pub spec fn is_easier(easier: [Int], plane: [Int]) -> Bool {
+  easier.size == plane.size and every x: Vector {
+    if is_weighting(x.entries) and x.entries.size == plane.size {
+      inner(plane, x.entries).sign() <= inner(easier, x.entries).sign()
     }
   }
 }
 
 // Returns a short plane that's nearly the same, with each factor rounded up.
-pub fn eased(plane: Plane) -> Plane {
-  claim is_easier(result, plane)
-
-  if not is_long(plane) { return plane }
+fn stand_in(plane: Plane) -> Plane {
+  claim is_easier(result.vector(), plane.vector())
 
   unit = largest_size(plane.factors).divided_by(Number(most)).plus(Number(1))
   short = Plane(plane.factors.map(factor => factor.divided_up(unit)))
@@ -35,7 +45,7 @@ pub fn eased(plane: Plane) -> Plane {
 proof fn rounding_up_eases(short: Plane, plane: Plane, unit: Int) {
   require unit > 0, short.factors.size == plane.factors.size
   require every at, factor in plane.vector() { factor <= unit * short.vector()[at] }
-  claim is_easier(short, plane)
+  claim is_easier(short.vector(), plane.vector())
 
   prove every x: Vector {
     if is_weighting(x.entries) and x.entries.size == plane.factors.size {
