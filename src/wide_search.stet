@@ -1,15 +1,12 @@
 // Does the job of search.stet where there are too many corners to list. It branches on whether a
 // plane is passed, and a linear program says whether any permitted weights pass all those chosen.
 
-import ./geometry/number { Number, unit }
-import ./geometry/plane { Plane, Point }
-import ./geometry/shortening { is_long }
-import ./geometry/vector {
-  Vector, flip_negates, inner, inner_of_ones, inner_rises, is_weighting, scaled,
-}
+import ./geometry/number { unit }
+import ./geometry/plane { Plane, Point, all_flipped }
+import ./geometry/vector { Vector, inner, inner_rises, is_weighting, scaled }
 import ./misses { OnPlane, Outcome, count_among, is_miss, miss_count, misses_plane }
 import ./space { is_within }
-import ./witness { find_witness, is_witness }
+import ./witness { find_not_above, find_witness }
 
 part proofs/wide_search
 
@@ -293,19 +290,8 @@ fn find_passing(
     }
   }
 
-  flipped = planes.map(plane => plane.flipped())
-  all_above = Plane(List.filled(criterion_count, Number(1)))
-  proof passing_is_witness(limits, planes, flipped, all_above, on_plane)
-
-  // Weights that only had to reach a long plane would stop barely past it. That's no tie for
-  // `best_clear_of_ties` to notice, yet no round weights would do.
-  if on_plane is :passes and planes.any(is_long) {
-    if find_witness(limits, flipped, criterion_count) is some(point) { return point }
-  }
-
   match on_plane {
-    :misses => find_witness(limits, flipped, criterion_count)
-    // A witness needs some goal, so this gives it one that all weights clear.
-    :passes => find_witness(flipped + limits, [all_above], criterion_count)
+    :misses => find_witness(limits, all_flipped(planes), criterion_count)
+    :passes => find_not_above(limits, planes, criterion_count)
   }
 }

@@ -1,3 +1,4 @@
+import ./geometry/number { Number }
 import ./geometry/region { Region }
 import ./search
 

@@ -2,9 +2,9 @@
 // which the permitted weights may have twice as many for each further criterion.
 
 import ./geometry/number { Number, values }
-import ./geometry/plane { Plane, Point }
-import ./geometry/shortening { is_easier, with_stand_ins }
-import ./geometry/vector { Vector, inner, is_multiple, ones }
+import ./geometry/plane { Plane, Point, all_flipped, clears }
+import ./geometry/shortening { is_easier, is_long, with_stand_ins }
+import ./geometry/vector { Vector, inner, is_multiple }
 import ./simplex { cheapest, meets }
 import ./space { is_within }
 
@@ -33,6 +33,29 @@ pub fn find_witness(limits: [Plane], goals: [Plane], criterion_count: Size) -> P
   point = Point(answer[1..])
   proof answer_is_witness(conditions, limits, goals, values(answer), point.vector())
   point
+}
+
+// Returns permitted weights that are on or below each of the planes, or none if there aren't any.
+pub fn find_not_above(limits: [Plane], planes: [Plane], criterion_count: Size) -> Point? {
+  require planes.all(plane => plane.factors.size == criterion_count)
+  claim every x: Vector {
+    if is_within(x.entries, limits, criterion_count)
+        and every plane in planes { inner(plane.vector(), x.entries) <= 0 } {
+      result is not none
+    }
+  }
+
+  // Because of its stand-in, weights that only had to reach a long plane would stop barely past it.
+  // That's no tie for a caller to notice, yet no round weights would do. So these try to clear it.
+  goals = all_flipped(planes)
+  if planes.any(is_long) {
+    if find_witness(limits, goals, criterion_count) is some(point) { return point }
+  }
+
+  // A witness needs some goal, so this gives it one that all weights clear.
+  all_above = Plane(List.filled(criterion_count, Number(1)))
+  proof reaching_is_witness(limits, goals, all_above)
+  find_witness(goals + limits, [all_above], criterion_count)
 }
 
 // Says that the unknowns are at least this far above each plane and each stand-in.

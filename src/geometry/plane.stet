@@ -3,7 +3,7 @@
 
 import ./estimate { Estimate, dot_sign }
 import ./number { Number, dot, largest_size, reduce, sum, values }
-import ./vector { inner, is_multiple, is_weighting, scaled }
+import ./vector { Vector, flip_negates, inner, is_multiple, scaled }
 
 // Weights in the proportions of `parts`, which aren't negative and aren't all 0.
 pub type Point {
@@ -70,6 +70,21 @@ pub fn Plane.flipped(self) -> Plane {
   factors = @factors.map(factor => factor.negated())
   estimate = Estimate(factors)
   Plane { factors, rough: @rough.map(factor => -factor), tolerance: @tolerance, estimate }
+}
+
+// Returns the planes the other way up.
+pub fn all_flipped(planes: [Plane]) -> List<Plane> {
+  claim result.size == planes.size
+  claim every at, plane in planes { result[at].factors.size == plane.factors.size }
+  claim every x: Vector {
+    every at, plane in planes {
+      inner(result[at].vector(), x.entries) == -inner(plane.vector(), x.entries)
+    }
+  } by {
+    if x.entries.size == plane.factors.size { flip_negates(plane.vector(), x.entries) }
+  }
+
+  planes.map(plane => plane.flipped())
 }
 
 // Returns the point's height, times the sum of its parts.

@@ -61,36 +61,3 @@ proof fn criteria_drop_out(x: [Int], cut: Plane, in_play: [Int]) {
     vector.inner_of_axis(at, x)
   }
 }
-
-proof fn passing_is_witness(
-  limits: [Plane],
-  planes: [Plane],
-  flipped: [Plane],
-  all_above: Plane,
-  on_plane: OnPlane,
-) {
-  spec size = all_above.factors.size
-
-  require flipped.size == planes.size,
-    every at, plane in planes {
-      plane.factors.size == size and flipped[at].vector() == scaled(-1, plane.vector())
-    }
-
-  require every factor in all_above.vector() { factor == 1 }
-
-  claim every x: Vector {
-    if is_within(x.entries, limits, size) and passes_all(x.entries, planes, on_plane) {
-      match on_plane {
-        :misses => is_witness(x.entries, limits, flipped, size)
-        :passes => is_witness(x.entries, flipped + limits, [all_above], size)
-      }
-    }
-  } by {
-    inner_of_ones(all_above.vector(), x.entries)
-    prove every at, plane in planes {
-      inner(flipped[at].vector(), x.entries) == -inner(plane.vector(), x.entries)
-    } by {
-      flip_negates(plane.vector(), x.entries)
-    }
-  }
-}

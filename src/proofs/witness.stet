@@ -79,3 +79,17 @@ proof fn answer_is_witness(
   vector.multiple_keeps_signs(answer[1..], x)
   vector.weighting_or_nothing(x, goals[0].vector())
 }
+
+proof fn reaching_is_witness(limits: [Plane], goals: [Plane], all_above: Plane) {
+  spec size = all_above.factors.size
+
+  require every factor in all_above.vector() { factor == 1 }
+
+  claim every x: Vector {
+    if is_within(x.entries, limits, size) and clears(x.entries, goals) {
+      is_witness(x.entries, goals + limits, [all_above], size)
+    }
+  } by {
+    vector.inner_of_ones(all_above.vector(), x.entries)
+  }
+}
