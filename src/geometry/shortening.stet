@@ -17,10 +17,19 @@ pub fn is_long(plane: Plane) -> Bool { plane.factors.any(factor => factor.to_int
 //
 // This takes `convert` so that short planes needn't be copied, which would slow a small program.
 pub fn with_stand_ins<T: Owned>(planes: [Plane], convert: fn(Plane) -> T) -> List<T> {
-  var converted =
-    planes.map(plane => if is_long(plane) { convert(stand_in(plane)) } else { convert(plane) })
-  converted.append(planes.filter(is_long).map(convert))
-  converted
+  var first = List<T>(), last = List<T>()
+  first.reserve(planes.size)
+  for plane in planes {
+    if is_long(plane) {
+      first.push(convert(stand_in(plane)))
+      last.push(convert(plane))
+    } else {
+      first.push(convert(plane))
+    }
+  }
+
+  first.append(last)
+  first
 }
 
 // Any weights that are on or above `plane` are on or above `easier`, and likewise if they're above.
