@@ -96,10 +96,14 @@ spec fn excess(percentages: Percentages, weights: Weights, at: Int) -> Int {
   }
 }
 
+pub spec fn Percentages.are_exactly(self, weights: Weights) -> Bool {
+  weights.parts.size == @units.size
+    and every at, count in @units { weights.has_share(at, count.value(), units_in_all(@places)) }
+}
+
 // Returns the weights that these percentages are, when they're taken as exact.
 pub fn Percentages.weights(self) -> Weights {
-  claim result.parts.size == @units.size
-  claim every at, count in @units { result.has_share(at, count.value(), units_in_all(@places)) }
+  claim @are_exactly(result)
 
   Weights.from_big(@units) catch _ { panic("percentages add up to 100, and none is negative") }
 }

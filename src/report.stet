@@ -18,9 +18,9 @@ pub fn Scorecard.report(self, max_steps: Size = default_max_steps, places: Size 
 fn Scorecard.range_line(self, at: Int, range: Range, places: Size) -> Text {
   proved require 0 <= at < @rows.size, @gives(range.best, @rows[at]), @gives(range.worst, @rows[at])
 
-  best = @listed(@listing_for_rank(at, range.best, places))
-  worst = @listed(@listing_for_rank(at, range.worst, places))
-  "{written(range.item)}: best {range.best.rank} at {best}; worst {range.worst.rank} at {worst}"
+  best = @write_listing(@choose_for_rank(at, range.best, places))
+  worst = @write_listing(@choose_for_rank(at, range.worst, places))
+  "{write_name(range.item)}: best {range.best.rank} at {best}; worst {range.worst.rank} at {worst}"
     + range.extent.mark()
 }
 
@@ -28,42 +28,47 @@ fn Scorecard.upset_line(self, nearest: Upset?, places: Size) -> Text {
   proved require if nearest is some(found) { @crowns(found.weights, found.winners) }
 
   upset = nearest else return "Upset: none"
-  winners = upset.winners.map(name => written(name)).join(" and ")
-  "Upset: {winners} at {@listed(@listing_for_upset(upset, places))}"
+  winners = upset.winners.map(name => write_name(name)).join(" and ")
+  "Upset: {winners} at {@write_listing(@choose_for_upset(upset, places))}"
 }
 
-// The weights that a list gives, and the places in its percentages.
-type Listing { weights: Weights, places: Size }
+// The weights that one of a report's lists gives. If no percentages would do, it needs fractions,
+// and its percentages are only "about" the weights.
+type Listing { weights: Weights, percentages: Percentages, needs_fractions: Bool }
+  claim @needs_fractions or @percentages.are_exactly(@weights)
 
 const most_extra_places = 6
 
 // Rounds the weights to the fewest places at which they still hold, from `places` up. If none will
 // do, it keeps them exact.
-fn shortest_listing(exact: Weights, places: Size, holds: fn(Weights) -> Bool) -> Listing {
+fn choose_shortest(exact: Weights, places: Size, holds: fn(Weights) -> Bool) -> Listing {
   for tried in places..=places + most_extra_places {
-    near = Percentages(exact, tried).weights()
-    if holds(near) { return Listing { weights: near, places: tried } }
+    percentages = Percentages(exact, tried)
+    weights = percentages.weights()
+    if holds(weights) {
+      return Listing { weights, percentages, needs_fractions: false }
+    }
   }
 
-  Listing { weights: exact, places }
+  Listing { weights: exact, percentages: Percentages(exact, places), needs_fractions: true }
 }
 
-// Lists weights that give the placing's rank to the item at this position.
-fn Scorecard.listing_for_rank(self, at: Int, placing: Placing, places: Size) -> Listing {
+// Chooses weights that give the placing's rank to the item at this position.
+fn Scorecard.choose_for_rank(self, at: Int, placing: Placing, places: Size) -> Listing {
   proved require 0 <= at < @rows.size, @gives(placing, @rows[at])
   claim @gives(Placing { rank: placing.rank, weights: result.weights }, @rows[at])
 
-  shortest_listing(placing.weights, places, near => {
+  choose_shortest(placing.weights, places, near => {
     @permits(near) and ranking.rank_at(at, @rows, near) == placing.rank
   })
 }
 
-// Lists weights that crown the upset's winners.
-fn Scorecard.listing_for_upset(self, upset: Upset, places: Size) -> Listing {
+// Chooses weights that crown the upset's winners.
+fn Scorecard.choose_for_upset(self, upset: Upset, places: Size) -> Listing {
   proved require @crowns(upset.weights, upset.winners)
   claim @crowns(result.weights, upset.winners)
 
-  shortest_listing(upset.weights, places, near => {
+  choose_shortest(upset.weights, places, near => {
     @permits(near) and @unseats_a_leader(near) and @leaders_at(near) == upset.winners
   })
 }
@@ -75,16 +80,15 @@ spec fn Scorecard.crowns(self, weights: Weights, winners: [Text]) -> Bool {
     and @is_upset_by(weights)
 }
 
-// Writes exactly these weights: as percentages if they fit in the places, or else as fractions.
-fn Scorecard.listed(self, listing: Listing) -> Text {
-  Listing { weights, places } = listing
-  percentages = Percentages(weights, places)
-  rounded_list = @labeled(percentages.decimals().map(number => "{number}%"))
-  if percentages.weights() == weights { return rounded_list }
+fn Scorecard.write_listing(self, listing: Listing) -> Text {
+  percentages = @write_amounts(listing.percentages.decimals().map(number => "{number}%"))
+  if not listing.needs_fractions { return percentages }
 
-  "{@labeled(weights.fractions().map(weight => "{weight}"))} (about {rounded_list})"
+  fractions = @write_amounts(listing.weights.fractions().map(weight => "{weight}"))
+  "{fractions} (about {percentages})"
 }
 
-fn Scorecard.labeled(self, amounts: [Text]) -> Text {
-  List.filled_by(@criteria.size, at => "{written(@criteria[at])} {amounts[at]}").join(", ")
+// Puts each criterion's name before its amount.
+fn Scorecard.write_amounts(self, amounts: [Text]) -> Text {
+  List.filled_by(@criteria.size, at => "{write_name(@criteria[at])} {amounts[at]}").join(", ")
 }

@@ -9,7 +9,7 @@ import ./geometry/vector { Vector, inner, is_weighting, mix, scaled }
 import ./limit { Limit, allows, obeys }
 import ./misses { OnPlane, Outcome, miss_count }
 import ./percentages { Percentages }
-import ./quoting { written }
+import ./quoting { write_name }
 import ./ranking { are_in_order, is_ahead, rank_of, ranks }
 import ./ratio { Ratio, is_decimal, value_of }
 import ./rational { Rational }
