@@ -1,7 +1,7 @@
 // Rounds weights to percentages that still add up to 100.
 
 import big { Integer }
-import ./ratio { is_decimal, value_of }
+import ./decimal_text { is_decimal, value_of }
 import ./rational { Rational }
 import ./weights { Weights }
 

@@ -1,7 +1,8 @@
 // Turns one criterion's measurements into points.
 
+import ./decimal_text { is_decimal, parse_decimal, value_of }
 import ./fraction { Fraction }
-import ./ratio { Ratio, is_decimal, parse_decimal, value_of }
+import ./ratio { Ratio }
 import ./rational { Rational, whole }
 
 part proofs/scale

@@ -1,4 +1,5 @@
 import big { Integer }
+import ./decimal_text { is_decimal, value_of }
 import ./fraction { Fraction }
 import ./geometry/distance { is_as_near, is_close, is_in_proportion, weight_moved }
 import ./geometry/number { Number }
@@ -11,7 +12,7 @@ import ./misses { OnPlane, Outcome, miss_count }
 import ./percentages { Percentages }
 import ./quoting { write_name }
 import ./ranking { are_in_order, is_ahead, rank_of, ranks }
-import ./ratio { Ratio, is_decimal, value_of }
+import ./ratio { Ratio }
 import ./rational { Rational }
 import ./row { Row, first_twins }
 import ./scale { Fault, Rule, Scale }
