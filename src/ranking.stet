@@ -105,17 +105,10 @@ fn sort_keys(rows: [Row], weights: Weights) -> List<Number> {
   if largest is :small(1) { return totals }
 
   square = largest.times(largest)
-  keys = List.filled_by(rows.size, at => floor_of(totals[at].times(square), rows[at].denominator))
+  keys =
+    List.filled_by(rows.size, at => totals[at].times(square).divided_down(rows[at].denominator))
   proof floors_are_keys(values(keys), rows, weights.vector(), largest.value())
   keys
-}
-
-fn floor_of(top: Number, bottom: Number) -> Number {
-  proved require bottom.value() > 0
-  claim is_floor(result.value(), top.value(), bottom.value())
-
-  division = top.to_big().div_rem_floor(bottom.to_big()) else panic("a denominator isn't 0")
-  Number.from_big(division.quotient)
 }
 
 // Returns each row's weighted total, in the rows' order.

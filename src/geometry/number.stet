@@ -137,6 +137,15 @@ pub fn Number.divided_up(self, divisor: Number) -> Number {
   if near.times(divisor).compare(self) < 0 { near.plus(Number(1)) } else { near }
 }
 
+// Divides, and rounds down.
+pub fn Number.divided_down(self, divisor: Number) -> Number {
+  proved require divisor.value() > 0
+  claim 0 <= @value() - divisor.value() * result.value() < divisor.value()
+
+  division = @to_big().div_rem_floor(divisor.to_big()) else panic("the divisor isn't 0")
+  Number.from_big(division.quotient)
+}
+
 // Returns this number divided by `divisor`, with a relative error of at most 2 * F64.epsilon(),
 // unless it's too close to 0 for a float to hold.
 pub fn Number.float_ratio(self, divisor: Number) -> F64 {

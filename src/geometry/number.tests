@@ -25,6 +25,13 @@ test "arithmetic agrees with big integers, across the edges" {
   }
 }
 
+test "a division rounds toward 0, up or down" {
+  (n, toward_zero, up, down) = each((7, 3, 4, 3), (-7, -3, -3, -4), (-6, -3, -3, -3))
+  expect Number(n).divided_by(Number(2)) == Number(toward_zero)
+  expect Number(n).divided_up(Number(2)) == Number(up)
+  expect Number(n).divided_down(Number(2)) == Number(down)
+}
+
 test "a float ratio is as close as it says" {
   for a in edges() {
     for b in edges().filter(edge => edge.sign() > 0) {
