@@ -1,15 +1,15 @@
-fn items_of(rows: [List<Int>]) -> List<Row> { rows.map(scores => Row.from_scores("", scores)) }
+fn rows_of(items: [List<Int>]) -> List<Row> { items.map(scores => Row.from_scores("", scores)) }
 
 test "tied items share the better rank" {
-  items = items_of([[1, 1], [4, 2], [2, 4], [9, 9]])
-  expect ranks(items, Weights([1, 1])) == [4, 2, 2, 1]
-  expect ranks(items, Weights([2, 1])) == [4, 2, 3, 1]
+  rows = rows_of([[1, 1], [4, 2], [2, 4], [9, 9]])
+  expect ranks(rows, Weights([1, 1])) == [4, 2, 2, 1]
+  expect ranks(rows, Weights([2, 1])) == [4, 2, 3, 1]
 }
 
 test "totals that a float would confuse are told apart" {
   most = Int.max_value()
-  items = items_of([[most, most - 1], [most - 1, most], [Int.min_value(), most]])
-  expect ranks(items, Weights([most, most - 1])) == [1, 2, 3]
+  rows = rows_of([[most, most - 1], [most - 1, most], [Int.min_value(), most]])
+  expect ranks(rows, Weights([most, most - 1])) == [1, 2, 3]
 }
 
 test "rows with different denominators are ranked by their points" {

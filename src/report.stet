@@ -76,7 +76,7 @@ fn Scorecard.choose_for_upset(self, upset: Upset, places: Size) -> Listing {
 // The weights are permitted, and just these items rank first there, in place of a current leader.
 spec fn Scorecard.crowns(self, weights: Weights, winners: [Text]) -> Bool {
   is_permitted(weights, @criteria, @limits)
-    and winners == leaders_of(@rows, @rows, weights)
+    and winners == leaders_of(@rows, weights)
     and @is_upset_by(weights)
 }
 

@@ -23,26 +23,26 @@ pub spec fn Tipping.is_at(self, x: [Int]) -> Bool {
     and is_in_proportion(@point.vector(), x)
 }
 
-// At `x`, some item is ahead of one that `ranks` puts first.
-pub spec fn is_overtaken(x: [Int], items: [Row], ranks: [Int]) -> Bool {
-  any at, leader in items {
-    ranks.get(at) == 1 and any rival in items { is_ahead(rival, leader, x) }
+// At `x`, some row is ahead of one that `ranks` puts first.
+pub spec fn is_overtaken(x: [Int], rows: [Row], ranks: [Int]) -> Bool {
+  any at, leader in rows {
+    ranks.get(at) == 1 and any rival in rows { is_ahead(rival, leader, x) }
   }
 }
 
-// `ranks` are the items' ranks at `current`. Returns none if no leader can be overtaken.
-pub fn nearest_tipping(items: [Row], ranks: [Int], current: Point, limits: [Plane]) -> Tipping? {
-  proved require current.vector().sum() > 0, ranks.size == items.size
-  proved require every item in items { item.numerators.size == current.parts.size }
+// `ranks` are the rows' ranks at `current`. Returns none if no leader can be overtaken.
+pub fn nearest_tipping(rows: [Row], ranks: [Int], current: Point, limits: [Plane]) -> Tipping? {
+  proved require current.vector().sum() > 0, ranks.size == rows.size
+  proved require every row in rows { row.numerators.size == current.parts.size }
   claim if result is some(found) { is_weighting(found.beyond.vector()) }
   claim every x: Vector {
-    if is_within(x.entries, limits, current.parts.size) and is_overtaken(x.entries, items, ranks) {
+    if is_within(x.entries, limits, current.parts.size) and is_overtaken(x.entries, rows, ranks) {
       result is some(found) and is_as_near(current.vector(), found.point.vector(), x.entries)
     }
   }
 
   var nearest: (Move, Point)? = none
-  all = contests(items, ranks)
+  all = contests(rows, ranks)
   for done, contest in all {
     invariant if nearest is some((shortest, beyond)) {
       shortest.is_from(current.vector()) and is_weighting(beyond.vector())
@@ -73,22 +73,22 @@ pub fn nearest_tipping(items: [Row], ranks: [Int], current: Point, limits: [Plan
 
 // Returns planes above which some leader has been overtaken. The first leader stands for them all,
 // since any that's neither ahead of it nor behind it at any permitted weights shares its fate.
-fn contests(items: [Row], ranks: [Int]) -> List<Plane> {
+fn contests(rows: [Row], ranks: [Int]) -> List<Plane> {
   claim every x: Vector {
-    if items.all(item => item.numerators.size == x.entries.size)
-        and is_overtaken(x.entries, items, ranks) {
+    if rows.all(row => row.numerators.size == x.entries.size)
+        and is_overtaken(x.entries, rows, ranks) {
       is_above_any(x.entries, result)
     }
   }
 
   first = ranks.find(1) else return []
   var planes = List<Plane>()
-  for at, item in items {
-    planes.push(tie_plane(item, items[first]))
-    if ranks[at] == 1 { planes.push(tie_plane(items[first], item)) }
+  for at, row in rows {
+    planes.push(tie_plane(row, rows[first]))
+    if ranks[at] == 1 { planes.push(tie_plane(rows[first], row)) }
   }
 
-  proof contests_suffice(planes, items, ranks, first)
+  proof contests_suffice(planes, rows, ranks, first)
   planes
 }
 

@@ -15,7 +15,7 @@ pub data Upset {
 // Returns the names of the items that rank first. The weights needn't obey the limits.
 pub fn Scorecard.leaders_at(self, weights: Weights) -> List<Text> {
   require weights.parts.size == @criteria.size
-  claim result == leaders_of(@rows, @rows, weights)
+  claim result == leaders_of(@rows, weights)
 
   found = @ranks_at(weights)
   var names = List<Text>()
@@ -26,8 +26,8 @@ pub fn Scorecard.leaders_at(self, weights: Weights) -> List<Text> {
   names
 }
 
-spec fn leaders_of(candidates: [Row], items: [Row], weights: Weights) -> [Text] {
-  candidates.filter(item => rank_of(item, items, weights) == 1).map(item => item.name)
+spec fn leaders_of(rows: [Row], weights: Weights) -> [Text] {
+  rows.filter(row => rank_of(row, rows, weights) == 1).map(row => row.name)
 }
 
 // An item that ranks first now doesn't at these weights.
@@ -44,7 +44,7 @@ pub fn Scorecard.nearest_upset(self, precision: Int = 1_000) -> Upset? {
   claim if result is some(upset) {
     is_permitted(upset.tipping_point, @criteria, @limits)
       and is_permitted(upset.weights, @criteria, @limits)
-      and upset.winners == leaders_of(@rows, @rows, upset.weights)
+      and upset.winners == leaders_of(@rows, upset.weights)
       and @is_upset_by(upset.weights)
   }
 
@@ -53,7 +53,7 @@ pub fn Scorecard.nearest_upset(self, precision: Int = 1_000) -> Upset? {
   claim if result is some(upset) {
     (start, tip) = (@current.vector(), upset.tipping_point.vector())
     upset.moved.is_ratio(weight_moved(start, tip), start.sum() * tip.sum())
-      and upset.winners.all(name => leaders_of(@rows, @rows, upset.tipping_point).has(name))
+      and upset.winners.all(name => leaders_of(@rows, upset.tipping_point).has(name))
       and is_close(tip, upset.weights.vector(), precision)
   }
 
@@ -126,9 +126,7 @@ spec fn Scorecard.is_just_past(
   precision: Int,
 ) -> Bool {
   is_close(tipping_point.vector(), weights.vector(), precision)
-    and every name in leaders_of(@rows, @rows, weights) {
-      leaders_of(@rows, @rows, tipping_point).has(name)
-    }
+    and every name in leaders_of(@rows, weights) { leaders_of(@rows, tipping_point).has(name) }
 }
 
 // Steps 1 / (`precision` × 10^`zeros`) of the way. Returns none if a leader there isn't in `level`.
@@ -141,7 +139,7 @@ fn Scorecard.try_step(
   zeros: Size,
 ) -> Weights? {
   proved require tipping.is_at(tipping_point.vector()), precision > 0
-  proved require every name in level { leaders_of(@rows, @rows, tipping_point).has(name) }
+  proved require every name in level { leaders_of(@rows, tipping_point).has(name) }
   claim if result is some(weights) { @is_just_past(weights, tipping_point, precision) }
 
   divisor = Number.from_big(Integer.from_int(10).pow(zeros).mul_int(precision))

@@ -216,55 +216,55 @@ spec fn is_above_any(x: [Int], planes: [Plane]) -> Bool {
   planes.any(plane => inner(plane.vector(), x) > 0)
 }
 
-spec fn has_contests(planes: [Plane], items: [Row], ranks: [Int], first: Int, at: Int) -> Bool {
-  0 <= first < items.size
-    and 0 <= at < items.size
-    and has_tie(planes, items[at], items[first])
-    and (ranks.get(at) != 1 or has_tie(planes, items[first], items[at]))
+spec fn has_contests(planes: [Plane], rows: [Row], ranks: [Int], first: Int, at: Int) -> Bool {
+  0 <= first < rows.size
+    and 0 <= at < rows.size
+    and has_tie(planes, rows[at], rows[first])
+    and (ranks.get(at) != 1 or has_tie(planes, rows[first], rows[at]))
 }
 
-spec fn has_tie(planes: [Plane], item: Row, other: Row) -> Bool {
-  planes.any(plane => is_tie(plane.vector(), item, other))
+spec fn has_tie(planes: [Plane], row: Row, other: Row) -> Bool {
+  planes.any(plane => is_tie(plane.vector(), row, other))
 }
 
 // If a rival passes a leader, either it has passed the first leader, or that one has passed the
 // other.
-proof fn contests_suffice(planes: [Plane], items: [Row], ranks: [Int], first: Int) {
-  require every at in 0..items.size { has_contests(planes, items, ranks, first, at) }
+proof fn contests_suffice(planes: [Plane], rows: [Row], ranks: [Int], first: Int) {
+  require every at in 0..rows.size { has_contests(planes, rows, ranks, first, at) }
   claim every x: Vector {
-    if items.all(item => item.numerators.size == x.entries.size)
-        and is_overtaken(x.entries, items, ranks) {
+    if rows.all(row => row.numerators.size == x.entries.size)
+        and is_overtaken(x.entries, rows, ranks) {
       is_above_any(x.entries, planes)
     }
   } by {
-    prove every at, item in items {
+    prove every at, row in rows {
       is_above_any(x.entries, planes)
-        or (not is_ahead(item, items[first], x.entries)
-          and (ranks.get(at) != 1 or not is_ahead(items[first], item, x.entries)))
+        or (not is_ahead(row, rows[first], x.entries)
+          and (ranks.get(at) != 1 or not is_ahead(rows[first], row, x.entries)))
     } by {
-      lead_is_above_tie(planes, item, items[first], x.entries)
-      lead_is_above_tie(planes, items[first], item, x.entries)
+      lead_is_above_tie(planes, row, rows[first], x.entries)
+      lead_is_above_tie(planes, rows[first], row, x.entries)
     }
 
     // A rival that's ahead of a leader is ahead of the first leader, unless that one is too.
-    prove every at, leader in items {
-      every rival in items {
+    prove every at, leader in rows {
+      every rival in rows {
         is_above_any(x.entries, planes)
           or ranks.get(at) != 1
           or not is_ahead(rival, leader, x.entries)
       }
     } by {
-      ranking.passes_one_of(rival, items[first], leader, x.entries)
+      ranking.passes_one_of(rival, rows[first], leader, x.entries)
     }
   }
 }
 
-proof fn lead_is_above_tie(planes: [Plane], item: Row, other: Row, x: [Int]) {
-  require item.numerators.size == other.numerators.size == x.size
-  claim if has_tie(planes, item, other) and is_ahead(item, other, x) { is_above_any(x, planes) }
+proof fn lead_is_above_tie(planes: [Plane], row: Row, other: Row, x: [Int]) {
+  require row.numerators.size == other.numerators.size == x.size
+  claim if has_tie(planes, row, other) and is_ahead(row, other, x) { is_above_any(x, planes) }
 
-  if planes.find_where(plane => is_tie(plane.vector(), item, other)) is some(at) {
-    space.height_is_lead(planes[at].vector(), item, other, x)
+  if planes.find_where(plane => is_tie(plane.vector(), row, other)) is some(at) {
+    space.height_is_lead(planes[at].vector(), row, other, x)
   }
 }
 
