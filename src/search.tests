@@ -1,21 +1,14 @@
-import ./geometry/number { Number }
-
-fn planes_of(rows: [List<Int>]) -> List<Plane> {
-  rows.map(row => Plane(row.map(factor => Number(factor))))
-}
+import ./geometry/samples { numbers, pinwheel, planes_of }
 
 fn misses_at(outcome: Outcome, planes: [Plane], on_plane: OnPlane) -> Int {
   point = outcome.point else panic("no point was found")
   planes.count(plane => is_miss(plane.side(point), on_plane))
 }
 
-// Only the weights 1:2:4 are on or below all three of these.
-fn pinwheel() -> List<Plane> { planes_of([[2, -1, 0], [0, 2, -1], [-4, 0, 1]]) }
-
 test "a lone point is found if being on a plane passes" {
   outcome = fewest_misses(Region.everything(3), pinwheel(), :passes, 9, 1_000)
   expect outcome.bound == 0
-  expect outcome.point?.parts == [Number(1), Number(2), Number(4)]
+  expect outcome.point?.parts == numbers([1, 2, 4])
 }
 
 test "and it's no use if being on a plane misses" {

@@ -1,4 +1,4 @@
-fn numbers(values: [Int]) -> List<Number> { values.map(value => Number(value)) }
+import ./geometry/samples { numbers }
 
 fn solve(costs: [Int], conditions: [List<Int>]) -> List<Number>? {
   cheapest(numbers(costs), conditions.map(condition => numbers(condition)))

@@ -1,19 +1,12 @@
-import ./geometry/number { Number }
 import ./geometry/region { Region }
+import ./geometry/samples { numbers, pinwheel, planes_of }
 import ./search
 
-fn planes_of(rows: [List<Int>]) -> List<Plane> {
-  rows.map(row => Plane(row.map(factor => Number(factor))))
-}
-
-fn even(criterion_count: Size) -> Point { Point(List.filled(criterion_count, Number(1))) }
-
-// Only the weights 1:2:4 are on or below all three of these.
-fn pinwheel() -> List<Plane> { planes_of([[2, -1, 0], [0, 2, -1], [-4, 0, 1]]) }
+fn even(criterion_count: Size) -> Point { Point(numbers(List.filled(criterion_count, 1))) }
 
 test "a lone point is found only if being on a plane passes" {
   outcome = fewest_misses([], even(3), pinwheel(), :passes, 9, 10_000)
-  expect outcome.bound == 0 and outcome.point?.parts == [Number(1), Number(2), Number(4)]
+  expect outcome.bound == 0 and outcome.point?.parts == numbers([1, 2, 4])
   expect fewest_misses([], even(3), pinwheel(), :misses, 9, 10_000).bound == 1
 }
 

@@ -1,4 +1,4 @@
-fn numbers(values: [Int]) -> List<Number> { values.map(value => Number(value)) }
+import ./samples { numbers }
 
 test "a point is above, on or below a plane" {
   plane = Plane(numbers([2, -1, 0]))

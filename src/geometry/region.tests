@@ -1,4 +1,4 @@
-fn plane_of(factors: [Int]) -> Plane { Plane(factors.map(factor => Number(factor))) }
+import ./samples { plane_of }
 
 fn show(point: Point) -> Text { point.parts.map(part => "{part.to_big()}").join(":") }
 

@@ -1,8 +1,7 @@
-fn numbers(values: [Int]) -> List<Number> { values.map(value => Number(value)) }
+import ./samples { numbers, planes_of }
 
 fn round(parts: [Int], limits: [List<Int>], planes: [List<Int>]) -> List<Number> {
-  limit_planes = limits.map(row => Plane(numbers(row)))
-  rounded(Point(numbers(parts)), limit_planes, planes.map(row => Plane(numbers(row)))).parts
+  rounded(Point(numbers(parts)), planes_of(limits), planes_of(planes)).parts
 }
 
 test "the roundest point that's on the same sides is chosen" {
