@@ -1,7 +1,7 @@
 // Scorecards that several tests use.
 
 import random
-import rankings { Item, Limit, Relation, Scorecard, Term, Weights }
+import rankings { Item, Limit, Scorecard, Term, Weights }
 
 // Names the criteria c0, c1 and so on, and the items i0, i1 and so on.
 pub fn card_of(rows: [List<Int>], current: [Int], limits: [Limit] = []) -> Scorecard {
@@ -17,14 +17,19 @@ pub fn lettered(rows: [List<Int>], current: [Int], limits: [Limit] = []) -> Scor
   Scorecard(criteria.map(name => "{name}"), items, Weights(current), limits)
 }
 
-// A coarse scale makes many ties, and the widest one outgrows an i128 at the first cut. On a sparse
-// one, most scores are 0.
-pub type Scale = coarse | percent | widest | sparse
+// Coarse scores make many ties, the widest outgrow an i128 at the first cut, and sparse ones are
+// mostly 0.
+pub type ScoreKind = coarse | percent | widest | sparse
 
-pub fn random_card(seed: Int, item_count: Size, criterion_count: Size, scale: Scale) -> Scorecard {
+pub fn random_card(
+  seed: Int,
+  item_count: Size,
+  criterion_count: Size,
+  kind: ScoreKind,
+) -> Scorecard {
   var rng = random.new(seed)
   rows =
-    List.filled_by(item_count, _ => List.filled_by(criterion_count, _ => score(edit rng, scale)))
+    List.filled_by(item_count, _ => List.filled_by(criterion_count, _ => score(edit rng, kind)))
   var current = List.filled_by(criterion_count, _ => rng.below(6))
   current[rng.below(criterion_count)] += 1
   limits = List.filled_by(rng.below(3), _ => random_limit(edit rng, current))
@@ -32,8 +37,13 @@ pub fn random_card(seed: Int, item_count: Size, criterion_count: Size, scale: Sc
 }
 
 // Adds a floor and a ceiling for each criterion, in whole percents, as real scorecards often have.
-pub fn fenced_card(seed: Int, item_count: Size, criterion_count: Size, scale: Scale) -> Scorecard {
-  card = random_card(seed, item_count, criterion_count, scale)
+pub fn fenced_card(
+  seed: Int,
+  item_count: Size,
+  criterion_count: Size,
+  kind: ScoreKind,
+) -> Scorecard {
+  card = random_card(seed, item_count, criterion_count, kind)
   whole = card.current.whole.to_int() else panic("the weights are small")
   var rng = random.new(seed + 1), limits = List<Limit>()
   for at, name in card.criteria {
@@ -82,11 +92,11 @@ pub fn fences(criterion_count: Size) -> List<Limit> {
   names.flat_map(name => [Limit.at_least(name, 1, halves), Limit.at_most(name, 3, halves)])
 }
 
-fn score(edit rng: random.Rng, scale: Scale) -> Int {
-  match scale {
+fn score(edit rng: random.Rng, kind: ScoreKind) -> Int {
+  match kind {
     :coarse => rng.below(4)
     :percent => rng.below(101)
-    // These are near a coarse scale's scores, so floats see ties where there are none.
+    // These are near coarse scores, so floats see ties where there are none.
     :widest => (rng.below(4) - 2) * ((1 << 62) - 2) + rng.below(5) - 2
     :sparse => max(rng.below(100) - 79, 0)
   }

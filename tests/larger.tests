@@ -1,21 +1,16 @@
 // Checks for scorecards that are too large for the model to solve.
 
 import random
-import rankings { Item, Range, Scorecard, Weights }
-import ./cards { Scale, random_card }
+import rankings { Item, Scorecard, Weights }
+import ./answers { moved_text, ranges_text }
+import ./cards { ScoreKind, random_card }
 import ./model
 import ./surveys { Spread, measured_card }
-
-fn ends(ranges: [Range]) -> List<Text> { ranges.map(range => "{range}") }
-
-fn moved(card: Scorecard) -> Text {
-  card.nearest_upset().map(upset => "{upset.moved}") else "safe"
-}
 
 test "no sampled weights leave a range, or upset the winner sooner" {
   set_time_limit(120s)
   seed = each(0..4)
-  card = random_card(seed, 16, 6, each(Scale.all))
+  card = random_card(seed, 16, 6, each(ScoreKind.all))
   ranges = card.ranges()
   upset = card.nearest_upset()
   leaders = card.leaders_at(card.current)
@@ -42,25 +37,25 @@ test "no sampled weights leave a range, or upset the winner sooner" {
 
 test "listing the criteria and items backward changes no answer" {
   set_time_limit(120s)
-  card = random_card(each(0..4), 16, 6, each(Scale.all))
+  card = random_card(each(0..4), 16, 6, each(ScoreKind.all))
   items = card.items.reversed().map(item => Item { ..item, scores: item.scores.reversed() })
   current = Weights.from_big(card.current.parts.reversed())
   mirrored = Scorecard(card.criteria.reversed(), items, current, card.limits.reversed())
-  expect ends(mirrored.ranges()).reversed() == ends(card.ranges())
-  expect moved(mirrored) == moved(card)
+  expect ranges_text(mirrored.ranges().reversed()) == ranges_text(card.ranges())
+  expect moved_text(mirrored) == moved_text(card)
 }
 
 test "splitting each criterion into two copies changes no answer" {
   set_time_limit(120s)
-  drawn = random_card(each(0..4), 20, 4, each(Scale.all))
+  drawn = random_card(each(0..4), 20, 4, each(ScoreKind.all))
   card = Scorecard(drawn.criteria, drawn.items, drawn.current)
   doubled = Scorecard(
     card.criteria + card.criteria.map(name => "{name} again"),
     card.items.map(item => Item { ..item, scores: item.scores + item.scores }),
     Weights.from_big(card.current.parts + card.current.parts),
   )
-  expect ends(doubled.ranges()) == ends(card.ranges())
-  expect moved(doubled) == moved(card)
+  expect ranges_text(doubled.ranges()) == ranges_text(card.ranges())
+  expect moved_text(doubled) == moved_text(card)
 }
 
 test "a beaten item stays below its better when the searches are cut short" {

@@ -1,24 +1,19 @@
 // Worked examples of scorecards that are made from measurements.
 
 import rankings { Criterion, Limit, MeasuredItem, MeasurementError, Scale, Scorecard, Weights }
+import ./answers { moved_text, ranges_text }
 
 fn item(name: Str, measurements: [Str]) -> MeasuredItem {
   MeasuredItem { name, measurements: measurements.map(text => "{text}") }
 }
 
-// Gives the criteria equal weights.
-fn card_of(scales: [Scale], items: [MeasuredItem]) -> Scorecard {
+fn equally_weighted(scales: [Scale], items: [MeasuredItem]) -> Scorecard {
   criteria = List.filled_by(scales.size, at => Criterion { name: "c{at}", scale: scales[at] })
   Scorecard.from_measurements(criteria, items, Weights(scales.map(_ => 1)))
 }
 
 fn points(card: Scorecard) -> Text { card.points().map(row => "{row}").join(" ") }
 fn totals(card: Scorecard) -> Text { "{card.totals_at(card.current)}" }
-fn ranges(card: Scorecard) -> Text { card.ranges().map(range => "{range}").join("; ") }
-
-fn moved(card: Scorecard) -> Text {
-  card.nearest_upset().map(upset => "{upset.moved}") else "safe"
-}
 
 fn bids() -> List<MeasuredItem> {
   [
@@ -54,7 +49,8 @@ test "a tender is scored exactly" {
   expect points(card) == "[80, 85, 75] [100, 70, 50] [200/3, 90, 100] [625/8, 60, 0]"
   expect totals(card) == "[82, 80, 245/3, 245/4]"
   expect card.ranks_at(card.current) == [1, 3, 2, 4]
-  expect ranges(card) == "Alder: 1 to 3; Birch: 1 to 3; Cedar: 1 to 3; Dogwood: 4 to 4"
+  expect ranges_text(card.ranges())
+    == "Alder: 1 to 3; Birch: 1 to 3; Cedar: 1 to 3; Dogwood: 4 to 4"
 
   upset = card.nearest_upset() else panic("there is one")
   expect "{upset.moved}" == "1/115" and "{upset.tipping_point}" == "9/23, 1/2, 5/46"
@@ -74,19 +70,19 @@ test "prices in pence give the same answers" {
 
 test "an exact tie is kept, and the least difference breaks it" {
   scales: List<Scale> = [:share_of_best(:lower), :marks("3")]
-  tied = card_of(scales, [item("A", ["100", "1"]), item("B", ["300", "3"])])
+  tied = equally_weighted(scales, [item("A", ["100", "1"]), item("B", ["300", "3"])])
   expect totals(tied) == "[200/3, 200/3]" and tied.leaders_at(tied.current) == ["A", "B"]
-  expect moved(tied) == "0"
+  expect moved_text(tied) == "0"
 
   dearer = item("B", ["300.000000000000000000000001", "3"])
-  card = card_of(scales, [item("A", ["100", "1"]), dearer])
+  card = equally_weighted(scales, [item("A", ["100", "1"]), dearer])
   expect card.leaders_at(card.current) == ["A"]
-  expect moved(card) == "1/2400000000000000000000000010"
+  expect moved_text(card) == "1/2400000000000000000000000010"
 }
 
 test "the other scales are scored exactly" {
   lower = Scale.worst_to_best(:lower)
-  card = card_of(
+  card = equally_weighted(
     [:worst_to_best(:higher), lower, lower, :share_of_best(:higher), :as_given],
     [
       item("A", ["-2.5", "12", "9", "0", "0.1"]),
@@ -97,21 +93,24 @@ test "the other scales are scored exactly" {
   expect points(card)
     == "[0, 100, 100, 0, 1/10] [100/3, 200/3, 100, 200/3, -1/4] [100, 0, 100, 100, 0]"
   expect totals(card) == "[2001/50, 3197/60, 60]" and card.leaders_at(card.current) == ["C"]
-  expect ranges(card) == "A: 1 to 3; B: 1 to 3; C: 1 to 3" and moved(card) == "403/8000"
+  expect ranges_text(card.ranges()) == "A: 1 to 3; B: 1 to 3; C: 1 to 3"
+    and moved_text(card) == "403/8000"
 }
 
 test "beyond the anchors, a worse item ties with its better" {
-  card = card_of(
+  card = equally_weighted(
     [:anchored("60", "20"), :anchored("99", "99.9")],
     [item("A", ["10", "99.99"]), item("B", ["15", "99.95"]), item("C", ["50", "99.3"])],
   )
   expect points(card) == "[100, 100] [100, 100] [25, 100/3]"
-  expect ranges(card) == "A: 1 to 1; B: 1 to 1; C: 3 to 3" and moved(card) == "safe"
+  expect ranges_text(card.ranges()) == "A: 1 to 1; B: 1 to 1; C: 3 to 3"
+    and moved_text(card) == "safe"
 }
 
 test "a rival that can only draw level has a best rank of 1, and is no upset" {
-  card = card_of([:marks("3"), :as_given], [item("A", ["1", "0.5"]), item("B", ["1.0", "0.4"])])
-  expect ranges(card) == "A: 1 to 1; B: 1 to 2" and moved(card) == "safe"
+  card =
+    equally_weighted([:marks("3"), :as_given], [item("A", ["1", "0.5"]), item("B", ["1.0", "0.4"])])
+  expect ranges_text(card.ranges()) == "A: 1 to 1; B: 1 to 2" and moved_text(card) == "safe"
 }
 
 test "a bad measurement is refused, naming its item and criterion" {
@@ -190,7 +189,7 @@ fn first_fault(criteria: [Criterion], items: [MeasuredItem], proportions: [Int])
 
 test "a tender may have no items" {
   card = tender([])
-  expect ranges(card) == "" and moved(card) == "safe"
+  expect ranges_text(card.ranges()) == "" and moved_text(card) == "safe"
   expect points(card) == "" and totals(card) == "[]"
 }
 
@@ -202,15 +201,15 @@ test "no answer is rounded, however long and close the measurements are" {
     [item("A", ["0", "2"]), item("B", ["2", "0"]), item("C", ["1", "1.{zeros}1"])],
     Weights([1, 3]),
   )
-  expect ranges(card) == "A: 1 to 3; B: 1 to 3; C: 1 to 2"
+  expect ranges_text(card.ranges()) == "A: 1 to 3; B: 1 to 3; C: 1 to 2"
   expect card.nearest_upset()?.winners == some(["C"])
 }
 
 test "on a scale that goes by the items, other items can change two items' order" {
   scales: List<Scale> = [each(Scale.share_of_best(:lower), :worst_to_best(:lower)), :marks("10")]
   pair: List<MeasuredItem> = [item("A", ["100", "5"]), item("B", ["150", "8"])]
-  card = card_of(scales, pair)
-  joined = card_of(scales, pair + [item("C", ["1", "0"]), item("D", ["999", "0"])])
+  card = equally_weighted(scales, pair)
+  joined = equally_weighted(scales, pair + [item("C", ["1", "0"]), item("D", ["999", "0"])])
   expect card.ranks_at(card.current) == [1, 2]
 
   ranks = joined.ranks_at(joined.current)

@@ -8,7 +8,7 @@ import ./cards { Policy, fences, limits_of }
 import ./model
 
 // Each price earns its share of the lowest on its line, and the lines have equal weights.
-fn tender(bids: [List<Int>], limits: [Limit]) -> Scorecard {
+fn price_list(bids: [List<Int>], limits: [Limit]) -> Scorecard {
   lines = List.filled_by(bids[0].size, at => {
     Criterion { name: "c{at}", scale: :share_of_best(:lower) }
   })
@@ -25,7 +25,7 @@ fn ten_bids(line_count: Size) -> Scorecard {
     10_000 + (7_919 * (i + 1) * (k + 1) + 104_729 * i * i + 1_009 * k * k) % 10_007
   }))
 
-  tender(bids, fences(line_count))
+  price_list(bids, fences(line_count))
 }
 
 test "the nearest upset is found among ten bids on a hundred lines" {
@@ -43,7 +43,7 @@ test "long points don't hold up an upset or a search, under any limits on single
   policy = each(Policy.anything, :fenced, :capped, :first_counts_most)
   var rng = random.new(each(0..2))
   bids = List.filled_by(4, _ => List.filled_by(120, _ => 10_000 + rng.below(90_000)))
-  card = tender(bids, limits_of(policy, 120))
+  card = price_list(bids, limits_of(policy, 120))
 
   upset = card.nearest_upset() else panic("the bids are close")
   expect model.is_permitted(card, upset.weights) and upset.winners != card.leaders_at(card.current)
@@ -87,7 +87,7 @@ test "the last digit of a long list decides whether there's an upset" {
 test "a best rank among many long points has round weights, clear of every tie" {
   var rng = random.new(each(0..4))
   bids = List.filled_by(8, _ => List.filled_by(16, _ => 10_000 + rng.below(90_000)))
-  for range in tender(bids, []).ranges() {
+  for range in price_list(bids, []).ranges() {
     expect range.best.weights.whole.to_int() is some(whole) and whole <= 1_000_000
   }
 }

@@ -1,16 +1,16 @@
 import rankings { Limit, Scorecard, Weights }
-import ./cards { Many, Policy, Scale, card_of, fenced_card, fences, random_card, wide_card }
+import ./answers { ranges_text }
+import ./cards { Many, Policy, ScoreKind, card_of, fenced_card, fences, random_card, wide_card }
 import ./model
 import ./surveys { Spread, measured_card }
 
-fn summary(card: Scorecard) -> Text { card.ranges().map(range => "{range}").join("; ") }
-
 test "limits narrow the ranges" {
   rows: List<List<Int>> = [[9, 1], [6, 6], [1, 9], [0, 0]]
-  expect summary(card_of(rows, [1, 1])) == "i0: 1 to 3; i1: 1 to 2; i2: 1 to 3; i3: 4 to 4"
+  expect ranges_text(card_of(rows, [1, 1]).ranges())
+    == "i0: 1 to 3; i1: 1 to 2; i2: 1 to 3; i3: 4 to 4"
 
   limited = card_of(rows, [1, 1], [Limit.at_least_as_much("c0", "c1")])
-  expect summary(limited) == "i0: 1 to 2; i1: 1 to 2; i2: 2 to 3; i3: 4 to 4"
+  expect ranges_text(limited.ranges()) == "i0: 1 to 2; i1: 1 to 2; i2: 2 to 3; i3: 4 to 4"
 }
 
 test "a rank that's only reached in a tie is found, with its exact weights" {
@@ -36,19 +36,19 @@ test "a sliver that's too thin for floats is found" {
   // The third item only leads within about 10^-18 of equal weights.
   large = 1_000_000_000_000_000_000
   card = card_of([[2 * large, 0], [0, 2 * large], [large + 1, large]], [1, 3])
-  expect summary(card) == "i0: 1 to 3; i1: 1 to 3; i2: 1 to 2"
+  expect ranges_text(card.ranges()) == "i0: 1 to 3; i1: 1 to 3; i2: 1 to 2"
   expect card.ranges()[2].best.weights != Weights([1, 3])
 }
 
 test "limits may leave only one set of weights" {
   card = card_of([[3, 0], [0, 1], [1, 1]], [1, 3], [Limit.exactly("c0", 1, out_of: 4)])
-  expect summary(card) == "i0: 2 to 2; i1: 2 to 2; i2: 1 to 1"
+  expect ranges_text(card.ranges()) == "i0: 2 to 2; i1: 2 to 2; i2: 1 to 1"
 }
 
-expect summary(card_of([], [1, 1])) == ""
-expect summary(card_of([[1, 2]], [1, 1])) == "i0: 1 to 1"
-expect summary(card_of([[1], [5], [1]], [1])) == "i0: 2 to 2; i1: 1 to 1; i2: 2 to 2"
-expect summary(card_of([[1, 2], [1, 2]], [1, 1])) == "i0: 1 to 1; i1: 1 to 1"
+expect ranges_text(card_of([], [1, 1]).ranges()) == ""
+expect ranges_text(card_of([[1, 2]], [1, 1]).ranges()) == "i0: 1 to 1"
+expect ranges_text(card_of([[1], [5], [1]], [1]).ranges()) == "i0: 2 to 2; i1: 1 to 1; i2: 2 to 2"
+expect ranges_text(card_of([[1, 2], [1, 2]], [1, 1]).ranges()) == "i0: 1 to 1; i1: 1 to 1"
 
 test "a range from an unfinished search is marked as partial" {
   card = card_of([[7, 0, 0], [0, 14, 0], [0, 0, 28], [4, 4, 4]], [1, 1, 1])
@@ -79,28 +79,28 @@ fn check_ranges(card: Scorecard) {
   }
 }
 
-test "ranges agree with the model" (seed: u32, scale: Scale) {
-  check_ranges(random_card(seed, 1 + seed % 6, 1 + seed / 6 % 3, scale))
+test "ranges agree with the model" (seed: u32, kind: ScoreKind) {
+  check_ranges(random_card(seed, 1 + seed % 6, 1 + seed / 6 % 3, kind))
 }
 
 test "ranges agree with the model for longer tables, and for four criteria" {
   set_time_limit(120s)
-  scale = each(Scale.all)
+  kind = each(ScoreKind.all)
   for seed in 0..20 {
-    check_ranges(random_card(seed, 9, 3, scale))
-    check_ranges(random_card(seed, 5, 4, scale))
+    check_ranges(random_card(seed, 9, 3, kind))
+    check_ranges(random_card(seed, 5, 4, kind))
   }
 }
 
 test "ranges agree with the model for five to ten criteria, each with a floor and a ceiling" {
   set_time_limit(120s)
   criterion_count = each(5..=10)
-  check_ranges(fenced_card(criterion_count + each(0, 100), 6, criterion_count, each(Scale.all)))
+  check_ranges(fenced_card(criterion_count + each(0, 100), 6, criterion_count, each(ScoreKind.all)))
 }
 
 test "ranges agree with the model where there are too many criteria to list corners" {
   set_time_limit(120s)
-  check_ranges(random_card(each(0..4), 5, 15, each(Scale.all)))
+  check_ranges(random_card(each(0..4), 5, 15, each(ScoreKind.all)))
 }
 
 test "ranges of measured items agree with the model" (seed: u32, spread: Spread) {
@@ -122,7 +122,7 @@ test "ranges are found among twenty criteria, each with a floor and a ceiling" {
   ]
   card = card_of(rows, List.filled(20, 1), fences(20))
   expect card.ranges(max_steps: 0)[0].extent is :partial(_)
-  expect summary(card) == "i0: 1 to 2; i1: 1 to 2; i2: 3 to 3"
+  expect ranges_text(card.ranges()) == "i0: 1 to 2; i1: 1 to 2; i2: 3 to 3"
 }
 
 // This has no `set_time_limit`, so that the usual limit on a test's steps bounds the work.

@@ -2,7 +2,8 @@
 
 import big { Integer }
 import rankings { Item, Limit, Scorecard, Weights }
-import ./cards { Scale, fences, lettered, random_card }
+import ./answers { ranges_text }
+import ./cards { ScoreKind, fences, lettered, random_card }
 import ./model
 import ./surveys { Spread, measured_card }
 
@@ -75,7 +76,7 @@ test "a criterion that counts twice as much allows an upset, and three times as 
     """
 
   thrice = lettered(rows, [9, 1], [Limit.at_least_as_much("x", "y", times: 3)])
-  expect thrice.ranges().map(range => "{range}").join("; ") == "A: 1 to 1; B: 3 to 3; C: 2 to 2"
+  expect ranges_text(thrice.ranges()) == "A: 1 to 1; B: 3 to 3; C: 2 to 2"
   expect thrice.nearest_upset() is none
 }
 
@@ -259,10 +260,10 @@ type Places = Int where 0 <= it <= 6
 
 test "a report says what the searches found, at weights that bear it out" (
   seed: u32,
-  scale: Scale,
+  kind: ScoreKind,
   places: Places,
 ) {
-  card = random_card(seed, seed % 6, 1 + seed / 6 % 4, scale)
+  card = random_card(seed, seed % 6, 1 + seed / 6 % 4, kind)
   check_report(card, if seed / 24 % 2 == 0 { 0 } else { rankings.default_max_steps }, places)
 }
 
@@ -271,8 +272,11 @@ test "so does a report on measurements" (seed: u32, spread: Spread, places: Plac
   check_report(card, rankings.default_max_steps, places)
 }
 
-test "so does a report on five criteria, each held between 10% and 30%" (seed: u32, scale: Scale) {
-  drawn = random_card(seed, 8, 5, scale)
+test "so does a report on five criteria, each held between 10% and 30%" (
+  seed: u32,
+  kind: ScoreKind,
+) {
+  drawn = random_card(seed, 8, 5, kind)
   card = Scorecard(drawn.criteria, drawn.items, Weights([1, 1, 1, 1, 1]), fences(5))
   check_report(card, rankings.default_max_steps, 1)
 }

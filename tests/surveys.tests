@@ -2,7 +2,7 @@
 
 import big { Integer }
 import random
-import rankings { Better, Criterion, MeasuredItem, Scorecard }
+import rankings { Better, Criterion, MeasuredItem, Scale, Scorecard }
 import ./cards
 
 pub data Survey { criteria: List<Criterion>, items: List<MeasuredItem> }
@@ -46,7 +46,7 @@ pub fn measured_card(
 
 type Drawer { rng: random.Rng, spread: Spread, times: Int }
 
-fn Drawer.scale(edit self) -> rankings.Scale {
+fn Drawer.scale(edit self) -> Scale {
   better = Better.all[@rng.below(2)]
   match @rng.below(6) {
     0 => :as_given
@@ -58,7 +58,7 @@ fn Drawer.scale(edit self) -> rankings.Scale {
   }
 }
 
-fn Drawer.measurement(edit self, scale: rankings.Scale) -> Text {
+fn Drawer.measurement(edit self, scale: Scale) -> Text {
   match scale {
     :share_of_best(:lower) => @number(1, 4)
     :marks(_) | :share_of_best(:higher) => @number(0, 3)

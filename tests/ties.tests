@@ -2,7 +2,8 @@
 // test's steps bounds the work.
 
 import rankings { Item, Range, Scorecard }
-import ./cards { Scale, card_of, random_card }
+import ./answers { ranges_text }
+import ./cards { ScoreKind, card_of, random_card }
 
 // About 70% of the scores are 0, as counts of prizes might be.
 fn prizes(item_count: Size, criterion_count: Size) -> Scorecard {
@@ -17,7 +18,7 @@ fn prizes(item_count: Size, criterion_count: Size) -> Scorecard {
 
 fn expect_ranges(ranges: [Range], first: Str, best_total: Int, worst_total: Int) {
   expect ranges.count(range => range.extent is :partial(_)) == 0
-  expect ranges[..3].map(range => "{range}").join("; ") == first
+  expect ranges_text(ranges[..3]) == first
   expect ranges.sum(range => range.best.rank) == best_total
   expect ranges.sum(range => range.worst.rank) == worst_total
 }
@@ -46,30 +47,30 @@ fn steps_needed(card: Scorecard) -> Size {
   steps
 }
 
-fn unlimited(seed: Int, item_count: Size, criterion_count: Size, scale: Scale) -> Scorecard {
-  card = random_card(seed, item_count, criterion_count, scale)
+fn unlimited(seed: Int, item_count: Size, criterion_count: Size, kind: ScoreKind) -> Scorecard {
+  card = random_card(seed, item_count, criterion_count, kind)
   Scorecard(card.criteria, card.items, card.current)
 }
 
 test "ties and zeros take no more steps than scores that seldom tie" {
   (seed, criterion_count) = (each(0..4), each(2..=4))
   steps = steps_needed(unlimited(seed, 150, criterion_count, :percent))
-  for scale in [Scale.coarse, :sparse] {
-    for range in unlimited(seed, 150, criterion_count, scale).ranges(steps) {
+  for kind in [ScoreKind.coarse, :sparse] {
+    for range in unlimited(seed, 150, criterion_count, kind).ranges(steps) {
       expect range.extent is :complete
     }
   }
 }
 
 test "they leave no range partial where there are too many criteria to list corners" {
-  for range in unlimited(each(0..8), 40, 15, each(Scale.coarse, :sparse)).ranges() {
+  for range in unlimited(each(0..8), 40, 15, each(ScoreKind.coarse, :sparse)).ranges() {
     expect range.extent is :complete
   }
 }
 
 // Each rival that was ahead of an item stands for all of its copies.
-test "listing every item many times only spreads out the ranks" (seed: u32, scale: Scale) {
-  (card, copies) = (random_card(seed, 5, each(2, 3, 5, 15), scale), 20)
+test "listing every item many times only spreads out the ranks" (seed: u32, kind: ScoreKind) {
+  (card, copies) = (random_card(seed, 5, each(2, 3, 5, 15), kind), 20)
   items = List.filled_by(5 * copies, at => Item { ..card.items[at % 5], name: "i{at}" })
   once = card.ranges()
   repeated = Scorecard(card.criteria, items, card.current, card.limits)

@@ -1,19 +1,15 @@
 import rankings { Fraction, Item, Limit, Scorecard, Upset, Weights }
+import ./answers { upset_text }
 import ./cards {
-  Many, Policy, Scale, card_of, fenced_card, fences, lettered, random_card, wide_card,
+  Many, Policy, ScoreKind, card_of, fenced_card, fences, lettered, random_card, wide_card,
 }
 import ./model
 import ./surveys { Spread, measured_card, random_survey }
 
-fn summary(card: Scorecard) -> Text {
-  upset = card.nearest_upset() else return "safe"
-  "{upset.winners.join(" and ")} past {upset.tipping_point}, moving {upset.moved}"
-}
-
 test "the nearest rival is the one that needs the least weight moved" {
   card = card_of([[9, 1], [6, 6], [1, 9]], [3, 2])
   expect card.leaders_at(card.current) == ["i1"]
-  expect summary(card) == "i0 past 5/8, 3/8, moving 1/40"
+  expect upset_text(card) == "i0 past 5/8, 3/8, moving 1/40"
 
   upset = card.nearest_upset(precision: 100) else panic("there is one")
   expect "{upset.weights}" == "503/800, 297/800"
@@ -21,27 +17,27 @@ test "the nearest rival is the one that needs the least weight moved" {
 
 test "of two rivals that are equally near, the one that's listed first wins" {
   card = lettered([[5, 5, 5], [8, 3, 3], [3, 8, 3]], [1, 1, 1])
-  expect summary(card) == "B past 2/5, 4/15, 1/3, moving 1/15"
+  expect upset_text(card) == "B past 2/5, 4/15, 1/3, moving 1/15"
 
   swapped = Scorecard(card.criteria, [card.items[0], card.items[2], card.items[1]], card.current)
-  expect summary(swapped) == "C past 4/15, 2/5, 1/3, moving 1/15"
+  expect upset_text(swapped) == "C past 4/15, 2/5, 1/3, moving 1/15"
 }
 
 test "a limit can rule out the nearest rival, or all of them" {
   rows: List<List<Int>> = [[9, 1], [6, 6], [1, 9]]
   ceiling = Limit.at_most("c0", 3, out_of: 5)
-  expect summary(card_of(rows, [3, 2], [ceiling])) == "i2 past 3/8, 5/8, moving 9/40"
-  expect summary(card_of(rows, [3, 2], [ceiling, Limit.at_least_as_much("c0", "c1")])) == "safe"
+  expect upset_text(card_of(rows, [3, 2], [ceiling])) == "i2 past 3/8, 5/8, moving 9/40"
+  expect upset_text(card_of(rows, [3, 2], [ceiling, Limit.at_least_as_much("c0", "c1")])) == "safe"
 }
 
 test "a rival that can only draw level changes nothing" {
-  expect summary(card_of([[5, 5], [5, 4]], [1, 1])) == "safe"
-  expect summary(card_of([[9, 1], [6, 6]], [1, 1], [Limit.at_most("c0", 5, 8)])) == "safe"
+  expect upset_text(card_of([[5, 5], [5, 4]], [1, 1])) == "safe"
+  expect upset_text(card_of([[9, 1], [6, 6]], [1, 1], [Limit.at_most("c0", 5, 8)])) == "safe"
 }
 
 test "the first item to take the lead is named, however briefly it holds it" {
   card = card_of([[0, 2_000_000], [2_000_000, 0], [1_000_000, 1_000_001]], [1, 3])
-  expect summary(card) == "i2 past 999999/1999999, 1000000/1999999, moving 1999997/7999996"
+  expect upset_text(card) == "i2 past 999999/1999999, 1000000/1999999, moving 1999997/7999996"
 }
 
 test "the step past the tipping point is shortened by no more powers of ten than it needs" {
@@ -57,21 +53,21 @@ test "the step past the tipping point is shortened by no more powers of ten than
 }
 
 test "a tie for first is upset by any move that breaks it" {
-  expect summary(card_of([[2, 0], [0, 2]], [1, 1])) == "i1 past 1/2, 1/2, moving 0"
+  expect upset_text(card_of([[2, 0], [0, 2]], [1, 1])) == "i1 past 1/2, 1/2, moving 0"
 
   // Here only the first leader can gain.
   limit = Limit.at_least_as_much("c0", "c1")
-  expect summary(card_of([[2, 0], [0, 2]], [1, 1], [limit])) == "i0 past 1/2, 1/2, moving 0"
+  expect upset_text(card_of([[2, 0], [0, 2]], [1, 1], [limit])) == "i0 past 1/2, 1/2, moving 0"
 }
 
 test "twins lead together and win together" {
   card = card_of([[2, 0], [2, 0], [0, 2], [0, 2]], [3, 1])
-  expect summary(card) == "i2 and i3 past 1/2, 1/2, moving 1/4"
+  expect upset_text(card) == "i2 and i3 past 1/2, 1/2, moving 1/4"
 }
 
-expect summary(card_of([], [1, 1])) == "safe"
-expect summary(card_of([[1, 2]], [1, 1])) == "safe"
-expect summary(card_of([[1], [2]], [1])) == "safe"
+expect upset_text(card_of([], [1, 1])) == "safe"
+expect upset_text(card_of([[1, 2]], [1, 1])) == "safe"
+expect upset_text(card_of([[1], [2]], [1])) == "safe"
 
 fn check_upset(card: Scorecard, precision: Int) {
   upset = card.nearest_upset(precision) else {
@@ -102,23 +98,23 @@ fn check_weights(card: Scorecard, upset: Upset, precision: Int) {
   expect is_unseated
 }
 
-test "upsets agree with the model" (seed: u32, scale: Scale, precision: u8) {
-  check_upset(random_card(seed, 1 + seed % 6, 1 + seed / 6 % 3, scale), Int(precision) + 1)
+test "upsets agree with the model" (seed: u32, kind: ScoreKind, precision: u8) {
+  check_upset(random_card(seed, 1 + seed % 6, 1 + seed / 6 % 3, kind), Int(precision) + 1)
 }
 
 test "upsets agree with the model for longer tables, and for four criteria" {
   set_time_limit(120s)
-  scale = each(Scale.all)
+  kind = each(ScoreKind.all)
   for seed in 0..40 {
-    check_upset(random_card(seed, 30, 3, scale), 1)
-    check_upset(random_card(seed, 8, 4, scale), 1_000)
+    check_upset(random_card(seed, 30, 3, kind), 1)
+    check_upset(random_card(seed, 8, 4, kind), 1_000)
   }
 }
 
 test "upsets agree with the model for five to ten criteria, each with a floor and a ceiling" {
   set_time_limit(120s)
   criterion_count = each(5..=10)
-  card = fenced_card(criterion_count + each(0, 100, 200), 12, criterion_count, each(Scale.all))
+  card = fenced_card(criterion_count + each(0, 100, 200), 12, criterion_count, each(ScoreKind.all))
   check_upset(card, 1_000)
 
   // A model that never found an upset would agree that there's no nearer one.
