@@ -8,7 +8,7 @@ test "a decimal is read exactly" {
   expect values.join(" ") == "12 3/2 3/2 -1/4 701/100 0 0"
 }
 
-test "nothing else is a decimal" {
+test "text that isn't plain digits, with an optional minus and point, is no decimal" {
   text = each(
     "",
     "-",

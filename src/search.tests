@@ -11,7 +11,7 @@ test "a lone point is found if being on a plane passes" {
   expect outcome.point?.parts == numbers([1, 2, 4])
 }
 
-test "and it's no use if being on a plane misses" {
+test "a lone point is no use if being on a plane misses" {
   outcome = fewest_misses(Region.everything(3), pinwheel(), :misses, 9, 1_000)
   expect outcome.bound == 1 and misses_at(outcome, pinwheel(), :misses) == 1
 }

@@ -18,7 +18,10 @@ test "a search that runs out of steps keeps its start, and rules nothing out" {
 // Small factors make many ties, and limits that leave a flat region or a single point.
 type Factor = Int where -2 <= it <= 2
 
-test "it agrees with the search of corners" (walls: [[Factor; 4]; 4], rows: [[Factor; 4]; 8]) {
+test "the wide search agrees with the search of corners" (
+  walls: [[Factor; 4]; 4],
+  rows: [[Factor; 4]; 8],
+) {
   on_plane = each(OnPlane.all)
   planes = planes_of(rows[..].map(row => row[..].map(factor => Int(factor))))
   limits = planes_of(walls[..].map(row => row[..].map(factor => Int(factor))))

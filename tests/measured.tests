@@ -80,7 +80,7 @@ test "an exact tie is kept, and the least difference breaks it" {
   expect moved_text(card) == "1/2400000000000000000000000010"
 }
 
-test "the other scales are scored exactly" {
+test "worst to best, a share of the highest and as given are scored exactly" {
   lower = Scale.worst_to_best(:lower)
   card = equally_weighted(
     [:worst_to_best(:higher), lower, lower, :share_of_best(:higher), :as_given],

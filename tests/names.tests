@@ -50,7 +50,7 @@ test "an item named Upset, or with a Unicode line separator in its name, isn't q
     """
 }
 
-test "a criterion's name is quoted too" {
+test "a criterion's name is quoted as an item's is" {
   expect card_with("B", "health and safety").report(places: 2)[0]
     == `A: best 1 at "health and safety" 50.00%, y 50.00%; `
       + `worst 2 at "health and safety" 0.00%, y 100.00%`

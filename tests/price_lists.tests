@@ -33,7 +33,7 @@ test "the nearest upset is found among ten bids on a hundred lines" {
   expect upset.winners == ["i9"] and upset.moved.to_float().to_fixed(10) == "0.0500141935"
 }
 
-test "and so is their report" {
+test "a report names the nearest upset among ten bids on a hundred lines" {
   lines = ten_bids(100).report(max_steps: 0)
   expect lines.size == 11 and lines[10].starts_with("Upset: i9 at ")
 }

@@ -25,7 +25,7 @@ test "weights are round where round ones will do" {
   expect best.rank == 1 and "{best.weights}" == "1/2, 1/2"
 }
 
-test "with many criteria too, a best rank isn't shown at a tie if the item can win outright" {
+test "with many criteria, a best rank isn't shown at a tie if the item can win outright" {
   padding = List.filled(13, 0)
   rows: List<List<Int>> = [[97, 11] + padding, [13, 89] + padding, [61, 53] + padding]
   card = card_of(rows, [1, 9] + padding)

@@ -1,4 +1,6 @@
-// Reports on whole scores. The tender's report is in measured.tests.
+// Worked examples of reports on whole scores, and then random reports, on measurements too, that
+// are read back and checked against the model. The tender's report is in measured.tests, and the
+// quoting of names is in names.tests.
 
 import big { Integer }
 import rankings { Item, Limit, Scorecard, Weights }
@@ -267,12 +269,16 @@ test "a report says what the searches found, at weights that bear it out" (
   check_report(card, if seed / 24 % 2 == 0 { 0 } else { rankings.default_max_steps }, places)
 }
 
-test "so does a report on measurements" (seed: u32, spread: Spread, places: Places) {
+test "a report on measurements says what the searches found" (
+  seed: u32,
+  spread: Spread,
+  places: Places,
+) {
   card = measured_card(seed, 1 + seed % 5, 1 + seed / 5 % 3, spread)
   check_report(card, rankings.default_max_steps, places)
 }
 
-test "so does a report on five criteria, each held between 10% and 30%" (
+test "a report says what the searches found on five criteria, each from 10% to 30%" (
   seed: u32,
   kind: ScoreKind,
 ) {

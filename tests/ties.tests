@@ -28,7 +28,7 @@ test "a thousand items that mostly score 0 have complete ranges" {
   expect_ranges(prizes(1_000, 3).ranges(), first, 172_108, 556_181)
 }
 
-test "so do two hundred such items on five criteria" {
+test "two hundred items that mostly score 0 on five criteria have complete ranges" {
   first = "i0: 10 to 151; i1: 40 to 160; i2: 43 to 160"
   expect_ranges(prizes(200, 5).ranges(), first, 4_686, 29_779)
 }
@@ -62,7 +62,7 @@ test "ties and zeros take no more steps than scores that seldom tie" {
   }
 }
 
-test "they leave no range partial where there are too many criteria to list corners" {
+test "ties and zeros leave no range partial where there are too many criteria to list corners" {
   for range in unlimited(each(0..8), 40, 15, each(ScoreKind.coarse, :sparse)).ranges() {
     expect range.extent is :complete
   }

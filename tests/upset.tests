@@ -128,7 +128,7 @@ test "upsets of measured items agree with the model" (seed: u32, spread: Spread,
   check_upset(measured_card(seed, 1 + seed % 6, 1 + seed / 6 % 3, spread), Int(precision) + 1)
 }
 
-test "so do those on six criteria, each with a floor and a ceiling" {
+test "upsets of measured items agree with the model on six criteria with floors and ceilings" {
   set_time_limit(120s)
   survey = random_survey(each(0..6), 4, 6, each(Spread.prices, :close))
   current = Weights(List.filled(6, 1))
