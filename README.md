@@ -173,7 +173,7 @@ A table may be of any length, but the time for the ranges grows with the number 
 
 Measurements take longer, as their points have longer numbers, and a step doesn't count how long those are. With prices in pence as shares of the lowest on every criterion, 100 items take 0.2 s on 5 criteria, and 3 to 4 s on 10 or 20. Five items with 3 such measurements of 10,000 digits each take a second, and of 100,000 digits, over 10 s.
 
-`max_steps` doesn't limit `nearest_upset`, whose time grows with the number of items and about the cube of the number of criteria. For ten bids with a floor and a ceiling on each line, it takes 0.6 s on 100 lines, 4 s on 200 and 30 s on 400. Their report on 200 lines takes 8 s (bench/price_list.stet).
+`max_steps` doesn't limit `nearest_upset`, whose time grows with the number of items and about the cube of the number of criteria. For ten bids with a floor and a ceiling on each line, it takes 0.6 s on 100 lines, 4 s on 200 and 30 s on 400. Their report on 200 lines takes 8 s (tests/programs/price_list.stet).
 
 ## What's proved
 These hold for every call that returns, with any number of criteria and limits, and with whole scores or measurements. They rely on the claims of Stet's big integers.

@@ -4,5 +4,5 @@
 set -e
 folder=$(mktemp -d)
 trap 'rm -rf "$folder"' EXIT
-stet build bench/price_list.stet -o "$folder/price_list"
+stet build tests/programs/price_list.stet -o "$folder/price_list"
 timeout 90 "$folder/price_list"

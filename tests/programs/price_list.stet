@@ -1,5 +1,5 @@
 // Ten bids price 200 lines, and each line's weight may move by half either way. This checks and
-// times the nearest upset and the report.
+// times the nearest upset and the report. test/price_list.sh builds it and runs it.
 
 import rankings { Criterion, Limit, MeasuredItem, Scorecard, Weights }
 
