@@ -56,17 +56,6 @@ pub proof fn factor_keeps_sign(new_a: Rational, a: Rational, factor: Rational) {
   claim new_a.top.sign() == a.top.sign()
 }
 
-pub proof fn difference_converts(
-  new_a: Rational,
-  a: Rational,
-  new_b: Rational,
-  b: Rational,
-  factor: Rational,
-) {
-  require new_a.is_times(factor, a), new_b.is_times(factor, b)
-  claim new_a.minus(new_b).is_times(factor, a.minus(b))
-}
-
 pub proof fn factor_keeps_order(
   new_a: Rational,
   a: Rational,

@@ -6,7 +6,7 @@ import ./geometry/number { Number }
 import ./geometry/plane { Plane, clears }
 import ./geometry/region { Region }
 import ./geometry/rounding { rounded }
-import ./geometry/vector { Vector, inner, is_weighting, mix, scaled }
+import ./geometry/vector { Vector, inner, mix, scaled }
 import ./limit { Limit, allows, obeys }
 import ./misses { OnPlane, Outcome, miss_count }
 import ./percentages { Percentages }

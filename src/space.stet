@@ -5,8 +5,7 @@ import ./geometry/distance { is_in_proportion }
 import ./geometry/number { Number, combine, values }
 import ./geometry/plane { Plane, Point, clears }
 import ./geometry/region { Region }
-import ./geometry/shape { cut_keeps_walls, everything_holds }
-import ./geometry/vector { Vector, axis, inner, is_multiple, is_weighting, mix, ones, scaled }
+import ./geometry/vector { Vector, axis, inner, is_weighting, mix, ones, scaled }
 import ./limit { Limit, Term, obeys, part_of, position }
 import ./ranking { is_ahead }
 import ./row { Row }

@@ -1,8 +1,8 @@
 // Finds the nearest permitted weights at which a leader is about to be overtaken.
 
-import ./geometry/distance { changes, gains, is_as_near, is_close, is_in_proportion, weight_moved }
+import ./geometry/distance { changes, is_as_near, is_close, is_in_proportion, weight_moved }
 import ./geometry/number { Number, combine, dot, sum, unit, values }
-import ./geometry/plane { Plane, Point, clears }
+import ./geometry/plane { Plane, Point }
 import ./geometry/shortening { with_stand_ins }
 import ./geometry/vector { Vector, axis, inner, is_multiple, is_weighting, mix, ones, scaled }
 import ./ranking { is_ahead }

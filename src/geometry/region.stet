@@ -1,7 +1,7 @@
 // Convex regions of the space of weights, which can be cut along a plane. A region is kept as its
 // corners, and a cut follows the double description method.
 
-import ./number { Number, combine, unit, values }
+import ./number { combine, unit, values }
 import ./plane { Plane, Point }
 import ./shape as shapes {
   Shape, are_above, between, crossings_make_section, flip_keeps_section, is_all_on, is_rising,

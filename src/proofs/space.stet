@@ -91,11 +91,6 @@ proof fn one_more_is_cut(before: Region, after: Region, planes: [Plane], done: I
   claim is_cut_by(after, planes[..done + 1])
 }
 
-pub proof fn region_holds(region: Region, planes: [Plane], x: [Int]) {
-  require is_cut_by(region, planes)
-  claim region.shape.holds(x) == is_within(x, planes, region.shape.size)
-}
-
 // An item is ahead of another just where the weights are above their tie.
 pub proof fn height_is_lead(plane: [Int], item: Row, other: Row, x: [Int]) {
   require is_tie(plane, item, other), item.numerators.size == x.size
