@@ -3,7 +3,7 @@
 
 import ./geometry/number { unit }
 import ./geometry/plane { Plane, Point, all_flipped }
-import ./geometry/vector { Vector, inner, inner_rises, is_weighting, scaled }
+import ./geometry/vector { Vector, inner, inner_rises, is_weighting }
 import ./misses { OnPlane, Outcome, count_among, is_miss, miss_count, misses_plane }
 import ./space { is_within }
 import ./witness { find_not_above, find_witness }

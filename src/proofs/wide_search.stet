@@ -43,11 +43,6 @@ proof fn none_is_below(x: [Int], plane: Plane, in_play: [Int]) {
   require is_among(x, in_play)
   require every at in in_play { 0 <= at < plane.factors.size and plane.vector()[at] >= 0 }
   claim inner(plane.vector(), x) >= 0
-
-  if x.size == plane.factors.size {
-    inner_rises(scaled(0, plane.vector()), plane.vector(), x)
-    vector.mix_of_inners(0, plane.vector(), 0, plane.vector(), x)
-  }
 }
 
 proof fn criteria_drop_out(x: [Int], cut: Plane, in_play: [Int]) {

@@ -33,8 +33,6 @@ spec fn have_size(planes: [Plane], size: Int) -> Bool {
 proof fn condition_is_height(condition: [Int], scale: Int, x: [Int]) {
   require condition.size == x.size + 1
   claim inner(condition, [scale] + x) == inner(condition[1..], x) + condition[0] * scale
-
-  vector.inner_of_joined([condition[0]], condition[1..], [scale], x)
 }
 
 proof fn witnesses_meet(conditions: [List<Number>], limits: [Plane], goals: [Plane], size: Int) {
@@ -89,7 +87,5 @@ proof fn reaching_is_witness(limits: [Plane], goals: [Plane], all_above: Plane) 
     if is_within(x.entries, limits, size) and clears(x.entries, goals) {
       is_witness(x.entries, goals + limits, [all_above], size)
     }
-  } by {
-    vector.inner_of_ones(all_above.vector(), x.entries)
   }
 }
